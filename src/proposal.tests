@@ -1,0 +1,39 @@
+test "rows are gathered by grade, in the table's order" {
+  text =
+    "\u{feff}Grade, Step ,2028,2027\r\nB,Start,\"$1,000\",\r\n,,,\r\nA,1,2,3\r\nB,1, 4.5 ,5\r\n"
+  expect parse(text) == Proposal {
+    years: ["2028", "2027"],
+    grades: [
+      Grade {
+        name: "B",
+        steps: [
+          Step { name: "Start", wages: [100_000, none] },
+          Step { name: "1", wages: [450, 500] },
+        ],
+      },
+      Grade { name: "A", steps: [Step { name: "1", wages: [200, 300] }] },
+    ],
+  }
+}
+
+test "a step with no wages is left out" {
+  expect parse("grade,step,2027\nA,1,\nB,1,5\n").grades.map(grade => grade.name) == ["B"]
+}
+
+fn refusal(text: Str) -> Text {
+  _ = parse(text) catch e { return "{e.line}: {e.problem}" }
+  "accepted"
+}
+
+expect refusal("") == "1: the table is empty"
+expect refusal("grade,step,2027\n") == "1: the table has no wages"
+expect refusal("A,1,20\n") == "1: expected the columns grade and step, and then one per year"
+expect refusal("grade,step,2027,2027\n") == "1: each year needs a name of its own"
+expect refusal("grade,step,2027,\n") == "1: each year needs a name of its own"
+expect refusal("grade,step,2027\nA,1,1,200\n") == "2: expected 3 cells, but found 4"
+expect refusal("grade,step,2027\n,1,20\n") == "2: each row needs a grade and a step"
+expect refusal("grade,step,2027\nA,1,20\nA,1,21\n") == `3: step "1" of "A" is listed twice`
+expect refusal("grade,step,2027\nA,1,\"20\n") == "2: a quote isn't closed"
+
+expect refusal("grade,step,2027\nA,1,20.125\n")
+  == `2: "20.125" isn't a wage to the cent, from 0 to 9999999999.99`
