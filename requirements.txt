@@ -1,0 +1,2 @@
+# The old reader needs only the standard library.
+# files: legacy/wage_scale.py
