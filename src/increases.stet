@@ -1,0 +1,70 @@
+// The old reader's arithmetic: how an increase is applied to a wage, and how the result is rounded.
+import ./money { Wage, max_wage }
+
+pub const million = 1_000_000
+pub const max_amount = max_wage * million
+
+// A wage in millionths of a cent.
+pub type Unrounded = Int where 0 <= it <= max_amount
+
+pub fn unrounded(wage: Wage) -> Unrounded { wage * million }
+
+pub type Direction = nearest | down | up
+
+pub table Unit | cents: Wage {
+  cent         | 1
+  dollar       | 100
+}
+
+pub data Rounding { direction: Direction = :nearest, unit: Unit = :cent }
+
+// What's added to a wage before it's cut to a whole number of units.
+fn Rounding.offset(self) -> Int {
+  match @direction {
+    :nearest => unrounded(@unit.cents) / 2
+    :down => 0
+    :up => unrounded(@unit.cents) - 1
+  }
+}
+
+// Returns none if the wage would be too large.
+pub fn Rounding.round(self, exact: Unrounded) -> Wage? {
+  claim if result is some(wage) {
+    spec error = wage * million - exact
+    spec unit = @unit.cents * million
+    wage % @unit.cents == 0 and match @direction {
+      :nearest => -unit < 2 * error <= unit
+      :down => -unit < error <= 0
+      :up => 0 <= error < unit
+    }
+  }
+
+  Wage.of((exact + @offset()) / unrounded(@unit.cents) * @unit.cents)
+}
+
+pub type Form = percent | flat
+
+// Cents if the increase is flat, and otherwise millionths of the wage, so that 2.5% is 25,000. The
+// range is enough to take one cent to the largest wage.
+pub type Amount = Int where -max_amount <= it <= max_amount
+
+pub data Increase { form: Form, amount: Amount }
+
+// Returns none if the wage would be negative or too large.
+pub fn Increase.apply(self, earlier: Unrounded) -> Unrounded? {
+  exact = match @form {
+    :flat => i128(earlier) + i128(@amount) * million
+    :percent => (i128(earlier) * (million + @amount)).floor_div(million)
+  }
+
+  if 0 <= exact <= max_amount { Int(exact) } else { none }
+}
+
+type Percent = Decimal(4)
+
+pub fn Increase.text(self) -> Text {
+  match @form {
+    :flat => money.dollars(@amount)
+    :percent => "{Percent.units(@amount).text().without_trailing_zeros()}%"
+  }
+}
