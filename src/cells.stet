@@ -1,0 +1,111 @@
+// Works out what a scale's rules give for each cell, and makes an exception where that's wrong.
+import ./increases { Unrounded, unrounded }
+import ./money { Wage }
+import ./proposal { Proposal }
+import ./scale { Link, Scale, Slot, Source }
+
+// Later cells build on an onward exception's wage, and on the rules' wage after any other.
+pub type Exception = once | onward
+
+// `ruled` is what the rules give for this cell, and `exact` is that before it's rounded.
+pub data Cell { slot: Slot, exact: Unrounded?, ruled: Wage?, exception: Exception? }
+
+// Returns the wage that later cells build on.
+pub fn Cell.carried(self) -> Unrounded? {
+  if @exception == :onward { unrounded(try @slot.proposed) } else { @exact }
+}
+
+fn round(scale: Scale, exact: Unrounded?) -> Wage? { scale.method.rounding.round(try exact) }
+
+// Returns the wage that a link's increase is applied to.
+pub fn starting_wage(scale: Scale, link: Link, carried: Unrounded?) -> Unrounded? {
+  match scale.method.basis(scale.rules[link.rule].kind) {
+    :rounded => unrounded(try round(scale, carried))
+    :unrounded => carried
+  }
+}
+
+fn build(scale: Scale, link: Link, carried: Unrounded?) -> Unrounded? {
+  scale.rules[link.rule].increase.apply(try starting_wage(scale, link, carried))
+}
+
+fn evaluate(scale: Scale, source: Source, earlier: [Cell]) -> Unrounded? {
+  match source {
+    :nothing => none
+    :base(rate) => unrounded(rate)
+    :built(link) => build(scale, link, earlier[link.parent].carried())
+  }
+}
+
+// Returns a cell for each of one grade's slots.
+pub fn trace_grade(scale: Scale, slots: [Slot], year_count: Size) -> List<Cell> {
+  claim result.size == slots.size
+  claim every at, cell in result { cell.slot == slots[at] }
+
+  // A cell is an exception exactly when the rules, applied to the cells before it, don't give its
+  // proposed wage.
+  claim every at, cell in result {
+    cell.exact == evaluate(scale, cell.slot.source, result[..at])
+  }
+
+  claim every cell in result { cell.ruled == round(scale, cell.exact) }
+  claim every cell in result {
+    (cell.exception is none) == (cell.ruled == cell.slot.proposed)
+  }
+
+  var cells = List<Cell>()
+  for at, slot in slots {
+    exact = evaluate(scale, slot.source, cells)
+    ruled = round(scale, exact)
+    exception: Exception? = if ruled == slot.proposed {
+      none
+    } else {
+      choose_exception(scale, slots, at, year_count, exact)
+    }
+
+    cells.push(Cell { slot, exact, ruled, exception })
+  }
+
+  cells
+}
+
+// A typing mistake leaves the next step and the next year alone, while an adjustment moves them
+// too.
+fn choose_exception(
+  scale: Scale,
+  slots: [Slot],
+  at: Size,
+  year_count: Size,
+  exact: Unrounded?,
+) -> Exception {
+  proposed = slots[at].proposed else return :once
+  var lead = 0
+  for next in [at + 1, at + year_count] {
+    child = slots.get(next) else continue
+    :built(link) = child.source else continue
+    if link.parent != at { continue }
+    if exact is none { return :onward }
+    if round(scale, build(scale, link, unrounded(proposed))) == child.proposed { lead += 1 }
+    if round(scale, build(scale, link, exact)) == child.proposed { lead -= 1 }
+  }
+
+  if lead > 0 { :onward } else { :once }
+}
+
+// Returns each grade's cells.
+pub fn trace_all(scale: Scale, proposal: Proposal) -> List<List<Cell>> {
+  scale.slots(proposal).map(slots => trace_grade(scale, slots, proposal.years.size))
+}
+
+// Returns the cells that the file and the report list.
+pub fn exceptions(grades: [List<Cell>]) -> List<Cell> {
+  claim every cells in grades {
+    every cell in cells {
+      if cell.exception is not none { result.has(cell) }
+    }
+  }
+
+  claim every cell in result { cell.exception is not none }
+
+  grades.flat_map(cells => cells.filter(cell => cell.exception is not none))
+}
