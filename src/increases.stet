@@ -42,6 +42,17 @@ pub fn Rounding.round(self, exact: Unrounded) -> Wage? {
   Wage.of((exact + @offset()) / unrounded(@unit.cents) * @unit.cents)
 }
 
+// Returns the least and the most that round to this wage, or none if nothing does.
+pub fn Rounding.undo(self, wage: Wage) -> (Unrounded, Unrounded)? {
+  claim every exact: Unrounded {
+    (@round(exact) == wage) == (result is some((least, most)) and least <= exact <= most)
+  }
+
+  if wage % @unit.cents != 0 { return none }
+  least = unrounded(wage) - @offset()
+  (max(least, 0), min(least + unrounded(@unit.cents) - 1, max_amount))
+}
+
 pub type Form = percent | flat
 
 // Cents if the increase is flat, and otherwise millionths of the wage, so that 2.5% is 25,000. The

@@ -1,0 +1,132 @@
+// Runs the arithmetic backward, to find the increases that take one wage to another.
+import ./increases { Amount, Form, Increase, Rounding, Unrounded, max_amount, million }
+import ./money { Wage }
+
+pub data Pair { from: Unrounded, to: Wage }
+
+pub spec fn gives(increase: Increase, pair: Pair, rounding: Rounding) -> Bool {
+  increase.apply(pair.from) is some(exact) and rounding.round(exact) == pair.to
+}
+
+// A range of amounts, which is empty if `low` is above `high`.
+pub data Span { low: Amount, high: Amount }
+
+const no_amounts = Span { low: 1, high: 0 }
+
+pub fn Span.has(self, amount: Amount) -> Bool { @low <= amount <= @high }
+pub fn Span.is_empty(self) -> Bool { @low > @high }
+
+// Returns the amounts that give the wage `to`, from a wage that's only known to be between two.
+pub fn fitting_between(
+  form: Form,
+  least_from: Unrounded,
+  most_from: Unrounded,
+  to: Wage,
+  rounding: Rounding,
+) -> Span {
+  (least_to, most_to) = rounding.undo(to) else return no_amounts
+  match form {
+    :flat => Span {
+      low: (least_to - most_from).ceil_div(million),
+      high: (most_to - least_from).floor_div(million),
+    }
+    :percent => {
+      low = least_percent(most_from, least_to)
+      high = least_percent(least_from, most_to + 1) - 1
+      if low > high { no_amounts } else { Span { low, high } }
+    }
+  }
+}
+
+// Returns the least percentage that takes `from` to `target` or more, or one past the largest.
+fn least_percent(from: Unrounded, target: Int) -> Int {
+  require 0 <= target <= max_amount + 1
+  claim -max_amount <= result <= max_amount + 1
+  claim every amount: Amount {
+    (from * (million + amount) >= target * million) == (amount >= result)
+  }
+
+  if from == 0 {
+    return if target == 0 { -max_amount } else { max_amount + 1 }
+  }
+
+  factor = (i128(target) * million + from - 1) / from
+  Int(min(factor - million, max_amount + 1))
+}
+
+fn fitting(form: Form, pair: Pair, rounding: Rounding) -> Span {
+  claim every amount: Amount {
+    result.has(amount) == gives(Increase { form, amount }, pair, rounding)
+  }
+
+  fitting_between(form, pair.from, pair.from, pair.to, rounding)
+}
+
+// Returns the roundest increase of this form that fits every pair, if any does.
+pub fn fit_all(form: Form, pairs: [Pair], rounding: Rounding) -> Increase? {
+  claim if result is some(found) {
+    found.form == form and every pair in pairs { gives(found, pair, rounding) }
+  }
+
+  claim every amount: Amount {
+    if pairs.all(pair => gives(Increase { form, amount }, pair, rounding)) { result is not none }
+  }
+
+  var common = Span { low: -max_amount, high: max_amount }
+  for at, pair in pairs {
+    invariant every amount: Amount {
+      common.has(amount)
+        == pairs[..at].all(seen => gives(Increase { form, amount }, seen, rounding))
+    }
+
+    span = fitting(form, pair, rounding)
+    common = Span { low: max(common.low, span.low), high: min(common.high, span.high) }
+  }
+
+  roundest(form, common)
+}
+
+// The multiples that people bargain in, likeliest first.
+table Grid          | form: Form | size: Int | roughness: Size {
+  whole_percent     | :percent   | 10_000    | 0
+  half_percent      | :percent   | 5_000     | 0
+  quarter_percent   | :percent   | 2_500     | 1
+  tenth_percent     | :percent   | 1_000     | 1
+  twentieth_percent | :percent   | 500       | 2
+  eighth_percent    | :percent   | 1_250     | 2
+  two_places        | :percent   | 100       | 3
+  three_places      | :percent   | 10        | 4
+  four_places       | :percent   | 1         | 5
+  dollar            | :flat      | 100       | 0
+  quarter           | :flat      | 25        | 0
+  nickel            | :flat      | 5         | 1
+  cent              | :flat      | 1         | 2
+}
+
+pub fn roundest(form: Form, span: Span) -> Increase? {
+  claim (result is none) == span.is_empty()
+  claim if result is some(found) { found.form == form and span.has(found.amount) }
+
+  if span.is_empty() { return none }
+  middle = (span.low + span.high).floor_div(2)
+  for grid in Grid.all {
+    if grid.form != form { continue }
+    amount = (middle + grid.size / 2).floor_div(grid.size) * grid.size
+    if span.low <= amount <= span.high { return Increase { form, amount } }
+  }
+
+  panic("each form has a grid of 1")
+}
+
+// Returns 0 for a round increase such as 3%, and more for one such as 3.17%.
+pub fn roughness(increase: Increase) -> Size {
+  grid =
+    Grid.all.first_where(grid => grid.form == increase.form and increase.amount % grid.size == 0)
+  (grid else panic("each form has a grid of 1")).roughness
+}
+
+// A percentage with more than two decimal places is likelier to be hiding a mistake than to have
+// been agreed, so it counts against a scale as much as an exception does.
+pub fn penalty(increase: Increase) -> Size {
+  if roughness(increase) > Grid.two_places.roughness { 1 } else { 0 }
+}

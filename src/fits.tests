@@ -1,0 +1,22 @@
+import ./increases { unrounded }
+
+fn fit_text(form: Form, wages: [(Wage, Wage)]) -> Text {
+  pairs = wages.map(((from, to)) => Pair { from: unrounded(from), to })
+  (fit_all(form, pairs, Rounding {}) else return "none").text()
+}
+
+test "wages that are close together fit both forms" {
+  wages: [(Wage, Wage); 2] = [(2000, 2060), (2010, 2070)]
+  expect fit_text(:percent, wages) == "3%" and fit_text(:flat, wages) == "0.60"
+}
+
+expect fit_text(:flat, [(2000, 2060), (3000, 3090)]) == "none"
+expect fit_text(:percent, [(2000, 2060), (3000, 3060)]) == "none"
+expect fit_text(:percent, [(4000, 4125), (8000, 8250)]) == "3.125%"
+expect fit_text(:percent, [(2000, 1900)]) == "-5%"
+expect fit_text(:percent, [(0, 0)]) == "0%" and fit_text(:percent, [(0, 1)]) == "none"
+
+expect roundest(:percent, Span { low: 29_999, high: 30_000 })?.amount == 30_000
+expect roundest(:percent, Span { low: 31_650, high: 31_790 })?.amount == 31_700
+expect penalty(Increase { form: :percent, amount: 31_700 }) == 0
+expect penalty(Increase { form: :percent, amount: 31_710 }) == 1
