@@ -1,0 +1,70 @@
+// Finds the increase that the most pairs of wages agree on. One wrong wage spoils only the pairs
+// that it's in, so it can't pull the answer away from the rest.
+import ./fits { Span }
+import ./increases { Form, Increase, Rounding, Unrounded }
+import ./money { Wage }
+
+// The increases that would explain one wage, given the wage before it.
+pub data Vote { percent: Span, flat: Span }
+
+// `hidden` is the range that the earlier wage may have had before it was rounded. That makes no
+// difference to a flat increase, which carries the hidden part along as it is.
+pub fn Vote.new(
+  from: Unrounded,
+  hidden: (Unrounded, Unrounded),
+  to: Wage,
+  rounding: Rounding,
+) -> Vote {
+  Vote {
+    percent: fits.fitting_between(:percent, hidden.0, hidden.1, to, rounding),
+    flat: fits.fitting_between(:flat, from, from, to, rounding),
+  }
+}
+
+fn Vote.span(self, form: Form) -> Span {
+  match form {
+    :percent => @percent
+    :flat => @flat
+  }
+}
+
+pub fn Vote.is_for(self, increase: Increase) -> Bool { @span(increase.form).has(increase.amount) }
+
+pub data Tally { increase: Increase, support: Size }
+
+// Lower is better: the most support, and then the roundest.
+fn Tally.rank(self) -> (Int, Int) {
+  (fits.penalty(@increase) - @support, fits.roughness(@increase))
+}
+
+pub fn winner(votes: [Vote]) -> Tally? {
+  Form.all.filter_map(form => winner_of_form(form, votes)).min_by(tally => tally.rank())
+}
+
+// Sweeps upward through the amounts, a stretch at a time, counting the spans that cover each
+// stretch.
+pub fn winner_of_form(form: Form, votes: [Vote]) -> Tally? {
+  spans = votes.map(vote => vote.span(form)).filter(span => not span.is_empty())
+  var starts: List<Int> = spans.map(span => span.low)
+  var ends: List<Int> = spans.map(span => span.high + 1)
+  starts.sort_by_int(start => start)
+  ends.sort_by_int(end => end)
+
+  var best: Tally? = none, started = 0, ended = 0, low = try starts.first()
+  loop {
+    while starts.get(started) == low { started += 1 }
+    while ends.get(ended) == low { ended += 1 }
+    next_end = ends.get(ended) else return best
+    next = if starts.get(started) is some(start) { min(start, next_end) } else { next_end }
+
+    // Roundness can make up for one vote at most.
+    support = started - ended
+    if support > 0 and not (best is some(leader) and leader.support > support + 1) {
+      increase = fits.roundest(form, Span { low, high: next - 1 }) else panic("it isn't empty")
+      tally = Tally { increase, support }
+      if not (best is some(leader) and leader.rank() <= tally.rank()) { best = tally }
+    }
+
+    low = next
+  }
+}
