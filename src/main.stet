@@ -4,9 +4,11 @@
 import cli
 import io
 import system
+import ./cells
 import ./old_reader { OldReader }
 import ./proposal { Proposal }
 import ./scale_file
+import ./search
 
 // Writes a wage scale file for a table of proposed wages.
 data Options {
@@ -66,7 +68,9 @@ fn run(options: Options) {
     fail Failure { cause: :file, message: "OUT is the table itself" }
   }
 
-  save_checked(options.out.path(), scale_file.text(proposed), proposed)
+  finding = search.infer(proposed)
+  exceptions = cells.exceptions(cells.trace_all(finding.best, proposed))
+  save_checked(options.out.path(), scale_file.text(proposed, finding.best, exceptions), proposed)
 }
 
 fn main() -> u8 {

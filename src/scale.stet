@@ -36,6 +36,13 @@ pub data Base { year: Size, rates: List<Wage?> }
 pub data Rule { kind: Kind, increase: Increase, at: Text? = none, grades: List<Size> = [] }
 
 pub data Place { grade: Size, step: Size, year: Size }
+
+// Returns the names of the grade, the step and the year.
+pub fn Place.names(self, proposal: Proposal) -> List<Text> {
+  grade = proposal.grades[@grade]
+  [grade.name, grade.steps[@step].name, proposal.years[@year]]
+}
+
 pub data Slot { place: Place, proposed: Wage?, source: Source }
 pub type Source = nothing | base(Wage) | built(Link)
 

@@ -1,23 +1,57 @@
 // Writes a scale in the comparison tool's format, which legacy/FORMAT.md describes.
 import json
+import ./cells { Cell }
 import ./money
 import ./proposal { Proposal }
+import ./scale { Base, Method, Rule, Scale }
 
-pub fn text(proposal: Proposal) -> Text {
+pub fn text(proposal: Proposal, scale: Scale, exceptions: [Cell]) -> Text {
   var lines: List<Text> = ["wage-scale 1", "years {words(proposal.years)}"]
-  for grade in proposal.grades {
-    lines.push("steps {words(grade.steps.map(step => step.name))}")
-    lines.push("grade {word(grade.name)}")
-    for step in grade.steps {
-      for year, cell in step.wages {
-        wage = cell else continue
-        place = words([grade.name, step.name, proposal.years[year]])
-        lines.push("except {place} {money.dollars(wage)}")
-      }
-    }
+  lines.append(method_lines(scale.method))
+
+  var steps_in_force = ""
+  for number, grade in proposal.grades {
+    steps = "steps {words(grade.steps.map(step => step.name))}"
+    if steps != steps_in_force { lines.push(steps) }
+    steps_in_force = steps
+    lines.push("grade {word(grade.name)} {base_words(proposal, scale.bases[number])}")
   }
 
+  for rule in scale.rules { lines.push(rule_line(proposal, rule)) }
+  for cell in exceptions { lines.push(exception_line(proposal, cell)) }
+
   lines.join("\n") + "\n"
+}
+
+fn method_lines(method: Method) -> List<Text> {
+  [
+    "round {method.rounding.direction.name} {money.dollars(method.rounding.unit.cents)}",
+    "apply raises to {method.raised.name.replace("_", "-")}",
+    "build steps on {method.step_basis.name}",
+    "build raises on {method.raise_basis.name}",
+  ]
+}
+
+fn base_words(proposal: Proposal, base: Base) -> Text {
+  last = base.rates.find_last_where(rate => rate is not none) else panic("a grade has a base rate")
+  rates = base.rates[..last + 1].map(rate => rate.map(cents => money.dollars(cents)) else "-")
+  "base {word(proposal.years[base.year])} {rates.join(" ")}"
+}
+
+fn rule_line(proposal: Proposal, rule: Rule) -> Text {
+  var line = "{rule.kind.name} {rule.increase.text()}"
+  if rule.at is some(at) { line.add(" at {word(at)}") }
+  if not rule.grades.is_empty() {
+    line.add(" for {words(rule.grades.map(grade => proposal.grades[grade].name))}")
+  }
+
+  line
+}
+
+fn exception_line(proposal: Proposal, cell: Cell) -> Text {
+  wage = cell.slot.proposed.map(cents => money.dollars(cents)) else "none"
+  onward = if cell.exception == :onward { " onward" } else { "" }
+  "except {words(cell.slot.place.names(proposal))} {wage}{onward}"
 }
 
 fn word(name: Str) -> Text {

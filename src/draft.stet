@@ -1,0 +1,77 @@
+// Drafts a scale for a table, supposing that it was worked out by a given method.
+import ./increases { unrounded }
+import ./money { Wage }
+import ./patterns { Sample }
+import ./proposal { Grade, Proposal }
+import ./scale { Base, Kind, Method, RuleIndex, Scale }
+import ./votes { Vote }
+
+pub fn scale_for(proposal: Proposal, method: Method) -> Scale {
+  var rules = patterns.step_rules(step_samples(proposal, method))
+  for year in 1..proposal.years.size {
+    rules.append(patterns.raise_rules(proposal.years[year], raise_samples(proposal, method, year)))
+  }
+
+  index = RuleIndex(rules)
+  bases =
+    List.filled_by(proposal.grades.size, grade => base_for(proposal.grades[grade], grade, index))
+  Scale { method, bases, rules }
+}
+
+// Returns none if either cell is blank.
+pub fn vote(method: Method, kind: Kind, from: Wage?, to: Wage?) -> Vote? {
+  printed = unrounded(try from)
+  hidden = if method.basis(kind) == :unrounded { method.rounding.undo(try from) } else { none }
+  Vote(printed, hidden else (printed, printed), try to, method.rounding)
+}
+
+fn first_year(grade: Grade) -> Size {
+  years = grade.steps.filter_map(step => step.wages.find_where(wage => wage is not none))
+  years.min() else panic("a grade has a wage")
+}
+
+fn step_samples(proposal: Proposal, method: Method) -> List<Sample> {
+  var samples = List<Sample>()
+  for number, grade in proposal.grades {
+    first = first_year(grade)
+    end = if method.raised == :every_step { first + 1 } else { proposal.years.size }
+    for step in 1..grade.steps.size {
+      for year in first..end {
+        (from, to) = (grade.steps[step - 1].wages[year], grade.steps[step].wages[year])
+        cast = vote(method, :step, from, to) else continue
+        samples.push(Sample { grade: number, at: grade.steps[step].name, vote: cast })
+      }
+    }
+  }
+
+  samples
+}
+
+fn raise_samples(proposal: Proposal, method: Method, year: Size) -> List<Sample> {
+  var samples = List<Sample>()
+  for number, grade in proposal.grades {
+    for step in grade.steps {
+      cast = vote(method, :raise, step.wages[year - 1], step.wages[year]) else continue
+      samples.push(Sample { grade: number, at: proposal.years[year], vote: cast })
+      if method.raised == :base_rates { break }
+    }
+  }
+
+  samples
+}
+
+// The first step that has a wage gets a base rate, and so does each step that no rule covers.
+fn base_for(grade: Grade, number: Size, index: RuleIndex) -> Base {
+  year = first_year(grade)
+  lowest = grade.steps.find_where(step => step.wages[year] is not none)
+  rates = List.filled_by(grade.steps.size, at => {
+    step = grade.steps[at]
+    if at == lowest or index.find(:step, step.name, number) is none {
+      step.wages[year]
+    } else {
+      none
+    }
+  })
+
+  Base { year, rates }
+}

@@ -1,0 +1,66 @@
+// Tries each way that the table may have been worked out, and keeps the one with the shortest file.
+import ./cells
+import ./draft
+import ./fits
+import ./increases { Direction, Rounding, Unit }
+import ./proposal { Proposal }
+import ./scale { Basis, Method, Raised, Scale }
+
+// `rivals` are the scales by other methods that are just as short.
+pub data Finding { best: Scale, rivals: List<Scale> }
+
+data Attempt { scale: Scale, length: Int, roughness: Int }
+
+pub fn infer(proposal: Proposal) -> Finding {
+  var attempts = methods(proposal).map(method => attempt(proposal, method))
+  attempts.sort_by(tried => (tried.length, tried.roughness))
+
+  best = attempts[0]
+  rivals = attempts[1..].filter(tried => tried.length == best.length).map(tried => tried.scale)
+  Finding { best: best.scale, rivals }
+}
+
+// The commonest methods come first, so that they win a tie.
+fn methods(proposal: Proposal) -> List<Method> {
+  var all = List<Method>()
+  for unit in units(proposal) {
+    for direction in Direction.all {
+      for raised in Raised.all {
+        for step_basis in Basis.all {
+          for raise_basis in Basis.all {
+            all.push(Method {
+              raised,
+              step_basis,
+              raise_basis,
+              rounding: Rounding { direction, unit },
+            })
+          }
+        }
+      }
+    }
+  }
+
+  all
+}
+
+// Rounding to the dollar is only worth trying if most wages are whole dollars.
+fn units(proposal: Proposal) -> List<Unit> {
+  wages = proposal.grades
+    .flat_map(grade => grade.steps)
+    .flat_map(step => step.wages.filter_map(wage => wage))
+  if wages.count(wage => wage % 100 == 0) * 2 > wages.size { [:cent, :dollar] } else { [:cent] }
+}
+
+// A scale's length is how many base rates, rules and exceptions it has.
+fn attempt(proposal: Proposal, method: Method) -> Attempt {
+  drafted = draft.scale_for(proposal, method)
+  length = drafted.bases.sum(base => base.rates.count(rate => rate is not none))
+    + drafted.rules.sum(rule => 1 + fits.penalty(rule.increase))
+    + cells.exceptions(cells.trace_all(drafted, proposal)).size
+
+  Attempt {
+    scale: drafted,
+    length,
+    roughness: drafted.rules.sum(rule => fits.roughness(rule.increase)),
+  }
+}

@@ -1,0 +1,113 @@
+// The tables here are expanded, and the files checked, by the real Python reader.
+import ./money { Wage }
+import ./old_reader { OldReader }
+import ./proposal { Grade, Step }
+import ./scale_file
+
+fn expand(text: Str) -> Proposal {
+  :ok(expanded) = OldReader.expand(text) else panic("the old reader refused:\n{text}")
+  expanded
+}
+
+fn file_for(proposed: Proposal) -> Text {
+  best = infer(proposed).best
+  text = scale_file.text(proposed, best, cells.exceptions(cells.trace_all(best, proposed)))
+  expect expand(text) == proposed
+  text
+}
+
+const contract = """
+  wage-scale 1
+  years 2027 2028 2029 2030 2031
+  round nearest 0.01
+  apply raises to every-step
+  build steps on rounded
+  build raises on rounded
+  steps 1 2 3 4 5 6
+  grade A base 2027 18.43
+  grade B base 2027 22.17
+  grade C base 2027 27.91
+  steps 1 2 3 4
+  grade "D 2" base 2027 35.06
+  step 3.5%
+  raise 2.75% at 2028
+  raise 0.85 at 2029
+  raise 3% at 2030
+  raise 2.2% at 2031
+
+  """
+
+fn expect_rediscovered(text: Str) { expect file_for(expand(text)) == text }
+
+test "a contract is found again from its table, whichever way it was rounded" {
+  expect_rediscovered(
+    contract
+      .replace("nearest", each("nearest", "down", "up"))
+      .replace("every-step", each("every-step", "base-rates"))
+      .replace("steps on rounded", each("steps on rounded", "steps on unrounded"))
+      .replace("raises on rounded", each("raises on rounded", "raises on unrounded"))
+  )
+}
+
+test "salaries can be rounded to the dollar" {
+  salaries = contract
+    .replace("18.43", "38412.00")
+    .replace("22.17", "46133.00")
+    .replace("27.91", "58007.00")
+    .replace("35.06", "72951.00")
+  expect_rediscovered(salaries.replace("0.01", "1.00").replace("0.85", "1750.00"))
+}
+
+test "rules for one grade and exceptions are found again" {
+  expect_rediscovered(
+    contract + each(
+      "raise 1.25 at 2031 for A\n",
+      "except B 3 2028 24.41\n",
+      "except B 3 2027 23.57\nexcept C 1 2030 40.00\n",
+      "except C 6 2028 36.00 onward\n",
+      "except A 6 2027 none\nexcept A 6 2028 none\n",
+    )
+  )
+}
+
+test "a grade can begin in a later year" {
+  expect_rediscovered(contract.replace("B base 2027", "B base 2029"))
+}
+
+test "steps that have no pattern are listed as base rates" {
+  text = file_for(
+    proposal.parse("grade,step,a,b\nA,1,20,22\nA,2,21.70,23.87\nA,3,22,24.20\nA,4,29,31.90")
+  )
+  expect text.ends_with("grade A base a 20.00 21.70 22.00 29.00\nraise 10% at b\n")
+}
+
+// Wages are drawn from the whole range, and from a few that make patterns by accident.
+type Drawn = blank | small(Small) | any_wage(Wage)
+type Small = Int where 0 <= it <= 6
+
+fn Drawn.wage(self) -> Wage? {
+  match self {
+    :blank => none
+    :small(count) => count * 50
+    :any_wage(wage) => wage
+  }
+}
+
+test "any table at all comes back to the cent" (
+  rows: List<(Small, Wage, [Drawn; 3])>,
+  name: Text,
+  at: Small,
+) {
+  var grades = Map<Text, List<Step>>()
+  for (grade, wage, drawn) in rows {
+    var wages = drawn.map(cell => cell.wage())
+    wages.insert(at % 4, wage)
+    edit steps = grades.get_or_insert("{name}{grade % 3}", [])
+    steps.push(Step { name: "{steps.size}{name}", wages })
+  }
+
+  _ = file_for(Proposal {
+    years: ["at", "for", "-", "none"],
+    grades: grades.map((grade, steps) => Grade { name: grade, steps }),
+  })
+}
