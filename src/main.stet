@@ -1,12 +1,14 @@
 // wagescale TABLE OUT
 //
-// Reads a table of proposed wages, and saves a scale file that expands to it.
+// Reads a table of proposed wages, saves a scale file that expands to it, and reports what it
+// found.
 import cli
 import io
 import system
 import ./cells
 import ./old_reader { OldReader }
 import ./proposal { Proposal }
+import ./report
 import ./scale_file
 import ./search
 
@@ -69,8 +71,13 @@ fn run(options: Options) {
   }
 
   finding = search.infer(proposed)
-  exceptions = cells.exceptions(cells.trace_all(finding.best, proposed))
-  save_checked(options.out.path(), scale_file.text(proposed, finding.best, exceptions), proposed)
+  grades = cells.trace_all(finding.best, proposed)
+  text = scale_file.text(proposed, finding.best, cells.exceptions(grades))
+  save_checked(options.out.path(), text, proposed)
+
+  io.write_stdout(report.text(proposed, finding, grades)) catch e {
+    fail Failure { cause: :file, message: "the file was saved, but the report is incomplete: {e}" }
+  }
 }
 
 fn main() -> u8 {

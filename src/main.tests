@@ -16,7 +16,9 @@ fn expect_refusal(arguments: Str, exit_code: u8, message: Str) {
 
 test "a table is saved as a scale file" with scenarios {
   with_table(wages, () => {
-    expect run_command("in out").exit_code == 0
+    ran = run_command("in out")
+    expect ran.exit_code == 0 and ran.stderr == ""
+    expect ran.stdout.starts_with("Saved 2 wages as 1 base rate, 1 rule and 0 exceptions.\n")
     expect read_file("out") is some(text) and text.starts_with("wage-scale 1\nyears 2027 2028\n")
   })
 }

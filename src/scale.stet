@@ -6,6 +6,10 @@ import ./proposal { Grade, Proposal }
 // `bases` has an entry for each grade. Where several rules cover a cell, the last one counts.
 pub data Scale { method: Method, bases: List<Base>, rules: List<Rule> }
 
+pub fn Scale.base_rate_count(self) -> Int {
+  @bases.sum(base => base.rates.count(rate => rate is not none))
+}
+
 // The order in which the table was worked out, and where it was rounded.
 pub data Method {
   raised: Raised = :every_step,

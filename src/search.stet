@@ -54,7 +54,7 @@ fn units(proposal: Proposal) -> List<Unit> {
 // A scale's length is how many base rates, rules and exceptions it has.
 fn attempt(proposal: Proposal, method: Method) -> Attempt {
   drafted = draft.scale_for(proposal, method)
-  length = drafted.bases.sum(base => base.rates.count(rate => rate is not none))
+  length = drafted.base_rate_count()
     + drafted.rules.sum(rule => 1 + fits.penalty(rule.increase))
     + cells.exceptions(cells.trace_all(drafted, proposal)).size
 

@@ -1,0 +1,104 @@
+// The report for the committee: how the table was worked out, and which cells break the pattern.
+import unicode
+import ./cells { Cell }
+import ./increases { Increase }
+import ./money { Wage }
+import ./proposal { Proposal }
+import ./readings { Reading }
+import ./scale { Basis, Method, Scale }
+import ./search { Finding }
+
+pub fn text(proposal: Proposal, finding: Finding, grades: [List<Cell>]) -> Text {
+  exceptions = cells.exceptions(grades)
+  sections: List<Text> = [
+    summary(finding.best, grades, exceptions),
+    method_section(finding),
+    rules_section(proposal, readings.of(finding.best, grades)),
+    exceptions_section(proposal, exceptions),
+  ]
+
+  sections.filter(section => not section.is_empty()).join("\n")
+}
+
+fn summary(scale: Scale, grades: [List<Cell>], exceptions: [Cell]) -> Text {
+  wages = grades.sum(grade => grade.count(cell => cell.slot.proposed is not none))
+  rates = scale.base_rate_count().with_noun("base rate", "base rates")
+  rules = scale.rules.size.with_noun("rule", "rules")
+  others = exceptions.size.with_noun("exception", "exceptions")
+  "Saved {wages.with_noun("wage", "wages")} as {rates}, {rules} and {others}.\n"
+}
+
+// Returns a phrase for each of the choices that make up a method.
+fn choices(method: Method) -> List<Text> {
+  direction = match method.rounding.direction {
+    :nearest => "to the nearest"
+    :down => "down to the"
+    :up => "up to the"
+  }
+
+  raised = match method.raised {
+    :every_step => "raises go to every step"
+    :base_rates => "raises go to base rates, and steps are rebuilt"
+  }
+
+  [
+    "wages round {direction} {method.rounding.unit.name}",
+    raised,
+    "steps build on {method.step_basis.name} wages",
+    "raises build on {method.raise_basis.name} wages",
+  ]
+}
+
+fn method_section(finding: Finding) -> Text {
+  var rows: List<List<Text>> = [["METHOD", "OR JUST AS WELL"]]
+  for index, choice in choices(finding.best.method) {
+    others = Set.of(finding.rivals.map(rival => choices(rival.method)[index])).keys()
+    rows.push([choice, others.filter(other => other != choice).join("; ")])
+  }
+
+  unicode.format_table(rows, [])
+}
+
+fn rules_section(proposal: Proposal, all: [Reading]) -> Text {
+  if all.is_empty() { return "" }
+  var rows: List<List<Text>> = [["RULE", "INCREASE", "CELLS THAT FIT", "GRADES"]]
+  for reading in all {
+    rule = reading.rule
+    grades = rule.grades.map(grade => proposal.grades[grade].name)
+    rows.push([
+      if rule.at is some(at) { "{rule.kind.name} {at}" } else { "each {rule.kind.name}" },
+      increase_text(rule.increase),
+      "{reading.followed} of {reading.covered}",
+      if grades.is_empty() { "all" } else { grades.join(", ") },
+    ])
+  }
+
+  unicode.format_table(rows, [:left, :right, :right])
+}
+
+fn increase_text(increase: Increase) -> Text {
+  match increase.form {
+    :flat => "{increase.text()} flat"
+    :percent => increase.text()
+  }
+}
+
+fn exceptions_section(proposal: Proposal, exceptions: [Cell]) -> Text {
+  if exceptions.is_empty() { return "No cell breaks the pattern.\n" }
+  var rows: List<List<Text>> = [["EXCEPTION", "STEP", "YEAR", "PROPOSED", "BY RULE", "DIFFERENCE"]]
+  for cell in exceptions {
+    var row = cell.slot.place.names(proposal)
+    row.append([wage_text(cell.slot.proposed), wage_text(cell.ruled), difference(cell) else ""])
+    if cell.exception == :onward { row.push("later wages build on this") }
+    rows.push(row)
+  }
+
+  unicode.format_table(rows, [:left, :left, :left, :right, :right, :right])
+}
+
+fn wage_text(wage: Wage?) -> Text { money.dollars(wage else return "none") }
+
+fn difference(cell: Cell) -> Text? {
+  cents = (try cell.slot.proposed) - (try cell.ruled)
+  "{if cents > 0 { "+" } else { "" }}{money.dollars(cents)}"
+}
