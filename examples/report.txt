@@ -15,6 +15,9 @@ raise 2029  0.85 flat        22 of 23  all
 raise 2030      3.25%        20 of 20  all
 raise 2030  0.90 flat          3 of 3  Trainee
 
+BOTH FIT   SAVED AS  COULD ALSO BE  GRADES
+each step  1.5%      0.25 flat      Trainee
+
 EXCEPTION  STEP  YEAR  PROPOSED  BY RULE  DIFFERENCE
 Clerk II   3     2028     24.41    24.14       +0.27
 Mechanic   5     2029     36.00    34.72       +1.28  later wages build on this

@@ -1,32 +1,106 @@
-// How well each of a scale's rules fits the cells that it covers.
+// How well each of a scale's rules fits the cells that it covers, and whether an increase of the
+// other form would fit them too.
 import ./cells { Cell }
 import ./fits { Pair }
-import ./scale { Rule, Scale }
+import ./increases { Amount, Form, Increase, Rounding }
+import ./proposal { Proposal }
+import ./scale { Method, Rule, Scale }
+import ./search { Finding }
+import ./votes { Vote }
 
 // `covered` counts the rule's cells, and `followed` those that aren't exceptions.
-pub data Reading { rule: Rule, covered: Size, followed: Size }
+pub data Reading { rule: Rule, covered: Size, followed: Size, twin: Twin? }
 
-data Evidence { pair: Pair, is_followed: Bool }
+// A percentage that fits as well as a flat increase, or the other way round.
+pub type Twin =
+  | same_cells(Increase)
+  | other_cells(Increase)           // It fits as many cells, but not the same ones.
+  | other_method(Increase, Method)  // It's in a rival scale, or fits there.
 
-pub fn of(scale: Scale, grades: [List<Cell>]) -> List<Reading> {
+// A rule's cells, each with the wage that it builds on.
+data Evidence { followed: List<Pair> = [], departed: List<Pair> = [] }
+
+pub fn of(proposal: Proposal, finding: Finding, grades: [List<Cell>]) -> List<Reading> {
+  var readings = within_scale(finding.best, grades)
+  for rival in finding.rivals {
+    others = Map.of(within_scale(rival, cells.trace_all(rival, proposal)), other => {
+      ((other.rule.kind, other.rule.at, other.rule.grades), other)
+    })
+
+    for edit reading in readings {
+      if reading.twin is not none { continue }
+      other = others.get((reading.rule.kind, reading.rule.at, reading.rule.grades)) else continue
+      increase = other.in_form(opposite(reading.rule.increase.form)) else continue
+      reading.twin = :other_method(increase, rival.method)
+    }
+  }
+
+  readings
+}
+
+table opposite(form: Form) -> Form {
+  :flat    => :percent
+  :percent => :flat
+}
+
+fn Reading.in_form(self, form: Form) -> Increase? {
+  if @rule.increase.form == form { return @rule.increase }
+  if @twin is some(:same_cells(increase)) { increase } else { none }
+}
+
+fn within_scale(scale: Scale, grades: [List<Cell>]) -> List<Reading> {
   evidence = evidence_by_rule(scale, grades)
   List.filled_by(scale.rules.size, index => {
-    followed = evidence[index].count(item => item.is_followed)
-    Reading { rule: scale.rules[index], covered: evidence[index].size, followed }
+    (rule, pairs) = (scale.rules[index], evidence[index])
+    Reading {
+      rule,
+      covered: pairs.followed.size + pairs.departed.size,
+      followed: pairs.followed.size,
+      twin: find_twin(rule.increase, pairs, scale.method.rounding),
+    }
   })
 }
 
-fn evidence_by_rule(scale: Scale, grades: [List<Cell>]) -> List<List<Evidence>> {
-  var evidence = List.filled(scale.rules.size, List<Evidence>())
+fn find_twin(increase: Increase, evidence: Evidence, rounding: Rounding) -> Twin? {
+  // If any increase of the other form gives every wage that the rule does, one is found.
+  claim every form: Form {
+    every amount: Amount {
+      if form != increase.form
+          and not evidence.followed.is_empty()
+          and evidence.followed.all(pair => fits.gives(Increase { form, amount }, pair, rounding)) {
+        result is some(:same_cells(_))
+      }
+    }
+  }
+
+  // And one that's said to give those wages does.
+  claim if result is some(:same_cells(twin)) {
+    twin.form != increase.form
+      and every pair in evidence.followed { fits.gives(twin, pair, rounding) }
+  }
+
+  if evidence.followed.is_empty() { return none }
+  form = opposite(increase.form)
+  if fits.fit_all(form, evidence.followed, rounding) is some(twin) { return :same_cells(twin) }
+
+  cast = (evidence.followed + evidence.departed).map(pair => {
+    Vote(pair.from, (pair.from, pair.from), pair.to, rounding)
+  })
+
+  tally = try votes.winner_of_form(form, cast)
+  if tally.support >= evidence.followed.size { :other_cells(tally.increase) } else { none }
+}
+
+fn evidence_by_rule(scale: Scale, grades: [List<Cell>]) -> List<Evidence> {
+  var evidence = List.filled(scale.rules.size, Evidence {})
   for grade in grades {
     for cell in grade {
       :built(link) = cell.slot.source else continue
       from = cells.starting_wage(scale, link, grade[link.parent].carried()) else continue
       to = cell.slot.proposed else continue
-      evidence[link.rule].push(Evidence {
-        pair: Pair { from, to },
-        is_followed: cell.exception is none,
-      })
+      edit pairs = evidence[link.rule]
+      edit side = if cell.exception is none { pairs.followed } else { pairs.departed }
+      side.push(Pair { from, to })
     }
   }
 

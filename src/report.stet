@@ -4,16 +4,18 @@ import ./cells { Cell }
 import ./increases { Increase }
 import ./money { Wage }
 import ./proposal { Proposal }
-import ./readings { Reading }
-import ./scale { Basis, Method, Scale }
+import ./readings { Reading, Twin }
+import ./scale { Method, Rule, Scale }
 import ./search { Finding }
 
 pub fn text(proposal: Proposal, finding: Finding, grades: [List<Cell>]) -> Text {
   exceptions = cells.exceptions(grades)
+  rules = readings.of(proposal, finding, grades)
   sections: List<Text> = [
     summary(finding.best, grades, exceptions),
     method_section(finding),
-    rules_section(proposal, readings.of(finding.best, grades)),
+    rules_section(proposal, rules),
+    twins_section(proposal, finding.best.method, rules),
     exceptions_section(proposal, exceptions),
   ]
 
@@ -38,7 +40,7 @@ fn choices(method: Method) -> List<Text> {
 
   raised = match method.raised {
     :every_step => "raises go to every step"
-    :base_rates => "raises go to base rates, and steps are rebuilt"
+    :base_rates => "raises go to base rates only"
   }
 
   [
@@ -63,17 +65,51 @@ fn rules_section(proposal: Proposal, all: [Reading]) -> Text {
   if all.is_empty() { return "" }
   var rows: List<List<Text>> = [["RULE", "INCREASE", "CELLS THAT FIT", "GRADES"]]
   for reading in all {
-    rule = reading.rule
-    grades = rule.grades.map(grade => proposal.grades[grade].name)
     rows.push([
-      if rule.at is some(at) { "{rule.kind.name} {at}" } else { "each {rule.kind.name}" },
-      increase_text(rule.increase),
+      rule_name(reading.rule),
+      increase_text(reading.rule.increase),
       "{reading.followed} of {reading.covered}",
-      if grades.is_empty() { "all" } else { grades.join(", ") },
+      grade_names(proposal, reading.rule),
     ])
   }
 
   unicode.format_table(rows, [:left, :right, :right])
+}
+
+fn twins_section(proposal: Proposal, method: Method, all: [Reading]) -> Text {
+  var rows: List<List<Text>> = [["BOTH FIT", "SAVED AS", "COULD ALSO BE", "GRADES"]]
+  for reading in all {
+    twin = reading.twin else continue
+    rule = reading.rule
+    rows.push([
+      rule_name(rule),
+      increase_text(rule.increase),
+      twin_text(twin, method),
+      grade_names(proposal, rule),
+    ])
+  }
+
+  if rows.size == 1 { "" } else { unicode.format_table(rows, []) }
+}
+
+fn twin_text(twin: Twin, method: Method) -> Text {
+  match twin {
+    :same_cells(increase) => increase_text(increase)
+    :other_cells(increase) => "{increase_text(increase)}, with other exceptions"
+    :other_method(increase, other) => {
+      changes = choices(other).filter(choice => not choices(method).has(choice))
+      "{increase_text(increase)}, if {changes.join(" and ")}"
+    }
+  }
+}
+
+fn rule_name(rule: Rule) -> Text {
+  if rule.at is some(at) { "{rule.kind.name} {at}" } else { "each {rule.kind.name}" }
+}
+
+fn grade_names(proposal: Proposal, rule: Rule) -> Text {
+  if rule.grades.is_empty() { return "all" }
+  rule.grades.map(grade => proposal.grades[grade].name).join(", ")
 }
 
 fn increase_text(increase: Increase) -> Text {

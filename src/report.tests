@@ -20,3 +20,55 @@ test "a table that doesn't show where it was rounded says so" {
   expect report.contains("  raises build on unrounded wages\n")
   expect report.ends_with("No cell breaks the pattern.\n")
 }
+
+// Returns the rows under BOTH FIT, with single spaces.
+fn both_fit(rows: Str) -> List<Text> {
+  report = report_for("grade,step,a,b\n{rows}")
+  (_, some(section)) = report.cut_text("BOTH FIT") else return []
+  section.cut_text("\n\n").0.lines()[1..].map(line => line.words().list().join(" "))
+}
+
+test "a raise that's both flat and a percentage is shown as both, whichever is saved" {
+  expect both_fit("A,1,20.00,20.60\nB,1,20.10,20.70") == ["raise b 3% 0.60 flat all"]
+  expect both_fit("A,1,21.00,21.50\nB,1,21.10,21.60") == ["raise b 0.50 flat 2.375% all"]
+}
+
+test "a raise that's only one of them is shown once" {
+  expect both_fit(each("A,1,20,20.60\nB,1,30,30.90", "A,1,20,20.60\nB,1,30,30.60")) == []
+}
+
+test "an exception doesn't hide that both fit" {
+  expect both_fit("A,1,20.00,20.60\nB,1,20.10,20.70\nC,1,30,45") == ["raise b 3% 0.60 flat all"]
+}
+
+test "both are shown if they fit as many cells, but different ones" {
+  expect both_fit("A,1,10,10.30\nB,1,20,20.60\nC,1,30,30.60")
+    == ["raise b 3% 0.60 flat, with other exceptions all"]
+}
+
+test "both are shown if one of them needs another method" {
+  expect both_fit("A,1,21,21.50\nA,2,26,26.50\nA,3,31,31.50")
+    == ["raise b 0.50 flat 2.4%, if raises go to base rates only all"]
+}
+
+type Starting = Int where 1500 <= it <= 1540
+type Flat = Int where 0 <= it <= 100
+
+// The model tries every rate in turn, and rounds half up.
+test "a flat raise has a twin exactly when some percentage gives the same wages" (
+  first: Starting,
+  second: Starting,
+  flat: Flat,
+) {
+  wages = [first, second]
+  has_percent = any rate in 0..70_000 {
+    wages.all(wage => (wage * rate + 500_000) / 1_000_000 == flat)
+  }
+
+  rows = wages.map(wage => "{money.dollars(wage)},{money.dollars(wage + flat)}")
+  shown = both_fit("A,1,{rows[0]}\nB,1,{rows[1]}")
+  expect shown.any(row => not row.contains(",")) == has_percent
+  if has_percent {
+    expect shown[0].contains("%") and shown[0].contains(" {money.dollars(flat)} flat")
+  }
+}
