@@ -130,3 +130,23 @@ pub fn roughness(increase: Increase) -> Size {
 pub fn penalty(increase: Increase) -> Size {
   if roughness(increase) > Grid.two_places.roughness { 1 } else { 0 }
 }
+
+// How many of the finest usual increments to look on either side. A cent of doubt in a wage of
+// 10.00 is 0.1%.
+const reach = 10
+
+// Returns the usual increases that are close to this one.
+pub fn neighbors(increase: Increase) -> List<Increase> {
+  var found = List<Increase>()
+  for grid in Grid.all {
+    if grid.form != increase.form or grid.roughness > Grid.two_places.roughness { continue }
+    count = if grid == :two_places { reach } else { 1 }
+    below = increase.amount.floor_div(grid.size)
+    for multiple in below - count..=below + count {
+      amount = Amount.of(multiple * grid.size) else continue
+      if amount != increase.amount { found.push_unique(Increase { ..increase, amount }) }
+    }
+  }
+
+  found
+}

@@ -55,6 +55,10 @@ pub fn Rounding.undo(self, wage: Wage) -> (Unrounded, Unrounded)? {
 
 pub type Form = percent | flat
 
+pub fn Form.opposite(self) -> Form {
+  if self == :flat { :percent } else { :flat }
+}
+
 // Cents if the increase is flat, and otherwise millionths of the wage, so that 2.5% is 25,000. The
 // range is enough to take one cent to the largest wage.
 pub type Amount = Int where -max_amount <= it <= max_amount

@@ -30,17 +30,12 @@ pub fn of(proposal: Proposal, finding: Finding, grades: [List<Cell>]) -> List<Re
     for edit reading in readings {
       if reading.twin is not none { continue }
       other = others.get((reading.rule.kind, reading.rule.at, reading.rule.grades)) else continue
-      increase = other.in_form(opposite(reading.rule.increase.form)) else continue
+      increase = other.in_form(reading.rule.increase.form.opposite()) else continue
       reading.twin = :other_method(increase, rival.method)
     }
   }
 
   readings
-}
-
-table opposite(form: Form) -> Form {
-  :flat    => :percent
-  :percent => :flat
 }
 
 fn Reading.in_form(self, form: Form) -> Increase? {
@@ -80,7 +75,7 @@ fn find_twin(increase: Increase, evidence: Evidence, rounding: Rounding) -> Twin
   }
 
   if evidence.followed.is_empty() { return none }
-  form = opposite(increase.form)
+  form = increase.form.opposite()
   if fits.fit_all(form, evidence.followed, rounding) is some(twin) { return :same_cells(twin) }
 
   cast = (evidence.followed + evidence.departed).map(pair => {

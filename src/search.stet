@@ -1,8 +1,10 @@
 // Tries each way that the table may have been worked out, and keeps the one with the shortest file.
+import cores
 import ./cells
 import ./draft
 import ./fits
 import ./increases { Direction, Rounding, Unit }
+import ./polish
 import ./proposal { Proposal }
 import ./scale { Basis, Method, Raised, Scale }
 
@@ -12,7 +14,7 @@ pub data Finding { best: Scale, rivals: List<Scale> }
 data Attempt { scale: Scale, length: Int, roughness: Int }
 
 pub fn infer(proposal: Proposal) -> Finding {
-  var attempts = methods(proposal).map(method => attempt(proposal, method))
+  var attempts = cores.map(methods(proposal), method => attempt(proposal, method))
   attempts.sort_by(tried => (tried.length, tried.roughness))
 
   best = attempts[0]
@@ -53,14 +55,14 @@ fn units(proposal: Proposal) -> List<Unit> {
 
 // A scale's length is how many base rates, rules and exceptions it has.
 fn attempt(proposal: Proposal, method: Method) -> Attempt {
-  drafted = draft.scale_for(proposal, method)
-  length = drafted.base_rate_count()
-    + drafted.rules.sum(rule => 1 + fits.penalty(rule.increase))
-    + cells.exceptions(cells.trace_all(drafted, proposal)).size
+  found = polish.polished(draft.scale_for(proposal, method), proposal)
+  length = found.base_rate_count()
+    + found.rules.sum(rule => 1 + fits.penalty(rule.increase))
+    + cells.exceptions(cells.trace_all(found, proposal)).size
 
   Attempt {
-    scale: drafted,
+    scale: found,
     length,
-    roughness: drafted.rules.sum(rule => fits.roughness(rule.increase)),
+    roughness: found.rules.sum(rule => fits.roughness(rule.increase)),
   }
 }

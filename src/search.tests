@@ -111,3 +111,10 @@ test "any table at all comes back to the cent" (
     grades: grades.map((grade, steps) => Grade { name: grade, steps }),
   })
 }
+
+test "a rate that printed wages leave in doubt is settled by what's carried" {
+  carried = contract.replace("on rounded", "on unrounded")
+  expect_rediscovered(
+    carried.replace("3.5%", each("1.37%", "4.13%")).replace("2.75%", each("3.62%", "1.38%"))
+  )
+}
