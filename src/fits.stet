@@ -150,3 +150,15 @@ pub fn neighbors(increase: Increase) -> List<Increase> {
 
   found
 }
+
+// Returns the rounded wages that this increase might have taken to `to`.
+pub fn origins(increase: Increase, to: Wage, rounding: Rounding) -> List<Wage> {
+  estimate = match increase.form {
+    :flat => to - increase.amount
+    :percent if increase.amount > -million => to * million / (million + increase.amount)
+    :percent => return []
+  }
+
+  unit = rounding.unit.cents
+  [-1, 0, 1].filter_map(offset => Wage.of((estimate / unit + offset) * unit))
+}

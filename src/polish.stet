@@ -5,6 +5,7 @@ import ./cells
 import ./draft
 import ./fits
 import ./increases { Form, Increase }
+import ./money { Wage }
 import ./proposal { Proposal }
 import ./scale { Scale, Slot }
 import ./votes { Vote }
@@ -21,6 +22,10 @@ pub fn polished(take scale: Scale, proposal: Proposal) -> Scale {
   // Each change makes the scale shorter or rounder, so this ends.
   loop {
     var has_changed = false
+    for grade in 0..bench.slots.size {
+      if bench.mend_base(grade) { has_changed = true }
+    }
+
     for trial in trials {
       for increase in trial.increases {
         if bench.try_increase(trial, increase) { has_changed = true }
@@ -93,4 +98,44 @@ fn Workbench.try_increase(edit self, trial: Trial, increase: Increase) -> Bool {
 
 fn rank(increase: Increase, misses: Int) -> (Int, Int) {
   (misses + fits.penalty(increase), fits.roughness(increase))
+}
+
+// If the mistake is in a grade's first cell, then the cells that build on it point to another base
+// rate. Keeps that rate, and returns true, if it leaves fewer exceptions.
+fn Workbench.mend_base(edit self, grade: Size) -> Bool {
+  if @misses[grade] == 0 { return false }
+  first =
+    @slots[grade].find_where(slot => slot.source is :base(_)) else panic("a grade has a base rate")
+  :base(was) = @slots[grade][first].source else panic("it was just found")
+
+  var best = was
+  for rate in @implied_rates(grade, first) {
+    @set_base(grade, first, rate)
+    misses = @count_misses(grade)
+    if misses < @misses[grade] {
+      best = rate
+      @misses[grade] = misses
+    }
+  }
+
+  @set_base(grade, first, best)
+  best != was
+}
+
+fn Workbench.implied_rates(self, grade: Size, parent: Size) -> List<Wage> {
+  var rates = List<Wage>()
+  for slot in @slots[grade] {
+    :built(link) = slot.source else continue
+    if link.parent != parent { continue }
+    increase = @scale.rules[link.rule].increase
+    rates.append(fits.origins(increase, slot.proposed else continue, @scale.method.rounding))
+  }
+
+  rates
+}
+
+fn Workbench.set_base(edit self, grade: Size, at: Size, rate: Wage) {
+  edit slot = @slots[grade][at]
+  slot.source = :base(rate)
+  @scale.bases[grade].rates[slot.place.step] = rate
 }

@@ -118,3 +118,7 @@ test "a rate that printed wages leave in doubt is settled by what's carried" {
     carried.replace("3.5%", each("1.37%", "4.13%")).replace("2.75%", each("3.62%", "1.38%"))
   )
 }
+
+test "a mistake in a grade's first cell is that cell's exception" {
+  expect_rediscovered(contract + "except B 1 2027 {each("22.71", "22.16", "2217.00")}\n")
+}
