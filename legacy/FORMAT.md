@@ -25,7 +25,7 @@ lines after `years` may be left out, and then they are as shown.
 | `apply raises to every-step\|base-rates` | Either every step gets the year's raise, or only the steps that have a base rate do, and the others are built again from them. |
 | `build steps\|raises on rounded\|unrounded` | Whether that kind of increase starts from the wage as it's printed, or from before it was rounded. Unrounded wages are cut to a millionth of a cent. |
 | `steps STEP...` | The steps of the grades that follow, in order. |
-| `grade GRADE [base YEAR RATE...]` | A grade, with its first year's rates, from the first step up. A step whose rate is `-` or left out is built on the step before it. |
+| `grade GRADE [base YEAR RATE...]` | A grade, with its first year's rates, from the first step up. A step whose rate is `-` or left out is built on the step before it. A rate may have up to eight decimal places. |
 | `step INCREASE [at STEP] [for GRADE...]` | How much a step pays over the one before it. |
 | `raise INCREASE [at YEAR] [for GRADE...]` | How much a year pays over the one before it. |
 | `except GRADE STEP YEAR WAGE\|none [onward]` | A cell's wage, whatever the rules give. The cells after it build on what the rules gave, or with `onward`, on this wage. |

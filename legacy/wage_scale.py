@@ -70,7 +70,7 @@ class Scale:
                 if index < start:
                     exact = None
                 elif index == start and step in bases:
-                    exact = unrounded(bases[step])
+                    exact = bases[step]
                 elif index > start and (self.raises_every_step or step in bases):
                     exact = self.increase("raise", year, grade, carried[-1])
                 else:
@@ -98,6 +98,13 @@ def parse_wage(word):
     if not 0 <= cents <= MAX_CENTS:
         raise ScaleError(f"the wage {word} is out of range")
     return cents
+
+
+def parse_base_rate(word):
+    exact = parse_number(word, 8)
+    if not 0 <= exact <= MAX_CENTS * MILLION:
+        raise ScaleError(f"the base rate {word} is out of range")
+    return exact
 
 
 def add_rule(scale, line_number, kind, amount, scope):
@@ -131,7 +138,7 @@ def add_line(scale, line_number, words):
         case ["grade", grade, "base", year, *rates] if (
             grade not in scale.grades and year in scale.years and len(rates) <= len(scale.steps)
         ):
-            bases = {step: parse_wage(rate) for step, rate in zip(scale.steps, rates) if rate != "-"}
+            bases = {step: parse_base_rate(rate) for step, rate in zip(scale.steps, rates) if rate != "-"}
             scale.grades[grade] = (scale.steps, year, bases)
         case ["step" | "raise" as kind, amount, *scope]:
             add_rule(scale, line_number, kind, amount, scope)

@@ -32,7 +32,7 @@ fn build(scale: Scale, link: Link, carried: Unrounded?) -> Unrounded? {
 fn evaluate(scale: Scale, source: Source, earlier: [Cell]) -> Unrounded? {
   match source {
     :nothing => none
-    :base(rate) => unrounded(rate)
+    :base(rate) => rate
     :built(link) => build(scale, link, earlier[link.parent].carried())
   }
 }

@@ -7,7 +7,7 @@ fn exceptions_for(rows: Str, method: Method = Method {}) -> List<Text> {
     Rule { kind: :step, increase: Increase { form: :flat, amount: 100 } },
     Rule { kind: :raise, increase: Increase { form: :percent, amount: 100_000 } },
   ]
-  rates = Scale { method, bases: [Base { year: 0, rates: [1000, none] }], rules }
+  rates = Scale { method, bases: [Base { year: 0, rates: [unrounded(1000), none] }], rules }
   exceptions(trace_all(rates, proposal.parse("grade,step,a,b,c\n{rows}"))).map(cell => {
     place = cell.slot.place
     kind = cell.exception else panic("it's listed")

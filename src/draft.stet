@@ -67,7 +67,7 @@ fn base_for(grade: Grade, number: Size, index: RuleIndex) -> Base {
   rates = List.filled_by(grade.steps.size, at => {
     step = grade.steps[at]
     if at == lowest or index.find(:step, step.name, number) is none {
-      step.wages[year]
+      step.wages[year].map(wage => unrounded(wage))
     } else {
       none
     }

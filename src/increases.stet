@@ -42,6 +42,10 @@ pub fn Rounding.round(self, exact: Unrounded) -> Wage? {
   Wage.of((exact + @offset()) / unrounded(@unit.cents) * @unit.cents)
 }
 
+pub fn Rounding.hides_part_of(self, exact: Unrounded) -> Bool {
+  exact % unrounded(@unit.cents) != 0
+}
+
 // Returns the least and the most that round to this wage, or none if nothing does.
 pub fn Rounding.undo(self, wage: Wage) -> (Unrounded, Unrounded)? {
   claim every exact: Unrounded {

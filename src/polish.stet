@@ -4,7 +4,8 @@
 import ./cells
 import ./draft
 import ./fits
-import ./increases { Form, Increase }
+import ./fractions
+import ./increases { Increase, Unrounded, unrounded }
 import ./money { Wage }
 import ./proposal { Proposal }
 import ./scale { Scale, Slot }
@@ -19,21 +20,27 @@ pub fn polished(take scale: Scale, proposal: Proposal) -> Scale {
   bench.misses = List.filled_by(bench.slots.size, grade => bench.count_misses(grade))
   trials = bench.trials()
 
-  // Each change makes the scale shorter or rounder, so this ends.
-  loop {
-    var has_changed = false
-    for grade in 0..bench.slots.size {
-      if bench.mend_base(grade) { has_changed = true }
-    }
+  // Fractions come last, since they could make up for a wrong rule, which would then stay wrong.
+  // Each change makes the scale shorter or rounder, so the loops end.
+  while bench.improve(trials, with_fractions: false) {}
+  while bench.improve(trials, with_fractions: true) {}
+  bench.scale
+}
 
-    for trial in trials {
-      for increase in trial.increases {
-        if bench.try_increase(trial, increase) { has_changed = true }
-      }
-    }
-
-    if not has_changed { return bench.scale }
+// Tries each change once, and returns whether it kept any.
+fn Workbench.improve(edit self, trials: [Trial], with_fractions: Bool) -> Bool {
+  var has_changed = false
+  for grade in 0..@slots.size {
+    if @mend_base(grade, with_fractions) { has_changed = true }
   }
+
+  for trial in trials {
+    for increase in trial.increases {
+      if @try_increase(trial, increase) { has_changed = true }
+    }
+  }
+
+  has_changed
 }
 
 fn Workbench.count_misses(self, grade: Size) -> Int {
@@ -100,19 +107,28 @@ fn rank(increase: Increase, misses: Int) -> (Int, Int) {
   (misses + fits.penalty(increase), fits.roughness(increase))
 }
 
-// If the mistake is in a grade's first cell, then the cells that build on it point to another base
-// rate. Keeps that rate, and returns true, if it leaves fewer exceptions.
-fn Workbench.mend_base(edit self, grade: Size) -> Bool {
+// If a grade's first cell is mistaken, or hides a fraction, then the cells that build on it point
+// to another base rate. Keeps that rate, and returns true, if it makes the scale shorter.
+fn Workbench.mend_base(edit self, grade: Size, with_fractions: Bool) -> Bool {
   if @misses[grade] == 0 { return false }
   first =
     @slots[grade].find_where(slot => slot.source is :base(_)) else panic("a grade has a base rate")
   :base(was) = @slots[grade][first].source else panic("it was just found")
 
-  var best = was
-  for rate in @implied_rates(grade, first) {
+  var rates: List<Unrounded> = @implied_rates(grade, first).map(wage => unrounded(wage)), best = was
+  if with_fractions {
+    // Before fractions were allowed, one may have been mistaken for a wrong first cell.
+    printed = @slots[grade][first].proposed else panic("a base rate is given to a cell with a wage")
+    for near in Set.of([unrounded(printed), was]) {
+      rates.push(fractions.estimate(@scale, @slots[grade], first, near) else continue)
+    }
+  }
+
+  for rate in rates {
+    if rate == best { continue }
     @set_base(grade, first, rate)
     misses = @count_misses(grade)
-    if misses < @misses[grade] {
+    if misses + @penalty(rate) < @misses[grade] + @penalty(best) {
       best = rate
       @misses[grade] = misses
     }
@@ -120,6 +136,12 @@ fn Workbench.mend_base(edit self, grade: Size) -> Bool {
 
   @set_base(grade, first, best)
   best != was
+}
+
+// A fraction that explains only one cell may be hiding a mistake, so it counts as an exception
+// does.
+fn Workbench.penalty(self, rate: Unrounded) -> Int {
+  if @scale.method.rounding.hides_part_of(rate) { 1 } else { 0 }
 }
 
 fn Workbench.implied_rates(self, grade: Size, parent: Size) -> List<Wage> {
@@ -134,7 +156,7 @@ fn Workbench.implied_rates(self, grade: Size, parent: Size) -> List<Wage> {
   rates
 }
 
-fn Workbench.set_base(edit self, grade: Size, at: Size, rate: Wage) {
+fn Workbench.set_base(edit self, grade: Size, at: Size, rate: Unrounded) {
   edit slot = @slots[grade][at]
   slot.source = :base(rate)
   @scale.bases[grade].rates[slot.place.step] = rate

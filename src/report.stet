@@ -27,7 +27,11 @@ fn summary(scale: Scale, grades: [List<Cell>], exceptions: [Cell]) -> Text {
   rates = scale.base_rate_count().with_noun("base rate", "base rates")
   rules = scale.rules.size.with_noun("rule", "rules")
   others = exceptions.size.with_noun("exception", "exceptions")
-  "Saved {wages.with_noun("wage", "wages")} as {rates}, {rules} and {others}.\n"
+  saved = "Saved {wages.with_noun("wage", "wages")} as {rates}, {rules} and {others}.\n"
+  if scale.fraction_count() == 0 { return saved }
+
+  finer = scale.fraction_count().with_noun("base rate has", "base rates have")
+  "{saved}{finer} a fraction of a {scale.method.rounding.unit.name} that the table doesn't print.\n"
 }
 
 // Returns a phrase for each of the choices that make up a method.

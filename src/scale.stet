@@ -1,5 +1,5 @@
 // A scale's base rates and rules, and which of them each cell of the table comes from.
-import ./increases { Increase, Rounding }
+import ./increases { Increase, Rounding, Unrounded }
 import ./money { Wage }
 import ./proposal { Grade, Proposal }
 
@@ -8,6 +8,13 @@ pub data Scale { method: Method, bases: List<Base>, rules: List<Rule> }
 
 pub fn Scale.base_rate_count(self) -> Int {
   @bases.sum(base => base.rates.count(rate => rate is not none))
+}
+
+// Counts the base rates that are finer than the table prints them.
+pub fn Scale.fraction_count(self) -> Int {
+  @bases.sum(
+    base => base.rates.count(rate => rate is some(exact) and @method.rounding.hides_part_of(exact))
+  )
 }
 
 // The order in which the table was worked out, and where it was rounded.
@@ -34,7 +41,7 @@ pub fn Method.basis(self, kind: Kind) -> Basis {
 }
 
 // A grade's first year, with an entry for each step. A step without a rate is built on the last.
-pub data Base { year: Size, rates: List<Wage?> }
+pub data Base { year: Size, rates: List<Unrounded?> }
 
 // `at` names a step or a year. If it's none, or `grades` is empty, the rule covers them all.
 pub data Rule { kind: Kind, increase: Increase, at: Text? = none, grades: List<Size> = [] }
@@ -48,7 +55,7 @@ pub fn Place.names(self, proposal: Proposal) -> List<Text> {
 }
 
 pub data Slot { place: Place, proposed: Wage?, source: Source }
-pub type Source = nothing | base(Wage) | built(Link)
+pub type Source = nothing | base(Unrounded) | built(Link)
 
 // A position among the grade's slots, and one among the scale's rules.
 pub data Link { parent: Size, rule: Size }

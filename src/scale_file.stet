@@ -1,6 +1,7 @@
 // Writes a scale in the comparison tool's format, which legacy/FORMAT.md describes.
 import json
 import ./cells { Cell }
+import ./increases { Unrounded, million }
 import ./money
 import ./proposal { Proposal }
 import ./scale { Base, Method, Rule, Scale }
@@ -34,8 +35,15 @@ fn method_lines(method: Method) -> List<Text> {
 
 fn base_words(proposal: Proposal, base: Base) -> Text {
   last = base.rates.find_last_where(rate => rate is not none) else panic("a grade has a base rate")
-  rates = base.rates[..last + 1].map(rate => rate.map(cents => money.dollars(cents)) else "-")
+  rates = base.rates[..last + 1].map(rate => rate.map(exact => rate_text(exact)) else "-")
   "base {word(proposal.years[base.year])} {rates.join(" ")}"
+}
+
+type FineDollars = Decimal(8)
+
+fn rate_text(rate: Unrounded) -> Text {
+  if rate % million == 0 { return money.dollars(rate / million) }
+  FineDollars.units(rate).text().without_trailing_zeros()
 }
 
 fn rule_line(proposal: Proposal, rule: Rule) -> Text {

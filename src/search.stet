@@ -53,10 +53,12 @@ fn units(proposal: Proposal) -> List<Unit> {
   if wages.count(wage => wage % 100 == 0) * 2 > wages.size { [:cent, :dollar] } else { [:cent] }
 }
 
-// A scale's length is how many base rates, rules and exceptions it has.
+// A scale's length is how many base rates, rules and exceptions it has, with the finer
+// numbers counted twice.
 fn attempt(proposal: Proposal, method: Method) -> Attempt {
   found = polish.polished(draft.scale_for(proposal, method), proposal)
   length = found.base_rate_count()
+    + found.fraction_count()
     + found.rules.sum(rule => 1 + fits.penalty(rule.increase))
     + cells.exceptions(cells.trace_all(found, proposal)).size
 

@@ -122,3 +122,10 @@ test "a rate that printed wages leave in doubt is settled by what's carried" {
 test "a mistake in a grade's first cell is that cell's exception" {
   expect_rediscovered(contract + "except B 1 2027 {each("22.71", "22.16", "2217.00")}\n")
 }
+
+test "a base rate's hidden fraction of a cent isn't mistaken for exceptions" {
+  carried = contract.replace("on rounded", "on unrounded").replace("22.17", "22.1738")
+  text = file_for(expand(carried + "except B 3 2029 30.00\n"))
+  expect text.contains("grade A base 2027 18.43\ngrade B base 2027 22.173")
+  expect text.ends_with("raise 2.2% at 2031\nexcept B 3 2029 30.00\n") and text.count("except") == 1
+}

@@ -41,10 +41,14 @@ pub fn winner(votes: [Vote]) -> Tally? {
   Form.all.filter_map(form => winner_of_form(form, votes)).min_by(tally => tally.rank())
 }
 
+pub fn winner_of_form(form: Form, votes: [Vote]) -> Tally? {
+  most_covered(form, votes.map(vote => vote.span(form)))
+}
+
 // Sweeps upward through the amounts, a stretch at a time, counting the spans that cover each
 // stretch.
-pub fn winner_of_form(form: Form, votes: [Vote]) -> Tally? {
-  spans = votes.map(vote => vote.span(form)).filter(span => not span.is_empty())
+pub fn most_covered(form: Form, all: [Span]) -> Tally? {
+  spans = all.filter(span => not span.is_empty())
   var starts: List<Int> = spans.map(span => span.low)
   var ends: List<Int> = spans.map(span => span.high + 1)
   starts.sort_by_int(start => start)

@@ -22,6 +22,9 @@ class Reader(unittest.TestCase):
         self.assertEqual(rows("raise 4.5%")[0], [1010, 1055, 1102])
         self.assertEqual(rows("raise 4.5%", "build raises on unrounded")[0], [1010, 1055, 1103])
 
+    def test_a_base_rate_can_have_a_fraction_of_a_cent(self):
+        self.assertEqual(rows("raise 100%", "build raises on unrounded", base="10.104")[0], [1010, 2021, 4042])
+
     def test_directions_and_units(self):
         self.assertEqual(rows("raise 5%", "round down 0.01")[0], [1010, 1060, 1113])
         self.assertEqual(rows("raise 1%", "round up 1.00", base="150")[0], [15000, 15200, 15400])

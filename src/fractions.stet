@@ -1,0 +1,44 @@
+// A spreadsheet's base rate is often the unrounded result of an earlier contract. The table doesn't
+// print its fraction of a cent, but the wages that are built on it give the fraction away.
+import ./fits { Span }
+import ./increases { Unrounded }
+import ./scale { Scale, Slot }
+import ./votes
+
+// The fraction is found to one part in this many of the rounding unit.
+const parts = 10_000
+
+// Returns the unrounded rate that suits the most cells, for the base rate that's in slot `first`.
+pub fn estimate(scale: Scale, slots: [Slot], first: Size, rate: Unrounded) -> Unrounded? {
+  rounding = scale.method.rounding
+  (least, most) = try rounding.undo(try rounding.round(rate))
+
+  // Until it's rounded, each wage is a straight line in the base rate, so the two ends are enough.
+  var ends: List<(Unrounded, Unrounded)?> = List.filled(slots.size, none), spans = List<Span>()
+  for at, slot in slots {
+    ends[at] = if at == first { (least, most) } else { carry(scale, slot, ends) }
+    (low, high) = ends[at] else continue
+    (least_to, most_to) = rounding.undo(slot.proposed else continue) else continue
+    if low == high or most_to < low or least_to > high { continue }
+
+    spans.push(Span {
+      low: share(max(least_to, low) - low, high - low, :up),
+      high: share(min(most_to, high) - low, high - low, :down),
+    })
+  }
+
+  fraction = (try votes.most_covered(:flat, spans)).increase.amount
+  min(least + fraction * (increases.unrounded(rounding.unit.cents) / parts), most)
+}
+
+fn carry(scale: Scale, slot: Slot, ends: [(Unrounded, Unrounded)?]) -> (Unrounded, Unrounded)? {
+  :built(link) = slot.source else return none
+  rule = scale.rules[link.rule]
+  if scale.method.basis(rule.kind) == :rounded { return none }
+  (low, high) = try ends[link.parent]
+  (try rule.increase.apply(low), try rule.increase.apply(high))
+}
+
+fn share(part: Int, whole: Int, rounding: Round) -> Int {
+  part.mul_div(parts, whole, rounding) else panic("the part is no more than the whole")
+}
