@@ -37,6 +37,11 @@ claim before io.save(_, bytes, _) {
   }
 }
 
+// And it isn't written over that table.
+claim before io.save(out, _, _) {
+  any read_table(input) returned _ { io.is_same_file(input, out) returned false }
+}
+
 claim never uses files except [files.read, io.save]
 
 fn read_table(path: Path) -> Proposal {

@@ -11,8 +11,20 @@ fn expand(text: Str) -> Proposal {
 
 fn file_for(proposed: Proposal) -> Text {
   best = infer(proposed).best
-  text = scale_file.text(proposed, best, cells.exceptions(cells.trace_all(best, proposed)))
+  listed = cells.exceptions(cells.trace_all(best, proposed))
+  text = scale_file.text(proposed, best, listed)
   expect expand(text) == proposed
+
+  // Without its line, an exception gets the wage that the report says its rule gives.
+  for index, cell in listed.first_items(5) {
+    var others = copy listed
+    _ = others.remove(index)
+    place = cell.slot.place
+    wages =
+      expand(scale_file.text(proposed, best, others)).grades[place.grade].steps[place.step].wages
+    expect wages[place.year] == cell.ruled and cell.ruled != cell.slot.proposed
+  }
+
   text
 }
 

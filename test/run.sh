@@ -12,3 +12,8 @@ code=0
 test "$code" = 2
 grep -q 'no such file or folder' err
 test ! -e missing.scale
+
+# The example in README.md.
+"$PROGRAM" "$project/examples/wages.csv" example.scale > report
+diff "$project/examples/report.txt" report
+diff "$project/examples/wages.scale" example.scale

@@ -1,0 +1,75 @@
+#!/usr/bin/env python3
+"""Runs the built program on 60,000 wages, worked out in exact fractions as a spreadsheet might."""
+import math
+import os
+import pathlib
+import random
+import subprocess
+import sys
+from fractions import Fraction
+
+OLD_TOOL = pathlib.Path(__file__).resolve().parent.parent / "legacy" / "wage_scale.py"
+GRADES, STEPS = 200, 30
+RAISES = ["2.5%", "3.17%", "0.85", "0%", "1.75%", "4%", "1.20", "2.125%", "2%"]
+YEARS = range(2027, 2028 + len(RAISES))
+
+
+def increased(cents, increase):
+    if increase.endswith("%"):
+        return cents * (1 + Fraction(increase[:-1]) / 100)
+    return cents + Fraction(increase) * 100
+
+
+def dollars(cents):
+    return f"{cents // 100}.{cents % 100:02}"
+
+
+def run(*command):
+    return subprocess.run(command, check=True, stdout=subprocess.PIPE, text=True).stdout
+
+
+def check(grade_gap, errors):
+    """Plants mistakes in a table, checks that all are found, and returns any other exceptions."""
+    wages = {}
+    for grade in range(GRADES):
+        first_year = 1500 + Fraction(grade_gap) * grade
+        for step in range(STEPS):
+            exact = first_year
+            for year, increase in zip(YEARS, ["0", *RAISES]):
+                exact = increased(exact, increase)
+                wages[grade, step, year] = math.floor(exact + Fraction(1, 2))
+            first_year = increased(first_year, "1.8%")
+
+    rng = random.Random(1)
+    mistakes = sorted({(0, 0, 2027), *rng.sample(sorted(wages), 100)})
+    for cell in mistakes:
+        wages[cell] += rng.choice(errors)
+
+    table = "grade,step," + ",".join(map(str, YEARS)) + "\n"
+    for grade in range(GRADES):
+        for step in range(STEPS):
+            table += f"G{grade},{step}," + ",".join(dollars(wages[grade, step, year]) for year in YEARS) + "\n"
+    pathlib.Path("wages.csv").write_text(table)
+
+    report = run(os.environ["PROGRAM"], "wages.csv", "wages.scale")
+    assert run(sys.executable, "-B", OLD_TOOL, "expand", "wages.scale") == table
+
+    lines = pathlib.Path("wages.scale").read_text().splitlines()
+    rules = [line for line in lines if line.startswith(("step ", "raise "))]
+    assert rules == ["step 1.8%", *(f"raise {by} at {year}" for by, year in zip(RAISES, YEARS[1:]))], rules
+
+    exceptions = [line for line in lines if line.startswith("except ")]
+    highlighted = [row.split()[:4] for row in report.split("EXCEPTION")[1].splitlines()[1:]]
+    assert highlighted == [line.split()[1:] for line in exceptions]
+
+    planted = {f"except G{g} {s} {y} {dollars(wages[g, s, y])}" for g, s, y in mistakes}
+    assert planted <= set(exceptions), planted - set(exceptions)
+    return [line for line in exceptions if line not in planted]
+
+
+assert check("13", [-1, 1, 27, -100]) == []
+
+# Here the base rates hide fractions of a cent. A wage that's one cent off may then be just what
+# another fraction gives, so the smallest mistakes are two. G154's fraction shows in only one cell,
+# which isn't enough to believe in it.
+assert check("13.37", [-2, 2, 27, -100]) == ["except G154 3 2032 41.26"]
