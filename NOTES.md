@@ -3,6 +3,9 @@
 ## Open questions
 - The spec gives no layout for the table or for the comparison tool's file. Both were made up here.
   If real ones exist, they have to be compared with these before anyone relies on the command.
+- The spec doesn't say what it takes for a raise to "fit". Here it has to give the wages that the raise
+  itself sets, from the wages before them. Where unrounded wages are carried on, a later cell might
+  still tell the two forms apart, and the report shows both anyway.
 
 ## What must always hold
 1. Expanding the file gives every proposed wage to the cent, and no wage that wasn't proposed.
@@ -11,3 +14,18 @@
 4. When a flat raise and a percentage both fit, the report shows both.
 5. A wage that can't be read to the cent is refused, and never rounded or skipped.
 6. The proposed table is never overwritten.
+
+## Other rules
+- Of the scales that are found, the shortest is saved, then the one with the roundest numbers, and
+  then the one with the commonest method. Between equally round increases, the percentage is saved.
+- A new rule has to fit at least half of the cells that it covers. A year's raise for all grades can
+  rest on one cell. Any other rule has to explain two more cells, or three for a group of grades that
+  couldn't have it alone.
+- A percentage with more than two decimal places (other than eighths), or a base rate with a hidden
+  fraction, has to explain one more cell than a plain number would, since it may be hiding a mistake.
+- Only a grade's first base rate can have a hidden fraction.
+- Where raises go to base rates only, one grade's own raise appears as an onward exception.
+- A step that no rule covers gets its own base rate, and isn't an exception.
+- A blank cell is an exception if the rules would give it a wage. A row with no wages is left out.
+- Names are trimmed, and otherwise compared exactly. A grade's rows needn't be together.
+- Rounding to the dollar is only tried if most wages are whole dollars.
