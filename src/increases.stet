@@ -29,6 +29,7 @@ fn Rounding.offset(self) -> Int {
 
 // Returns none if the wage would be too large.
 pub fn Rounding.round(self, exact: Unrounded) -> Wage? {
+  claim if exact <= (max_wage - 99) * million { result is not none }
   claim if result is some(wage) {
     spec error = wage * million - exact
     spec unit = @unit.cents * million
