@@ -11,17 +11,19 @@ type Dollars = Decimal(2)
 pub fn parse_wage(text: Str) -> Wage? {
   (whole, fraction) = text.trim_prefix("$").cut('.')
   places = fraction else "00"
-  if not has_proper_commas(whole) or not (1 <= places.size <= 2) { return none }
+  if not (1 <= places.size <= 2) { return none }
 
-  dollars = try Wage.of(try whole.replace(",", "").parse_digits(10))
+  dollars = try Wage.of(try parse_dollars(whole))
   cents = try Wage.of(try places.pad_end(2, '0').parse_digits(10))
   Wage.of(dollars * 100 + cents)
 }
 
-// Commas may only separate thousands, so that 20,50 isn't taken for 2,050.
-fn has_proper_commas(whole: Str) -> Bool {
-  (first, some(rest)) = whole.cut(',') else return true
-  1 <= first.size <= 3 and rest.split(',').all(group => group.size == 3)
+// A number with commas has to be just as it would be printed, so that 20,50 isn't taken for 2,050,
+// or 0,500 for 500.
+fn parse_dollars(whole: Str) -> Int? {
+  if not whole.has(',') { return whole.parse_digits(10) }
+  dollars = try whole.bytes.filter(byte => byte != ',').parse_digits(10)
+  if dollars.with_commas() == whole { dollars } else { none }
 }
 
 pub fn dollars(cents: Int) -> Text { Dollars.units(cents).text() }
