@@ -51,8 +51,12 @@ fn next_row(edit reader: csv.Reader) -> List<Text>? {
   }
 }
 
+fn is_header(row: [Text]) -> Bool {
+  row.size >= 3 and row[0].equals_no_case_ascii("grade") and row[1].equals_no_case_ascii("step")
+}
+
 fn parse_years(header: [Text], line: Size) -> List<Text> {
-  if header.size < 3 or header[0].lower_ascii() != "grade" or header[1].lower_ascii() != "step" {
+  if not is_header(header) {
     fail BadTable { line, problem: "expected the columns grade and step, and then one per year" }
   }
 
@@ -72,6 +76,9 @@ fn parse_row(row: [Text], years: [Text], line: Size) -> (Text, Step) {
   if row[0].is_empty() or row[1].is_empty() {
     fail BadTable { line, problem: "each row needs a grade and a step" }
   }
+
+  // Its years would pass for wages.
+  if is_header(row) { fail BadTable { line, problem: "the header is repeated" } }
 
   (row[0], Step { name: row[1], wages: row[2..].map(cell => parse_cell(cell, line)) })
 }

@@ -37,3 +37,8 @@ expect refusal("grade,step,2027\nA,1,\"20\n") == "2: a quote isn't closed"
 
 expect refusal("grade,step,2027\nA,1,20.125\n")
   == `2: "20.125" isn't a wage to the cent, from 0 to 9999999999.99`
+
+test "a second header isn't read as wages of 2,027.00 and so on" {
+  again = each("grade,step,2027", "Grade,STEP,2028")
+  expect refusal("grade,step,2027\nA,1,20\n{again}\nB,1,30\n") == "3: the header is repeated"
+}
