@@ -42,3 +42,8 @@ test "a second header isn't read as wages of 2,027.00 and so on" {
   again = each("grade,step,2027", "Grade,STEP,2028")
   expect refusal("grade,step,2027\nA,1,20\n{again}\nB,1,30\n") == "3: the header is repeated"
 }
+
+test "a refusal's line counts blank lines, spacers and the line breaks in a cell" {
+  text = "\n,,\ngrade,step,2027\n\"A\nnights\",1,20\n\n,\nB,1,\"0,500\"\nC,1,x\n"
+  expect refusal(text) == `8: "0,500" isn't a wage to the cent, from 0 to 9999999999.99`
+}
