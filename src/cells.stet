@@ -2,7 +2,7 @@
 import ./increases { Unrounded, unrounded }
 import ./money { Wage }
 import ./proposal { Proposal }
-import ./scale { Link, Scale, Slot, Source }
+import ./scale { Link, Place, Scale, Slot, Source }
 
 // Later cells build on an onward exception's wage, and on the rules' wage after any other.
 pub type Exception = once | onward
@@ -92,8 +92,36 @@ fn choose_exception(
   if lead > 0 { :onward } else { :once }
 }
 
+// Whether these are the table's cells, each once, with its own place and proposed wage.
+pub spec fn is_whole_table(grades: [List<Cell>], proposal: Proposal) -> Bool {
+  width = proposal.years.size
+  grades.size == proposal.grades.size and every grade, cells in grades {
+    cells.size == proposal.grades[grade].steps.size * width
+      and every step, row in proposal.grades[grade].steps {
+        every year, wage in row.wages {
+          cells.get(step * width + year) is some(cell)
+            and cell.slot.place == Place { grade, step, year }
+            and cell.slot.proposed == wage
+        }
+      }
+  }
+}
+
+// Whether a grade's exceptions are just the cells for which the rules, applied to the cells before
+// them, don't give the proposed wage.
+pub spec fn is_marked(cells: [Cell], scale: Scale) -> Bool {
+  every at, cell in cells {
+    cell.exact == evaluate(scale, cell.slot.source, cells[..at])
+      and cell.ruled == round(scale, cell.exact)
+      and (cell.exception is none) == (cell.ruled == cell.slot.proposed)
+  }
+}
+
 // Returns each grade's cells.
 pub fn trace_all(scale: Scale, proposal: Proposal) -> List<List<Cell>> {
+  claim is_whole_table(result, proposal)
+  claim every cells in result { is_marked(cells, scale) }
+
   scale.slots(proposal).map(slots => trace_grade(scale, slots, proposal.years.size))
 }
 

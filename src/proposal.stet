@@ -7,9 +7,11 @@ import unicode
 import ./money { Wage }
 
 pub data Proposal { years: List<Text>, grades: List<Grade> }
+  where grades.all(grade => grade.steps.all(step => step.wages.size == years.size))
+
 pub data Grade { name: Text, steps: List<Step> }
 
-// `wages` has an entry for each of the proposal's years, which is none if the cell is blank.
+// A wage is none if its cell is blank.
 pub data Step { name: Text, wages: List<Wage?> }
 
 pub data BadTable { line: Size, problem: Text }

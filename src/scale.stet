@@ -78,21 +78,52 @@ pub fn RuleIndex.find(self, kind: Kind, at: Str, grade: Size) -> Size? {
   scopes.filter_map(scope => @last_rules.get((kind, scope.0, scope.1))).max()
 }
 
-// Returns each grade's slots, a step at a time, with a slot for every year.
+// Whether the slots are one grade's cells, each once: a step at a time, with a slot for every year.
+pub spec fn is_layout(slots: [Slot], proposal: Proposal, grade: Size) -> Bool {
+  require grade < proposal.grades.size
+
+  steps = proposal.grades[grade].steps
+  slots.size == steps.size * proposal.years.size
+    and every at, slot in slots { slot.is_cell_of(proposal, grade, at) }
+}
+
+pub spec fn Slot.is_cell_of(self, proposal: Proposal, grade: Size, at: Int) -> Bool {
+  require grade < proposal.grades.size
+
+  row = proposal.grades[grade].steps.get(@place.step) else return false
+  @place.grade == grade
+    and @place.year < row.wages.size
+    and at == @place.step * proposal.years.size + @place.year
+    and @proposed == row.wages[@place.year]
+}
+
+// Returns each grade's slots.
 pub fn Scale.slots(self, proposal: Proposal) -> List<List<Slot>> {
+  claim result.size == proposal.grades.size
+  claim every grade, slots in result { is_layout(slots, proposal, grade) }
+
   index = RuleIndex(@rules)
   List.filled_by(proposal.grades.size, grade => @grade_slots(proposal, grade, index))
 }
 
 fn Scale.grade_slots(self, proposal: Proposal, grade: Size, index: RuleIndex) -> List<Slot> {
+  require grade < proposal.grades.size
+  claim is_layout(result, proposal, grade)
+
   base = @bases[grade]
   raises = proposal.years.map(year => index.find(:raise, year, grade))
 
   var slots = List<Slot>()
   for step, row in proposal.grades[grade].steps {
+    invariant slots.size == step * proposal.years.size
+    invariant every at, slot in slots { slot.is_cell_of(proposal, grade, at) }
+
     step_rule = index.find(:step, row.name, grade)
     is_raised = @method.raised == :every_step or base.rates[step] is not none
     for year, proposed in row.wages {
+      invariant slots.size == step * proposal.years.size + year
+      invariant every at, slot in slots { slot.is_cell_of(proposal, grade, at) }
+
       source: Source = if year < base.year {
         :nothing
       } else if year == base.year and base.rates[step] is some(rate) {
