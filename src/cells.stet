@@ -121,6 +121,9 @@ pub spec fn is_marked(cells: [Cell], scale: Scale) -> Bool {
 pub fn trace_all(scale: Scale, proposal: Proposal) -> List<List<Cell>> {
   claim is_whole_table(result, proposal)
   claim every cells in result { is_marked(cells, scale) }
+  claim every cells in result {
+    every at, cell in cells { cell.slot.has_own_source(at, scale, proposal) }
+  }
 
   scale.slots(proposal).map(slots => trace_grade(scale, slots, proposal.years.size))
 }

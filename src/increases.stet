@@ -72,6 +72,14 @@ pub data Increase { form: Form, amount: Amount }
 
 // Returns none if the wage would be negative or too large.
 pub fn Increase.apply(self, earlier: Unrounded) -> Unrounded? {
+  // A flat amount is paid exactly, and a percentage is short by under a millionth of a cent.
+  claim every later: Unrounded {
+    (result == later) == match @form {
+      :flat => later - earlier == @amount * 1_000_000
+      :percent => 0 <= earlier * @amount - (later - earlier) * 1_000_000 < 1_000_000
+    }
+  }
+
   exact = match @form {
     :flat => i128(earlier) + i128(@amount) * million
     :percent => (i128(earlier) * (million + @amount)).floor_div(million)

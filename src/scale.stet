@@ -46,6 +46,18 @@ pub data Base { year: Size, rates: List<Unrounded?> }
 // `at` names a step or a year. If it's none, or `grades` is empty, the rule covers them all.
 pub data Rule { kind: Kind, increase: Increase, at: Text? = none, grades: List<Size> = [] }
 
+spec fn Rule.covers(self, kind: Kind, at: Str, grade: Size) -> Bool {
+  @kind == kind and (@at is none or @at == at) and (@grades.is_empty() or @grades.has(grade))
+}
+
+// Whether this is the last rule to cover a step or a year of a grade, or none if no rule does.
+spec fn is_rule_for(found: Size?, rules: [Rule], kind: Kind, at: Str, grade: Size) -> Bool {
+  number = found else return every rule in rules { not rule.covers(kind, at, grade) }
+  number < rules.size
+    and rules[number].covers(kind, at, grade)
+    and every later in number + 1..rules.size { not rules[later].covers(kind, at, grade) }
+}
+
 pub data Place { grade: Size, step: Size, year: Size }
 
 // Returns the names of the grade, the step and the year.
@@ -61,21 +73,58 @@ pub type Source = nothing | base(Unrounded) | built(Link)
 pub data Link { parent: Size, rule: Size }
 
 // Finds the rule that counts for a cell, without going through them all.
-pub type RuleIndex { last_rules: Map<(Kind, Text?, Size?), Size> }
+pub type RuleIndex { pub readonly rules: ProofOnly<List<Rule>>, last_rules: Map<Scope, Size> }
+  claim is_index_of(@last_rules, @rules, @rules.size)
+
+// A step or a year, and a grade. Either is none if the rule is for them all.
+data Scope { kind: Kind, at: Text?, grade: Size? }
+
+spec fn Rule.has_scope(self, scope: Scope) -> Bool {
+  @kind == scope.kind
+    and @at == scope.at
+    and if scope.grade is some(grade) { @grades.has(grade) } else { @grades.is_empty() }
+}
+
+// Whether no scope's entry is an unrelated rule, or is older than one of the first `count` rules.
+spec fn is_index_of(last_rules: Map<Scope, Size>, rules: [Rule], count: Int) -> Bool {
+  (every scope, last in last_rules { last < rules.size and rules[last].has_scope(scope) })
+    and every scope: Scope {
+      every number, rule in rules {
+        if number < count and rule.has_scope(scope) {
+          last_rules.get(scope) is some(last) and number <= last
+        }
+      }
+    }
+}
 
 pub fn RuleIndex.new(rules: [Rule]) -> RuleIndex {
-  var last_rules = Map<(Kind, Text?, Size?), Size>()
+  claim result.rules == rules
+
+  var last_rules = Map<Scope, Size>()
   for index, rule in rules {
-    if rule.grades.is_empty() { last_rules[(rule.kind, rule.at, none)] = index }
-    for grade in rule.grades { last_rules[(rule.kind, rule.at, grade)] = index }
+    invariant is_index_of(last_rules, rules, index)
+
+    scope = Scope { kind: rule.kind, at: rule.at, grade: none }
+    if rule.grades.is_empty() { last_rules[scope] = index }
+    for done, grade in rule.grades {
+      invariant is_index_of(last_rules, rules, index)
+      invariant if rule.grades.is_empty() { last_rules.get(scope) == index }
+      invariant every seen in rule.grades[..done] {
+        last_rules.get(Scope { ..scope, grade: seen }) == index
+      }
+
+      last_rules[Scope { ..scope, grade }] = index
+    }
   }
 
-  RuleIndex { last_rules }
+  RuleIndex { rules: proof_only(rules), last_rules }
 }
 
 pub fn RuleIndex.find(self, kind: Kind, at: Str, grade: Size) -> Size? {
+  claim is_rule_for(result, @rules, kind, at, grade)
+
   scopes: [(Text?, Size?); 4] = [(none, none), (at, none), (none, grade), (at, grade)]
-  scopes.filter_map(scope => @last_rules.get((kind, scope.0, scope.1))).max()
+  scopes.filter_map(scope => @last_rules.get(Scope { kind, at: scope.0, grade: scope.1 })).max()
 }
 
 // Whether the slots are one grade's cells, each once: a step at a time, with a slot for every year.
@@ -97,10 +146,38 @@ pub spec fn Slot.is_cell_of(self, proposal: Proposal, grade: Size, at: Int) -> B
     and @proposed == row.wages[@place.year]
 }
 
+// Whether the slot at this position in its grade gets its wage from where legacy/FORMAT.md says.
+pub spec fn Slot.has_own_source(self, at: Int, scale: Scale, proposal: Proposal) -> Bool {
+  Place { grade, step, year } = @place
+  base = scale.bases.get(grade) else return false
+  row = proposal.grades.get(grade)?.steps.get(step) else return false
+  year_name = proposal.years.get(year) else return false
+  rate: Unrounded? = if step < base.rates.size { base.rates[step] } else { none }
+
+  if year < base.year { return @source is :nothing }
+  if year == base.year and rate is some(first) { return @source == :base(first) }
+  rule: Size? = if @source is :built(link) { link.rule } else { none }
+  if year > base.year and (scale.method.raised == :every_step or rate is not none) {
+    is_rule_for(rule, scale.rules, :raise, year_name, grade) and @source.builds_only_on(at - 1)
+  } else if step > 0 {
+    is_rule_for(rule, scale.rules, :step, row.name, grade)
+      and @source.builds_only_on(at - proposal.years.size)
+  } else {
+    @source is :nothing
+  }
+}
+
+spec fn Source.builds_only_on(self, parent: Int) -> Bool {
+  self is :nothing or (self is :built(link) and link.parent == parent)
+}
+
 // Returns each grade's slots.
 pub fn Scale.slots(self, proposal: Proposal) -> List<List<Slot>> {
   claim result.size == proposal.grades.size
   claim every grade, slots in result { is_layout(slots, proposal, grade) }
+  claim every slots in result {
+    every at, slot in slots { slot.has_own_source(at, self, proposal) }
+  }
 
   index = RuleIndex(@rules)
   List.filled_by(proposal.grades.size, grade => @grade_slots(proposal, grade, index))
@@ -108,7 +185,9 @@ pub fn Scale.slots(self, proposal: Proposal) -> List<List<Slot>> {
 
 fn Scale.grade_slots(self, proposal: Proposal, grade: Size, index: RuleIndex) -> List<Slot> {
   require grade < proposal.grades.size
+  proved require index.rules == @rules
   claim is_layout(result, proposal, grade)
+  claim every at, slot in result { slot.has_own_source(at, self, proposal) }
 
   base = @bases[grade]
   raises = proposal.years.map(year => index.find(:raise, year, grade))
@@ -117,12 +196,14 @@ fn Scale.grade_slots(self, proposal: Proposal, grade: Size, index: RuleIndex) ->
   for step, row in proposal.grades[grade].steps {
     invariant slots.size == step * proposal.years.size
     invariant every at, slot in slots { slot.is_cell_of(proposal, grade, at) }
+    invariant every at, slot in slots { slot.has_own_source(at, self, proposal) }
 
     step_rule = index.find(:step, row.name, grade)
     is_raised = @method.raised == :every_step or base.rates[step] is not none
     for year, proposed in row.wages {
       invariant slots.size == step * proposal.years.size + year
       invariant every at, slot in slots { slot.is_cell_of(proposal, grade, at) }
+      invariant every at, slot in slots { slot.has_own_source(at, self, proposal) }
 
       source: Source = if year < base.year {
         :nothing
