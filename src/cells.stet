@@ -107,20 +107,21 @@ pub spec fn is_whole_table(grades: [List<Cell>], proposal: Proposal) -> Bool {
   }
 }
 
-// Whether a grade's exceptions are just the cells for which the rules, applied to the cells before
-// them, don't give the proposed wage.
-pub spec fn is_marked(cells: [Cell], scale: Scale) -> Bool {
-  every at, cell in cells {
-    cell.exact == evaluate(scale, cell.slot.source, cells[..at])
-      and cell.ruled == round(scale, cell.exact)
-      and (cell.exception is none) == (cell.ruled == cell.slot.proposed)
-  }
+// Whether a cell is an exception exactly if the rules, applied to the cells before it, don't give
+// its proposed wage.
+pub spec fn Cell.is_judged_by(self, scale: Scale, earlier: [Cell]) -> Bool {
+  @exact == evaluate(scale, @slot.source, earlier)
+    and @ruled == round(scale, @exact)
+    and (@exception is none) == (@ruled == @slot.proposed)
 }
 
 // Returns each grade's cells.
 pub fn trace_all(scale: Scale, proposal: Proposal) -> List<List<Cell>> {
   claim is_whole_table(result, proposal)
-  claim every cells in result { is_marked(cells, scale) }
+  claim every cells in result {
+    every at, cell in cells { cell.is_judged_by(scale, cells[..at]) }
+  }
+
   claim every cells in result {
     every at, cell in cells { cell.slot.has_own_source(at, scale, proposal) }
   }

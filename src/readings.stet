@@ -1,10 +1,13 @@
 // How well each of a scale's rules fits the cells that it covers, and whether an increase of the
 // other form would fit them too.
+part readings_spec
+
 import ./cells { Cell }
 import ./fits { Pair }
 import ./increases { Amount, Form, Increase, Rounding }
+import ./money { Wage }
 import ./proposal { Proposal }
-import ./scale { Method, Rule, Scale }
+import ./scale { Link, Method, Rule, Scale }
 import ./search { Finding }
 import ./votes { Vote }
 
@@ -21,6 +24,9 @@ pub type Twin =
 data Evidence { followed: List<Pair> = [], departed: List<Pair> = [] }
 
 pub fn of(proposal: Proposal, finding: Finding, grades: [List<Cell>]) -> List<Reading> {
+  claim result.size == finding.best.rules.size
+  claim every rule, reading in result { reading.describes(rule, finding.best, grades) }
+
   var readings = within_scale(finding.best, grades)
   for rival in finding.rivals {
     others = Map.of(within_scale(rival, cells.trace_all(rival, proposal)), other => {
@@ -44,6 +50,9 @@ fn Reading.in_form(self, form: Form) -> Increase? {
 }
 
 fn within_scale(scale: Scale, grades: [List<Cell>]) -> List<Reading> {
+  claim result.size == scale.rules.size
+  claim every rule, reading in result { reading.describes(rule, scale, grades) }
+
   evidence = evidence_by_rule(scale, grades)
   List.filled_by(scale.rules.size, index => {
     (rule, pairs) = (scale.rules[index], evidence[index])
@@ -87,9 +96,31 @@ fn find_twin(increase: Increase, evidence: Evidence, rounding: Rounding) -> Twin
 }
 
 fn evidence_by_rule(scale: Scale, grades: [List<Cell>]) -> List<Evidence> {
+  claim result.size == scale.rules.size
+  claim every rule, found in result {
+    found.followed == pairs_of(rule, scale, grades, is_exception: false)
+      and found.departed == pairs_of(rule, scale, grades, is_exception: true)
+  }
+
   var evidence = List.filled(scale.rules.size, Evidence {})
-  for grade in grades {
-    for cell in grade {
+  for number, grade in grades {
+    invariant evidence.size == scale.rules.size
+    invariant every rule, found in evidence {
+      found.followed == pairs_of(rule, scale, grades[..number], false)
+        and found.departed == pairs_of(rule, scale, grades[..number], true)
+    }
+
+    for at, cell in grade {
+      invariant evidence.size == scale.rules.size
+      invariant every rule, found in evidence {
+        found.followed
+            == pairs_of(rule, scale, grades[..number], false)
+              + grade[..at].filter_map(seen => pair_of(rule, scale, grade, seen, false))
+          and found.departed
+            == pairs_of(rule, scale, grades[..number], true)
+              + grade[..at].filter_map(seen => pair_of(rule, scale, grade, seen, true))
+      }
+
       :built(link) = cell.slot.source else continue
       from = cells.starting_wage(scale, link, grade[link.parent].carried()) else continue
       to = cell.slot.proposed else continue
