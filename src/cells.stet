@@ -138,6 +138,11 @@ pub fn exceptions(grades: [List<Cell>]) -> List<Cell> {
   }
 
   claim every cell in result { cell.exception is not none }
+  claim every cell in result {
+    any cells in grades { cells.has(cell) }
+  }
+
+  claim result.size == grades.sum(cells => cells.count(cell => cell.exception is not none))
 
   grades.flat_map(cells => cells.filter(cell => cell.exception is not none))
 }

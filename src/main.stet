@@ -80,7 +80,7 @@ fn run(options: Options) {
   text = scale_file.text(proposed, finding.best, cells.exceptions(grades))
   save_checked(options.out.path(), text, proposed)
 
-  io.write_stdout(report.text(proposed, finding, grades)) catch e {
+  io.write_stdout(report.of(proposed, finding, grades).text()) catch e {
     fail Failure { cause: :file, message: "the file was saved, but the report is incomplete: {e}" }
   }
 }

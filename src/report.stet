@@ -8,18 +8,49 @@ import ./readings { Reading, Twin }
 import ./scale { Method, Rule, Scale }
 import ./search { Finding }
 
-pub fn text(proposal: Proposal, finding: Finding, grades: [List<Cell>]) -> Text {
+// `twins` and `exceptions` are the rows of the last two sections, without their headings.
+pub data Report { overview: Text, twins: List<List<Text>>, exceptions: List<List<Text>> }
+
+pub fn of(proposal: Proposal, finding: Finding, grades: [List<Cell>]) -> Report {
+  // Each exception has a row, and there are no other rows.
+  claim every grade in grades {
+    every cell in grade {
+      if cell.exception is not none {
+        any row in result.exceptions { highlights(row, cell, proposal) }
+      }
+    }
+  }
+
+  claim result.exceptions.size
+    == grades.sum(grade => grade.count(cell => cell.exception is not none))
+
   exceptions = cells.exceptions(grades)
   rules = readings.of(proposal, finding, grades)
   sections: List<Text> = [
     summary(finding.best, grades, exceptions),
     method_section(finding),
     rules_section(proposal, rules),
-    twins_section(proposal, finding.best.method, rules),
-    exceptions_section(proposal, exceptions),
   ]
 
-  sections.filter(section => not section.is_empty()).join("\n")
+  Report {
+    overview: sections.filter(section => not section.is_empty()).join("\n"),
+    twins: rules.filter_map(reading => twin_row(proposal, finding.best.method, reading)),
+    exceptions: exceptions.map(cell => exception_row(proposal, cell)),
+  }
+}
+
+pub fn Report.text(self) -> Text {
+  claim if not @twins.is_empty() { result.contains(twins_table(@twins)) }
+  claim if not @exceptions.is_empty() { result.ends_with(exceptions_table(@exceptions)) }
+
+  twins = if @twins.is_empty() { "" } else { twins_table(@twins) + "\n" }
+  ending = if @exceptions.is_empty() {
+    "No cell breaks the pattern.\n"
+  } else {
+    exceptions_table(@exceptions)
+  }
+
+  "{@overview}\n{twins}{ending}"
 }
 
 fn summary(scale: Scale, grades: [List<Cell>], exceptions: [Cell]) -> Text {
@@ -80,20 +111,14 @@ fn rules_section(proposal: Proposal, all: [Reading]) -> Text {
   unicode.format_table(rows, [:left, :right, :right])
 }
 
-fn twins_section(proposal: Proposal, method: Method, all: [Reading]) -> Text {
-  var rows: List<List<Text>> = [["BOTH FIT", "SAVED AS", "COULD ALSO BE", "GRADES"]]
-  for reading in all {
-    twin = reading.twin else continue
-    rule = reading.rule
-    rows.push([
-      rule_name(rule),
-      increase_text(rule.increase),
-      twin_text(twin, method),
-      grade_names(proposal, rule),
-    ])
-  }
+const twins_heading: List<List<Text>> = [["BOTH FIT", "SAVED AS", "COULD ALSO BE", "GRADES"]]
 
-  if rows.size == 1 { "" } else { unicode.format_table(rows, []) }
+fn twins_table(rows: [List<Text>]) -> Text { unicode.format_table(twins_heading + rows, []) }
+
+fn twin_row(proposal: Proposal, method: Method, reading: Reading) -> List<Text>? {
+  other = twin_text(try reading.twin, method)
+  rule = reading.rule
+  [rule_name(rule), increase_text(rule.increase), other, grade_names(proposal, rule)]
 }
 
 fn twin_text(twin: Twin, method: Method) -> Text {
@@ -123,17 +148,37 @@ fn increase_text(increase: Increase) -> Text {
   }
 }
 
-fn exceptions_section(proposal: Proposal, exceptions: [Cell]) -> Text {
-  if exceptions.is_empty() { return "No cell breaks the pattern.\n" }
-  var rows: List<List<Text>> = [["EXCEPTION", "STEP", "YEAR", "PROPOSED", "BY RULE", "DIFFERENCE"]]
-  for cell in exceptions {
-    var row = cell.slot.place.names(proposal)
-    row.append([wage_text(cell.slot.proposed), wage_text(cell.ruled), difference(cell) else ""])
-    if cell.exception == :onward { row.push("later wages build on this") }
-    rows.push(row)
-  }
+const exceptions_heading: List<List<Text>> = [
+  ["EXCEPTION", "STEP", "YEAR", "PROPOSED", "BY RULE", "DIFFERENCE"],
+]
 
-  unicode.format_table(rows, [:left, :left, :left, :right, :right, :right])
+fn exceptions_table(rows: [List<Text>]) -> Text {
+  unicode.format_table(exceptions_heading + rows, [:left, :left, :left, :right, :right, :right])
+}
+
+// Whether a row names the cell, and gives its proposed wage and its rule's.
+spec fn highlights(row: [Text], cell: Cell, proposal: Proposal) -> Bool {
+  [grade_name, step_name, year_name, proposed, ruled, ..] = row else return false
+  place = cell.slot.place
+  grade = proposal.grades.get(place.grade) else return false
+  grade.name == grade_name
+    and grade.steps.get(place.step)?.name == step_name
+    and proposal.years.get(place.year) == year_name
+    and shows_wage(proposed, cell.slot.proposed)
+    and shows_wage(ruled, cell.ruled)
+}
+
+spec fn shows_wage(text: Str, wage: Wage?) -> Bool {
+  if wage is some(cents) { money.spells(text, cents) } else { text == "none" }
+}
+
+fn exception_row(proposal: Proposal, cell: Cell) -> List<Text> {
+  claim highlights(result, cell, proposal)
+
+  var row = cell.slot.place.names(proposal)
+  row.append([wage_text(cell.slot.proposed), wage_text(cell.ruled), difference(cell) else ""])
+  if cell.exception == :onward { row.push("later wages build on this") }
+  row
 }
 
 fn wage_text(wage: Wage?) -> Text { money.dollars(wage else return "none") }

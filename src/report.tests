@@ -1,7 +1,7 @@
 fn report_for(csv: Str) -> Text {
   proposed = proposal.parse(csv)
   finding = search.infer(proposed)
-  text(proposed, finding, cells.trace_all(finding.best, proposed))
+  of(proposed, finding, cells.trace_all(finding.best, proposed)).text()
 }
 
 const example: Str = embed "../examples/wages.csv"
