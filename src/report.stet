@@ -24,6 +24,19 @@ pub fn of(proposal: Proposal, finding: Finding, grades: [List<Cell>]) -> Report 
   claim result.exceptions.size
     == grades.sum(grade => grade.count(cell => cell.exception is not none))
 
+  // If any increase of the other form gives all the wages that follow a rule, then a row shows the
+  // rule beside one that does.
+  claim every number, rule in finding.best.rules {
+    spec followed = readings.pairs_of(number, finding.best, grades, is_exception: false)
+    spec rounding = finding.best.method.rounding
+    if any other: Increase { readings.also_fits(other, rule.increase, followed, rounding) } {
+      any shown: Increase {
+        readings.also_fits(shown, rule.increase, followed, rounding)
+          and any row in result.twins { shows_both(row, rule, shown, proposal) }
+      }
+    }
+  }
+
   exceptions = cells.exceptions(grades)
   rules = readings.of(proposal, finding, grades)
   sections: List<Text> = [
@@ -115,7 +128,20 @@ const twins_heading: List<List<Text>> = [["BOTH FIT", "SAVED AS", "COULD ALSO BE
 
 fn twins_table(rows: [List<Text>]) -> Text { unicode.format_table(twins_heading + rows, []) }
 
+spec fn shows_both(row: [Text], rule: Rule, other: Increase, proposal: Proposal) -> Bool {
+  [name, saved, also, grades] = row else return false
+  name == rule_name(rule)
+    and saved == increase_text(rule.increase)
+    and also == increase_text(other)
+    and grades == grade_names(proposal, rule)
+}
+
 fn twin_row(proposal: Proposal, method: Method, reading: Reading) -> List<Text>? {
+  claim (result is none) == (reading.twin is none)
+  claim if reading.twin is some(:same_cells(other)) {
+    result is some(row) and shows_both(row, reading.rule, other, proposal)
+  }
+
   other = twin_text(try reading.twin, method)
   rule = reading.rule
   [rule_name(rule), increase_text(rule.increase), other, grade_names(proposal, rule)]
