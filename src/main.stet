@@ -37,6 +37,17 @@ claim before io.save(_, bytes, _) {
   }
 }
 
+// That expansion has each wage that the CSV file's text has, in its place, and no others.
+claim before io.save(_, bytes, _) {
+  any io.read_text(_, _) returned csv {
+    any OldReader.expand(text) returned :ok(expanded) {
+      text.bytes == bytes
+        and proposal.trimmed_rows(csv) returns rows
+        and expanded.is_read_from(rows)
+    }
+  }
+}
+
 // And it isn't written over that table.
 claim before io.save(out, _, _) {
   any read_table(input) returned _ { io.is_same_file(input, out) returned false }
@@ -45,6 +56,8 @@ claim before io.save(out, _, _) {
 claim never uses files except [files.read, io.save]
 
 fn read_table(path: Path) -> Proposal {
+  claim before io.read_text(from, _) { from == path }
+
   text = io.read_text(path) catch e { fail Failure { cause: :file, message: "{e}" } }
   proposal.parse(text) catch e {
     fail Failure { cause: :bad_table, message: "line {e.line}: {e.problem}" }
@@ -66,6 +79,20 @@ fn save_checked(path: Path, text: Str, proposed: Proposal) {
 }
 
 fn run(options: Options) {
+  // The whole report is printed, and it's about the table that was read and the file that was
+  // saved.
+  claim if succeeds {
+    any read_table(_) returned proposed {
+      any search.infer(_) returned finding {
+        spec grades = cells.trace_all(finding.best, proposed)
+        io.printed() == report.of(proposed, finding, grades).text().bytes
+          and any io.save(_, bytes, _) returned _ {
+            bytes == scale_file.text(proposed, finding.best, cells.exceptions(grades)).bytes
+          }
+      }
+    }
+  }
+
   proposed = read_table(options.wages.path())
   is_overwriting = io.is_same_file(options.wages.path(), options.out.path()) catch e {
     fail Failure { cause: :file, message: "{e}" }
