@@ -23,6 +23,8 @@
   couldn't have it alone.
 - A percentage with more than two decimal places (other than eighths), or a base rate with a hidden
   fraction, has to explain one more cell than a plain number would, since it may be hiding a mistake.
+- If all of a rule's own cells are exceptions, the other form fits when it gives those cells the same
+  wages as the rule does.
 - Only a grade's first base rate can have a hidden fraction.
 - Where raises go to base rates only, one grade's own raise appears as an onward exception.
 - A step that no rule covers gets its own base rate, and isn't an exception.

@@ -20,8 +20,14 @@ pub type Twin =
   | other_cells(Increase)           // It fits as many cells, but not the same ones.
   | other_method(Increase, Method)  // It's in a rival scale, or fits there.
 
-// A rule's cells, each with the wage that it builds on.
-data Evidence { followed: List<Pair> = [], departed: List<Pair> = [] }
+// A rule's wages, each with the one that it builds on. An exception's proposed wage is in
+// `departed`, and the wage that the rule would have given it is in `overridden`.
+data Evidence { followed: List<Pair> = [], departed: List<Pair> = [], overridden: List<Pair> = [] }
+
+// A rule whose own cells are all exceptions can still set the wages that are built on them.
+fn Evidence.to_fit(self) -> [Pair] {
+  if @followed.is_empty() { @overridden } else { @followed }
+}
 
 pub fn of(proposal: Proposal, finding: Finding, grades: [List<Cell>]) -> List<Reading> {
   claim result.size == finding.best.rules.size
@@ -70,8 +76,8 @@ fn find_twin(increase: Increase, evidence: Evidence, rounding: Rounding) -> Twin
   claim every form: Form {
     every amount: Amount {
       if form != increase.form
-          and not evidence.followed.is_empty()
-          and evidence.followed.all(pair => fits.gives(Increase { form, amount }, pair, rounding)) {
+          and not evidence.to_fit().is_empty()
+          and evidence.to_fit().all(pair => fits.gives(Increase { form, amount }, pair, rounding)) {
         result is some(:same_cells(_))
       }
     }
@@ -80,12 +86,13 @@ fn find_twin(increase: Increase, evidence: Evidence, rounding: Rounding) -> Twin
   // And one that's said to give those wages does.
   claim if result is some(:same_cells(twin)) {
     twin.form != increase.form
-      and every pair in evidence.followed { fits.gives(twin, pair, rounding) }
+      and every pair in evidence.to_fit() { fits.gives(twin, pair, rounding) }
   }
 
-  if evidence.followed.is_empty() { return none }
+  if evidence.to_fit().is_empty() { return none }
   form = increase.form.opposite()
-  if fits.fit_all(form, evidence.followed, rounding) is some(twin) { return :same_cells(twin) }
+  if fits.fit_all(form, evidence.to_fit(), rounding) is some(twin) { return :same_cells(twin) }
+  if evidence.followed.is_empty() { return none }
 
   cast = (evidence.followed + evidence.departed).map(pair => {
     Vote(pair.from, (pair.from, pair.from), pair.to, rounding)
@@ -98,33 +105,36 @@ fn find_twin(increase: Increase, evidence: Evidence, rounding: Rounding) -> Twin
 fn evidence_by_rule(scale: Scale, grades: [List<Cell>]) -> List<Evidence> {
   claim result.size == scale.rules.size
   claim every rule, found in result {
-    found.followed == pairs_of(rule, scale, grades, is_exception: false)
-      and found.departed == pairs_of(rule, scale, grades, is_exception: true)
+    every side: Side { found.on(side) == pairs_of(rule, scale, grades, side) }
   }
 
   var evidence = List.filled(scale.rules.size, Evidence {})
   for number, grade in grades {
     invariant evidence.size == scale.rules.size
     invariant every rule, found in evidence {
-      found.followed == pairs_of(rule, scale, grades[..number], false)
-        and found.departed == pairs_of(rule, scale, grades[..number], true)
+      every side: Side {
+        found.on(side) == pairs_of(rule, scale, grades[..number], side)
+      }
     }
 
     for at, cell in grade {
       invariant evidence.size == scale.rules.size
       invariant every rule, found in evidence {
-        found.followed
-            == pairs_of(rule, scale, grades[..number], false)
-              + grade[..at].filter_map(seen => pair_of(rule, scale, grade, seen, false))
-          and found.departed
-            == pairs_of(rule, scale, grades[..number], true)
-              + grade[..at].filter_map(seen => pair_of(rule, scale, grade, seen, true))
+        every side: Side {
+          found.on(side)
+            == pairs_of(rule, scale, grades[..number], side)
+              + grade[..at].filter_map(seen => pair_of(rule, scale, grade, seen, side))
+        }
       }
 
       :built(link) = cell.slot.source else continue
       from = cells.starting_wage(scale, link, grade[link.parent].carried()) else continue
-      to = cell.slot.proposed else continue
       edit pairs = evidence[link.rule]
+      if cell.exception is not none and cell.ruled is some(ruled) {
+        pairs.overridden.push(Pair { from, to: ruled })
+      }
+
+      to = cell.slot.proposed else continue
       edit side = if cell.exception is none { pairs.followed } else { pairs.departed }
       side.push(Pair { from, to })
     }

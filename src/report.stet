@@ -24,14 +24,14 @@ pub fn of(proposal: Proposal, finding: Finding, grades: [List<Cell>]) -> Report 
   claim result.exceptions.size
     == grades.sum(grade => grade.count(cell => cell.exception is not none))
 
-  // If any increase of the other form gives all the wages that follow a rule, then a row shows the
+  // If any increase of the other form gives all the wages that a rule sets, then a row shows the
   // rule beside one that does.
   claim every number, rule in finding.best.rules {
-    spec followed = readings.pairs_of(number, finding.best, grades, is_exception: false)
+    spec wages = readings.wages_to_fit(number, finding.best, grades)
     spec rounding = finding.best.method.rounding
-    if any other: Increase { readings.also_fits(other, rule.increase, followed, rounding) } {
+    if any other: Increase { readings.also_fits(other, rule.increase, wages, rounding) } {
       any shown: Increase {
-        readings.also_fits(shown, rule.increase, followed, rounding)
+        readings.also_fits(shown, rule.increase, wages, rounding)
           and any row in result.twins { shows_both(row, rule, shown, proposal) }
       }
     }

@@ -22,8 +22,8 @@ test "a table that doesn't show where it was rounded says so" {
 }
 
 // Returns the rows under BOTH FIT, with single spaces.
-fn both_fit(rows: Str) -> List<Text> {
-  report = report_for("grade,step,a,b\n{rows}")
+fn both_fit(rows: Str, years: Str = "a,b") -> List<Text> {
+  report = report_for("grade,step,{years}\n{rows}")
   (_, some(section)) = report.cut_text("BOTH FIT") else return []
   section.cut_text("\n\n").0.lines()[1..].map(line => line.words().list().join(" "))
 }
@@ -39,6 +39,12 @@ test "a raise that's only one of them is shown once" {
 
 test "an exception doesn't hide that both fit" {
   expect both_fit("A,1,20.00,20.60\nB,1,20.10,20.70\nC,1,30,45") == ["raise b 3% 0.60 flat all"]
+}
+
+test "both are shown for a raise to a blank base rate that the other steps build on" {
+  rows = "A,1,21.54,21.61,\nA,2,21.64,22.24,22.60\nA,3,22.27,22.89,23.26"
+  expect both_fit(rows, years: "a,b,c")
+    == ["raise b 0.3% 0.07 flat all", "raise c 1.6% 0.35 flat all"]
 }
 
 test "both are shown if they fit as many cells, but different ones" {
