@@ -1,0 +1,137 @@
+#!/usr/bin/env python3
+"""Runs the built program on random contracts, and checks what it prints by editing what it saves.
+
+The claims stop at the report's rows. This reads the printed text, and lets only the old reader say
+what a rule gives.
+"""
+import collections
+import os
+import pathlib
+import random
+import re
+import subprocess
+import sys
+
+sys.dont_write_bytecode = True
+sys.path.insert(0, str(pathlib.Path(__file__).resolve().parent.parent / "legacy"))
+from wage_scale import dollars, expand
+
+FLAT_AMOUNTS = [dollars(cents) for cents in range(150)]
+PERCENTAGES = [f"{dollars(hundredths)}%" for hundredths in range(0, 700, 5)]
+seen = collections.Counter()
+
+
+def random_table(rng):
+    years, steps, grades = ["2027", "2028", "2029"], "1234"[: rng.randint(1, 4)], "ABC"[: rng.randint(1, 3)]
+
+    def increase():
+        return rng.choice(rng.choice([FLAT_AMOUNTS[:80], ["0.25", "0.50"], PERCENTAGES[:80]]))
+
+    lines = [
+        "wage-scale 1",
+        f"years {' '.join(years)}",
+        f"round {rng.choice(['nearest', 'down', 'up'])} 0.01",
+        f"apply raises to {rng.choice(['every-step', 'base-rates'])}",
+        *(f"build {kind} on {rng.choice(['rounded', 'unrounded'])}" for kind in ["steps", "raises"]),
+        f"steps {' '.join(steps)}",
+    ]
+
+    # Both forms only fit wages that are close together.
+    spread = rng.choice([10, 40, 1000])
+    lines += [f"grade {grade} base 2027 {dollars(1800 + rng.randrange(spread))}" for grade in grades]
+    lines += [f"step {increase()}", *(f"raise {increase()} at {year}" for year in years[1:])]
+    if rng.random() < 0.3:
+        lines.append(f"raise {increase()} at 2029 for {grades[-1]}")
+    for _ in range(rng.randint(0, 2)):
+        wage = dollars(rng.randrange(1800, 2200))
+        cell = " ".join(map(rng.choice, [grades, steps, years]))
+        lines.append(f"except {cell} {rng.choice([wage, f'{wage} onward', 'none'])}")
+    return expand("\n".join(lines))
+
+
+def untidy_csv(table, rng):
+    """Interleaves the grades, and writes the wages in every way that's allowed."""
+
+    def cell(wage):
+        if wage is None:
+            return rng.choice(["", " "])
+        plain = dollars(wage)
+        return rng.choice([plain, f'"${plain}"', f" {plain} ", plain.rstrip("0").rstrip(".")])
+
+    rows = sorted((step, grade, wages) for grade, steps in table.grades.items() for step, wages in steps.items())
+    lines = [["Grade", "Step", *table.years], *([grade, step, *map(cell, wages)] for step, grade, wages in rows)]
+    return "".join(",".join(line) + rng.choice(["\n", "\r\n", "\n\n", "\n,,\n"]) for line in lines)
+
+
+def section(report, heading):
+    parts = [part for part in report.split("\n\n") if part.startswith(heading)]
+    return [re.split("  +", row) for part in parts for row in part.splitlines()[1:]]
+
+
+def check_exceptions(table, text, report):
+    expected = []
+    for line in re.findall("^except .*\n", text, re.MULTILINE):
+        _, grade, step, year, _, *onward = line.split()
+        without = expand(text.replace(line, ""))
+        proposed, ruled = (each.grades[grade][step][table.years.index(year)] for each in [table, without])
+        assert proposed != ruled, f"the rules make this needless: {line}"
+
+        row = [grade, step, year, *("none" if wage is None else dollars(wage) for wage in [proposed, ruled])]
+        if "none" not in row:
+            row.append(("+" if proposed > ruled else "-") + dollars(abs(proposed - ruled)))
+        expected.append(row + ["later wages build on this"] * len(onward))
+    assert section(report, "EXCEPTION") == expected, expected
+    seen["exceptions"] += len(expected)
+
+
+def label(amount):
+    return amount if amount.endswith("%") else f"{amount} flat"
+
+
+def check_rules(table, text, report):
+    expected = []
+    for line in re.finditer(r"^(step|raise) (\S+)(?: at (\S+))?(?: for (.*))?$", text, re.MULTILINE):
+        kind, amount, at, grades = line.groups()
+        rule = [f"{kind} {at}" if at else f"each {kind}", label(amount), ", ".join((grades or "all").split())]
+        expected.append(rule)
+        shown = [also for name, saved, also, scope in section(report, "BOTH FIT") if [name, saved, scope] == rule]
+
+        def gives_table(other):
+            return expand(text[: line.start(2)] + other + text[line.end(2) :]) == table
+
+        # If onward exceptions hide all of a rule's cells, it sets no wage, so neither form fits.
+        if gives_table("1000%"):
+            continue
+
+        if any(map(gives_table, FLAT_AMOUNTS if amount.endswith("%") else PERCENTAGES)):
+            assert len(shown) == 1 and "," not in shown[0], f"both forms fit {line[0]}"
+            assert shown[0].endswith("%") != amount.endswith("%")
+            seen[kind, amount.endswith("%")] += 1
+
+            # An unrounded wage, or the one behind an exception, may tell the forms apart later on.
+            if "unrounded" not in text and "except" not in text:
+                assert gives_table(shown[0].removesuffix(" flat")), f"{shown[0]} doesn't fit"
+                seen["swapped"] += 1
+    assert [[name, saved, scope] for name, saved, _, scope in section(report, "RULE")] == expected
+
+
+def check(seed):
+    rng = random.Random(seed)
+    table = random_table(rng)
+    pathlib.Path("wages.csv").write_text(untidy_csv(table, rng))
+    report = subprocess.check_output([os.environ["PROGRAM"], "wages.csv", "wages.scale"], text=True)
+    text = pathlib.Path("wages.scale").read_text()
+    try:
+        assert expand(text) == table
+        check_exceptions(table, text, report)
+        check_rules(table, text, report)
+    except AssertionError as error:
+        error.add_note(f"seed {seed}: {table}\n\n{text}\n{report}")
+        raise
+
+
+for seed in range(250):
+    check(seed)
+
+# Steps and raises were each saved in both forms, and no check passed for want of cases.
+assert len(seen) == 6 and min(seen.values()) >= 5, seen
