@@ -29,6 +29,17 @@ test "a bad table is refused" with scenarios {
   })
 }
 
+test "a wage that can't be read to the cent is refused" with scenarios {
+  cell = each("0,500", "20.605", "n/a")
+  with_table(wages + "Clerk,2,21.00,\"{cell}\"\n", () => {
+    expect_refusal(
+      "in out",
+      1,
+      "line 3: \"{cell}\" isn't a wage to the cent, from 0 to 9999999999.99",
+    )
+  })
+}
+
 test "a missing table is refused, and the table is never overwritten" with scenarios {
   with_table(wages, () => {
     expect_refusal("other out", 2, `"other": no such file or folder`)
@@ -48,6 +59,13 @@ test "nothing is saved if the old reader refuses the file" with scenarios {
   OldReader.expand.answer_next(:failed(glue.LibraryError { message: "line 2" }))
   with_table(wages, () => {
     expect_refusal("in out", 3, "the old reader refused the file (line 2), so nothing was saved")
+  })
+}
+
+test "nothing is saved if the old reader doesn't answer" with scenarios {
+  OldReader.expand.answer_next(each(:timed_out, :canceled, :malformed))
+  with_table(wages, () => {
+    expect_refusal("in out", 3, "the old reader didn't answer, so nothing was saved")
   })
 }
 

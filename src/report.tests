@@ -14,6 +14,11 @@ test "a missing wage is highlighted" {
   expect report.ends_with("\nA          2     b         none    22.00\n")
 }
 
+test "a name can't split its exception's row, or hide it on a terminal" {
+  report = report_for("grade,step,a,b\nA,1,10,11\nB,1,30,33\n\"C\n\u{1b}[8m\",1,20,25")
+  expect report.ends_with("\nC\u{fffd}\u{fffd}[8m     1     b        25.00    22.00       +3.00\n")
+}
+
 test "a table that doesn't show where it was rounded says so" {
   report = report_for("grade,step,a,b\nA,1,10.10,11.11\nA,2,20.20,22.22")
   expect report.contains("  wages round down to the cent; wages round up to the cent\n")

@@ -13,6 +13,18 @@ test "$code" = 2
 grep -q 'no such file or folder' err
 test ! -e missing.scale
 
+# The table isn't overwritten under another name, whichever argument has that name.
+cp wages.csv before.csv
+ln -s wages.csv symbolic.csv
+ln wages.csv hard.csv
+for arguments in 'wages.csv symbolic.csv' 'symbolic.csv wages.csv' 'wages.csv hard.csv'; do
+  code=0
+  "$PROGRAM" $arguments 2> err || code=$?
+  test "$code" = 2
+  grep -q 'OUT is the table itself' err
+  cmp before.csv wages.csv
+done
+
 # The example in README.md.
 "$PROGRAM" "$project/examples/wages.csv" example.scale > report
 diff "$project/examples/report.txt" report
