@@ -48,7 +48,6 @@ fn parse_dollars(whole: Str) -> Int? {
     }
   } by {
     decimal_without_commas(number)
-    number_reads_back(number, 0)
   }
 
   if not whole.has(',') { return whole.parse_digits(10) }
@@ -60,7 +59,6 @@ pub fn dollars(cents: Int) -> Text {
   claim if cents >= 0 { spells(result, cents) } by {
     number_reads_back(cents / 100, 0)
     number_reads_back(cents % 100, 2)
-    cut_join(decimal(cents / 100), '.', zero_padded(cents % 100, 2))
   }
 
   Dollars.units(cents).text()

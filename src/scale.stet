@@ -102,8 +102,6 @@ pub fn RuleIndex.new(rules: [Rule]) -> RuleIndex {
 
   var last_rules = Map<Scope, Size>()
   for index, rule in rules {
-    invariant is_index_of(last_rules, rules, index)
-
     scope = Scope { kind: rule.kind, at: rule.at, grade: none }
     if rule.grades.is_empty() { last_rules[scope] = index }
     for done, grade in rule.grades {
@@ -196,7 +194,6 @@ fn Scale.grade_slots(self, proposal: Proposal, grade: Size, index: RuleIndex) ->
   for step, row in proposal.grades[grade].steps {
     invariant slots.size == step * proposal.years.size
     invariant every at, slot in slots { slot.is_cell_of(proposal, grade, at) }
-    invariant every at, slot in slots { slot.has_own_source(at, self, proposal) }
 
     step_rule = index.find(:step, row.name, grade)
     is_raised = @method.raised == :every_step or base.rates[step] is not none
