@@ -5,7 +5,8 @@
   If real ones exist, they have to be compared with these before anyone relies on the command.
 - The spec doesn't say what it takes for a raise to "fit". Here it has to give the wages that the raise
   itself sets, from the wages before them. Where unrounded wages are carried on, a later cell might
-  still tell the two forms apart, and the report shows both anyway.
+  still tell the two forms apart, and the report shows both anyway. Each rule is judged alone, from the
+  earlier wages that the saved file gives.
 
 ## What must always hold
 1. Expanding the file gives every proposed wage to the cent, and no wage that wasn't proposed.

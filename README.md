@@ -27,24 +27,42 @@ and each grade's steps go in order, earliest first, and can have any names. A wa
 
 The exit code is 1 for a bad table, 2 for a bad argument or a file that can't be read or written, and
 3 if the old reader doesn't confirm the file. 60,000 wages take a few seconds, and a million take
-about 20 seconds and 500 MB.
+10 to 20 seconds and 500 to 700 MB.
 
 ## What's proved
-- The only file that's saved is one that the old reader has just expanded to the table as it was
-  read. That's checked on every run, and the proof is that the check can't be skipped. Nor can the
-  check that the output isn't the table itself.
-- A cell is marked as an exception exactly when its rule doesn't give its proposed wage, and every
-  marked cell is in the list that the file and the report are made from.
-- If any flat amount in cents gives all the wages that follow a percentage, or any percentage of up
-  to four decimal places gives all that follow a flat amount, then one is found, and it does give them.
-- Rounding goes to the nearest cent or dollar, or down or up, as the method says.
+- **Reading.** Every row that has a wage is kept once, under its own grade and in order, with each
+  wage in its own year and at just the amount that its cell spells. Nothing is added. A table is
+  accepted exactly when it's [valid](src/proposal_spec.stet), so one with an unreadable wage never is.
+  The proof starts from the cells as Stet's libraries split and trim them.
+- **Exceptions.** Each cell of the table is judged once, with its own place and proposed wage, by its
+  base rate or by the last rule that covers it, from the year or the step before. It's an exception
+  exactly when that doesn't give its wage. Each exception gets one row of the report, with its grade,
+  step, year, proposed wage and rule's wage, and no other cell does.
+- **Both forms.** If any flat amount in cents gives all the wages that follow a saved percentage, or any
+  percentage of up to four decimal places gives all that follow a saved flat amount, then a row of the
+  report has the rule beside one that does. NOTES.md says what it takes to fit.
+- **The report** of a run that succeeds is printed whole, includes the sections made from those rows,
+  and is about the table that was read and the file that was saved. The proofs stop before rows are
+  laid out in columns, and before a rule's name, grades and increase are put into words.
+- **Arithmetic.** An increase adds its amount, to a millionth of a cent. Rounding goes to the nearest
+  cent or dollar, or down or up, as the method says.
+
+None of this proves that a run finishes without a crash.
+
+## What's checked on every run
+- The old reader expands the file to just the wages in the CSV, or else nothing is saved.
+- The output isn't the table itself.
+
+It's proved that no file is saved without passing both checks.
 
 ## What's only tested
-- Reading the CSV, the Python module, and the wording of the file and the report.
-- Which rule and which earlier wage each cell is given, and that increases are applied as the old
-  reader applies them. Generated tables are compared with that reader.
-- Gathering each rule's wages to see whether both forms fit, and the alternatives that need other
-  exceptions or another method.
+- The Python module, the wording of the file, and that any table gets a file that passes the check.
+- The report's wording and layout. On random contracts, its printed rules, alternatives and exceptions
+  are compared with what the old reader gives when a line of the file is changed or removed.
+- Which version of the earlier wage a rule builds on: rounded or not, and an exception's or its rule's.
+  The proofs about exceptions and both forms take that as given.
+- The alternatives that need other exceptions or another method. Some may be missed.
+- That a crash or a failing disk leaves the old file or the new one.
 - That the rules are the ones that were bargained. The search doesn't try everything, so a file can
   be longer than it had to be. That's likeliest in a small table whose wages were carried unrounded,
   where it shows as extra exceptions of a cent.
