@@ -1,4 +1,5 @@
 // The tables here are expanded, and the files checked, by the real Python reader.
+import random
 import ./money { Wage }
 import ./old_reader { OldReader }
 import ./proposal { Grade, Step }
@@ -140,4 +141,33 @@ test "a base rate's hidden fraction of a cent isn't mistaken for exceptions" {
   text = file_for(expand(carried + "except B 3 2029 30.00\n"))
   expect text.contains("grade A base 2027 18.43\ngrade B base 2027 22.173")
   expect text.ends_with("raise 2.2% at 2031\nexcept B 3 2029 30.00\n") and text.count("except") == 1
+}
+
+// Returns the rules that are found for a spreadsheet that carries unrounded wages, as most do. Its
+// base rates hide fractions of a cent.
+fn rules_found(seed: Int, grade_count: Size, step_count: Size, rules: [Text]) -> List<Text> {
+  var rng = random.new(seed)
+  years = List.filled_by(1 + rules.count(rule => rule.starts_with("raise")), at => "{2027 + at}")
+  var lines: List<Text> = [
+    "wage-scale 1",
+    "years {years.join(" ")}",
+    "build steps on unrounded",
+    "build raises on unrounded",
+    "steps {List.filled_by(step_count, step => "{step + 1}").join(" ")}",
+  ]
+
+  for grade in 0..grade_count {
+    lines.push("grade G{grade} base 2027 {15 + rng.below(35)}.{rng.below(1_000_000).zero_pad(6)}")
+  }
+
+  lines.extend(rules)
+  file_for(expand(lines.join("\n")))
+    .lines()
+    .filter(line => line.starts_with("step ") or line.starts_with("raise "))
+    .map(line => Text(line))
+}
+
+test "stray cents in many grades aren't mistaken for groups with raises of their own" {
+  raises: List<Text> = ["raise 3% at 2028", "raise 2.5% at 2029", "raise 2.75% at 2030"]
+  expect rules_found(1, 100, 1, raises) == raises
 }
