@@ -1,5 +1,6 @@
 // The tables here are expanded, and the files checked, by the real Python reader.
 import random
+import ./increases { Increase }
 import ./money { Wage }
 import ./old_reader { OldReader }
 import ./proposal { Grade, Step }
@@ -170,4 +171,17 @@ fn rules_found(seed: Int, grade_count: Size, step_count: Size, rules: [Text]) ->
 test "stray cents in many grades aren't mistaken for groups with raises of their own" {
   raises: List<Text> = ["raise 3% at 2028", "raise 2.5% at 2029", "raise 2.75% at 2030"]
   expect rules_found(1, 100, 1, raises) == raises
+}
+
+test "a large spreadsheet's own rules are found, and no others" {
+  (seed, step_count) = (each(0..8), each(1, 2, 3))
+  var rng = random.new(seed), rules = List<Text>()
+  if step_count > 1 { rules.push("step {drawn_percent(edit rng)}") }
+  for year in 2028..2031 + rng.below(3) { rules.push("raise {drawn_percent(edit rng)} at {year}") }
+
+  expect rules_found(seed, 200, step_count, rules) == rules
+}
+
+fn drawn_percent(edit rng: random.Rng) -> Text {
+  Increase { form: :percent, amount: 10_000 + 2_500 * rng.below(16) }.text()
 }
