@@ -19,6 +19,7 @@
 ## Other rules
 - Of the scales that are found, the shortest is saved, then the one with the roundest numbers, and
   then the one with the commonest method. Between equally round increases, the percentage is saved.
+- When scales are compared, a rule counts once for each grade that it names.
 - A new rule has to fit at least half of the cells that it covers. A year's raise for all grades can
   rest on one cell. Any other rule has to explain two more cells, or three for a group of grades that
   couldn't have it alone.

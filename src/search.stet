@@ -54,12 +54,13 @@ fn units(proposal: Proposal) -> List<Unit> {
 }
 
 // A scale's length is how many base rates, rules and exceptions it has, with the finer
-// numbers counted twice.
+// numbers counted twice. A rule counts once for each grade that it names, or else any number of
+// stray cents could be passed off as one group's raise.
 fn attempt(proposal: Proposal, method: Method) -> Attempt {
   found = polish.polished(draft.scale_for(proposal, method), proposal)
   length = found.base_rate_count()
     + found.fraction_count()
-    + found.rules.sum(rule => 1 + fits.penalty(rule.increase))
+    + found.rules.sum(rule => max(rule.grades.size, 1) + fits.penalty(rule.increase))
     + cells.exceptions(cells.trace_all(found, proposal)).size
 
   Attempt {
