@@ -185,3 +185,11 @@ test "a large spreadsheet's own rules are found, and no others" {
 fn drawn_percent(edit rng: random.Rng) -> Text {
   Increase { form: :percent, amount: 10_000 + 2_500 * rng.below(16) }.text()
 }
+
+test "a mistyped base rate doesn't leave a pay cut that nobody gets" {
+  rows = "A,1,19.26,18.52,19.47,20.24,20.91\n"
+    + "A,2,18.67,18.93,19.90,20.70,21.38\n"
+    + "A,3,19.09,19.36,20.35,21.17,21.87\n"
+  text = file_for(proposal.parse("grade,step,2027,2028,2029,2030,2031\n{rows}"))
+  expect not text.contains("raise -") and text.contains("except A 1 2027 19.26\n")
+}
