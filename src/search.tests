@@ -27,6 +27,13 @@ fn file_for(proposed: Proposal) -> Text {
     expect wages[place.year] == cell.ruled and cell.ruled != cell.slot.proposed
   }
 
+  // Each rule sets some wage, which is lost if the rule gives less than nothing.
+  for number in 0..best.rules.size {
+    var spoiled = copy best
+    spoiled.rules[number].increase = Increase { form: :flat, amount: -money.max_wage - 1 }
+    expect expand(scale_file.text(proposed, spoiled, listed)) != proposed
+  }
+
   text
 }
 

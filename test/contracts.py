@@ -99,9 +99,7 @@ def check_rules(table, text, report):
         def gives_table(other):
             return expand(text[: line.start(2)] + other + text[line.end(2) :]) == table
 
-        # If onward exceptions hide all of a rule's cells, it sets no wage, so neither form fits.
-        if gives_table("1000%"):
-            continue
+        assert not gives_table("1000%"), f"{line[0]} sets no wage"
 
         if any(map(gives_table, FLAT_AMOUNTS if amount.endswith("%") else PERCENTAGES)):
             assert len(shown) == 1 and "," not in shown[0], f"both forms fit {line[0]}"
