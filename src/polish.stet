@@ -1,7 +1,7 @@
 // Improves a draft by trying small changes on the whole table. A draft is made from pairs of
 // printed wages, so it can't see the fractions of a cent that are carried from one wage to the
 // next.
-import ./cells
+import ./cells { Cell }
 import ./draft
 import ./fits
 import ./fractions
@@ -24,7 +24,35 @@ pub fn polished(take scale: Scale, proposal: Proposal) -> Scale {
   // Each change makes the scale shorter or rounder, so the loops end.
   while bench.improve(trials, with_fractions: false) {}
   while bench.improve(trials, with_fractions: true) {}
-  bench.scale
+  without_idle_rules(bench.scale, proposal)
+}
+
+// A rule that was drafted from a mistaken wage may end up setting none. Dropping it changes the
+// exceptions, which may leave another rule idle.
+fn without_idle_rules(take scale: Scale, proposal: Proposal) -> Scale {
+  loop {
+    working = working_rules(cells.trace_all(scale, proposal))
+    if working.size == scale.rules.size { return scale }
+    scale.rules = working.sorted().map(number => scale.rules[number])
+  }
+}
+
+// Returns the rules that give some cell its wage, whether directly or by way of earlier cells.
+fn working_rules(grades: [List<Cell>]) -> List<Size> {
+  var working = Set<Size>()
+  for grade in grades {
+    var is_built_on = List.filled(grade.size, false)
+    for at, cell in reverse grade {
+      :built(link) = cell.slot.source else continue
+      is_paid = cell.exception is none and cell.ruled is not none
+      if is_paid or (is_built_on[at] and cell.exception != :onward) {
+        working.add(link.rule)
+        is_built_on[link.parent] = true
+      }
+    }
+  }
+
+  working.keys()
 }
 
 // Tries each change once, and returns whether it kept any.
