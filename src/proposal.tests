@@ -47,3 +47,9 @@ test "a refusal's line counts blank lines, spacers and the line breaks in a cell
   text = "\n,,\ngrade,step,2027\n\"A\nnights\",1,20\n\n,\nB,1,\"0,500\"\nC,1,x\n"
   expect refusal(text) == `8: "0,500" isn't a wage to the cent, from 0 to 9999999999.99`
 }
+
+test "a second header is refused when it comes from a joined file or heads a section" {
+  again = each("\u{feff}grade,step,2027,2028", "Part-time,Step,2027,2028")
+  text = "grade,step,2027,2028\nA,1,20,21\n{again}\nB,1,30,31\n"
+  expect refusal(text) == "3: the header is repeated"
+}
