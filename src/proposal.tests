@@ -53,3 +53,22 @@ test "a second header is refused when it comes from a joined file or heads a sec
   text = "grade,step,2027,2028\nA,1,20,21\n{again}\nB,1,30,31\n"
   expect refusal(text) == "3: the header is repeated"
 }
+
+const labels: List<Text> = ["grade,step", "Pay grade,Step", "Class,Level", "Part-time,STEP"]
+
+test "a row that repeats the years is never read as wages" (first: u16, more: u8, rows_above: u8) {
+  years = List.filled_by(2 + more % 5, at => "{Int(first) + at}").join(",")
+  wages = years.replace(",", ".00,")
+  above = List.filled_by(rows_above % 5, step => "A,{step},{wages}\n").join("")
+  text = "grade,step,{years}\n{above}{each(labels)},{years}\nB,1,{wages}\n"
+  expect refusal(text) == "{above.count("\n") + 2}: the header is repeated"
+}
+
+test "a byte-order mark where two files were joined changes nothing" (last_year: u16) {
+  header = "grade,step,{last_year}"
+  above = "grade,step,2027\nA,1,20\n"
+  below = each(header, "A,1,21", "A,2,21", "B,1,30", ",,", "") + "\n"
+  (plain, marked) = (above + below, "{above}\u{feff}{below}")
+  expect refusal(marked) == refusal(plain)
+  if refusal(plain) == "accepted" { expect parse(marked) == parse(plain) }
+}
