@@ -34,6 +34,9 @@
 - A blank cell is an exception if the rules would give it a wage. A row with no wages is left out.
 - A comma in a wage only separates thousands, and such a wage can't begin with 0. So `1,500` is
   1500.00, and `0,500` and `20,50` are refused.
-- A table with a second header row is refused, since its years would pass for wages.
-- Names are trimmed, and otherwise compared exactly. A grade's rows needn't be together.
+- A table with a second header row is refused, since its years would pass for wages. That's a row that
+  begins `grade,step`, or that repeats the years just as they're written. With only one year, its
+  second cell has to be `step` too.
+- Cells are trimmed of spaces and of a leading byte-order mark. Names are otherwise compared exactly.
+  A grade's rows needn't be together.
 - Rounding to the dollar is only tried if most wages are whole dollars.

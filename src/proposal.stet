@@ -33,17 +33,22 @@ pub fn parse(text: Str) -> Proposal {
   }
 }
 
+// A spreadsheet begins each file with this, so it's left at the start of a row if two are joined.
+const byte_order_mark = "\u{feff}"
+
 pub fn trimmed_rows(text: Str) -> List<List<Text>> {
   claim succeeds == (csv.rows(text, ',') succeeds)
   claim if succeeds {
     spec rows = csv.rows(text, ',')
     result.size == rows.size and every at, row in rows {
-      result[at].size == row.size
-        and every column, cell in row { result[at][column] == unicode.trim(cell) }
+      result[at].size == row.size and every column, cell in row {
+        result[at][column] == unicode.trim(cell.trim_prefix(byte_order_mark))
+      }
     }
   }
 
-  csv.rows(text, ',').map(row => row.map(cell => Text(unicode.trim(cell))))
+  csv.rows(text, ',')
+    .map(row => row.map(cell => Text(unicode.trim(cell.trim_prefix(byte_order_mark)))))
 }
 
 fn line_of(text: Str, row: Size) -> Size {
@@ -115,6 +120,13 @@ fn is_header(row: [Text]) -> Bool {
   row.size >= 3 and row[0].equals_no_case_ascii("grade") and row[1].equals_no_case_ascii("step")
 }
 
+// One wage may be the same as its year by chance, so that alone doesn't make a header.
+fn repeats_years(row: [Text], years: [Text]) -> Bool {
+  require row.size >= 2
+
+  row[2..] == years and (years.size > 1 or row[1].equals_no_case_ascii("step"))
+}
+
 fn parse_years(header: [Text], at: Size) -> List<Text> {
   claim succeeds == is_valid_header(header)
   claim if succeeds { result == header[2..] }
@@ -132,7 +144,7 @@ fn parse_years(header: [Text], at: Size) -> List<Text> {
 }
 
 fn parse_row(row: [Text], years: [Text], at: Size) -> (Text, Step) {
-  claim succeeds == is_valid_row(row, years.size + 2)
+  claim succeeds == is_valid_row(row, years)
   claim if succeeds {
     result.1.is_read_from(row)
       and result.0 == row[0]
@@ -149,7 +161,9 @@ fn parse_row(row: [Text], years: [Text], at: Size) -> (Text, Step) {
   }
 
   // Its years would pass for wages.
-  if is_header(row) { fail BadRow { at, problem: "the header is repeated" } }
+  if is_header(row) or repeats_years(row, years) {
+    fail BadRow { at, problem: "the header is repeated" }
+  }
 
   (row[0], Step { name: row[1], wages: row[2..].map(cell => parse_cell(cell, at)) })
 }

@@ -72,3 +72,10 @@ test "a byte-order mark where two files were joined changes nothing" (last_year:
   expect refusal(marked) == refusal(plain)
   if refusal(plain) == "accepted" { expect parse(marked) == parse(plain) }
 }
+
+expect refusal("grade,step,2027\nA,1,20\nPart-time,Step,2027\n") == "3: the header is repeated"
+
+test "a wage can be the same as its year" {
+  expect refusal("grade,step,2027\nA,1,2027\n") == "accepted"
+  expect refusal("grade,step,2027,2028\nA,1,{each("2027,2100", "2027.00,2028.00")}\n") == "accepted"
+}

@@ -64,7 +64,8 @@ spec fn is_valid_at(rows: [List<Text>], top: Int, at: Int) -> Bool {
 
   row = rows[at]
   if not has_text(row, 0) { return true }
-  is_valid_row(row, rows[top].size)
+  rows[top].size >= 2
+    and is_valid_row(row, rows[top][2..])
     and every earlier in top + 1..at { not is_named(rows[earlier], row[0], row[1]) }
 }
 
@@ -72,12 +73,12 @@ spec fn is_named(row: [Text], grade: Str, step: Str) -> Bool {
   row.size >= 2 and row[0] == grade and row[1] == step
 }
 
-spec fn is_valid_row(row: [Text], width: Int) -> Bool {
-  row.size == width
-    and width >= 2
+spec fn is_valid_row(row: [Text], years: [Text]) -> Bool {
+  row.size == years.size + 2
     and row[0] != ""
     and row[1] != ""
     and not has_headings(row)
+    and (row[2..] != years or (years.size <= 1 and not row[1].equals_no_case_ascii("step")))
     and every cell in row[2..] { is_valid_cell(cell) }
 }
 
