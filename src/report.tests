@@ -83,3 +83,9 @@ test "a flat raise has a twin exactly when some percentage gives the same wages"
     expect shown[0].contains("%") and shown[0].contains(" {money.dollars(flat)} flat")
   }
 }
+
+test "a rule for one grade doesn't read as a rule for two others, or for all" {
+  name = each(`"Clerk, Senior"`, `"all"`)
+  others = "grade,step,a,b\nClerk,1,10,11\nClerk,2,20,22\nSenior,1,35,38.50\n"
+  expect report_for("{others}{name},1,10,12\n{name},2,27,32.40").contains("2 of 2  {name}\n")
+}
