@@ -89,3 +89,16 @@ test "a rule for one grade doesn't read as a rule for two others, or for all" {
   others = "grade,step,a,b\nClerk,1,10,11\nClerk,2,20,22\nSenior,1,35,38.50\n"
   expect report_for("{others}{name},1,10,12\n{name},2,27,32.40").contains("2 of 2  {name}\n")
 }
+
+test "no two lists of grades are worded alike" {
+  names: List<Text> = ["A", "B", "A, B", "A,", "all", `"all"`, `"A`, `B"`, `"A, B"`, "A\\"]
+  proposed = Proposal { years: [], grades: names.map(name => proposal.Grade { name, steps: [] }) }
+  var lists: List<List<Size>> = [[]]
+  for grade in 0..names.size { lists.append(lists.map(list => list + [grade])) }
+
+  var meanings = Map<Text, List<Size>>()
+  for grades in lists {
+    rule = Rule { kind: :raise, increase: Increase { form: :flat, amount: 1 }, grades }
+    expect meanings.get_or_insert(grade_names(proposed, rule), grades) == grades
+  }
+}
