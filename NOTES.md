@@ -40,3 +40,4 @@
 - Cells are trimmed of spaces and of a leading byte-order mark. Names are otherwise compared exactly.
   A grade's rows needn't be together.
 - Rounding to the dollar is only tried if most wages are whole dollars.
+- In a rule's list of grades, the report quotes a name that has a comma or a quote, or is `all`.

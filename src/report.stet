@@ -1,4 +1,5 @@
 // The report for the committee: how the table was worked out, and which cells break the pattern.
+import json
 import unicode
 import ./cells { Cell }
 import ./increases { Increase }
@@ -164,7 +165,13 @@ fn rule_name(rule: Rule) -> Text {
 
 fn grade_names(proposal: Proposal, rule: Rule) -> Text {
   if rule.grades.is_empty() { return "all" }
-  rule.grades.map(grade => proposal.grades[grade].name).join(", ")
+  rule.grades.map(grade => listed_name(proposal.grades[grade].name)).join(", ")
+}
+
+// A name is quoted if it could be taken for several grades, or for all of them.
+fn listed_name(name: Str) -> Text {
+  is_unclear = name.has(',') or name.has('"') or name.equals_no_case_ascii("all")
+  if is_unclear { json.quote(name) } else { name }
 }
 
 fn increase_text(increase: Increase) -> Text {
