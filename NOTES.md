@@ -30,7 +30,8 @@
 - Only a grade's first base rate can have a hidden fraction.
 - Where raises go to base rates only, one grade's own raise appears as an onward exception.
 - A step that no rule is found for gets its own base rate, and isn't an exception.
-- A rule that sets no wage is dropped, and its cells don't get base rates in its place.
+- A rule that sets no wage is dropped, and its cells don't get base rates in its place. It still
+  counts when scales are compared.
 - A blank cell is an exception if the rules would give it a wage. A row with no wages is left out.
 - A comma in a wage only separates thousands, and such a wage can't begin with 0. So `1,500` is
   1500.00, and `0,500` and `20,50` are refused.

@@ -24,12 +24,12 @@ pub fn polished(take scale: Scale, proposal: Proposal) -> Scale {
   // Each change makes the scale shorter or rounder, so the loops end.
   while bench.improve(trials, with_fractions: false) {}
   while bench.improve(trials, with_fractions: true) {}
-  without_idle_rules(bench.scale, proposal)
+  bench.scale
 }
 
 // A rule that was drafted from a mistaken wage may end up setting none. Dropping it changes the
 // exceptions, which may leave another rule idle.
-fn without_idle_rules(take scale: Scale, proposal: Proposal) -> Scale {
+pub fn without_idle_rules(take scale: Scale, proposal: Proposal) -> Scale {
   loop {
     working = working_rules(cells.trace_all(scale, proposal))
     if working.size == scale.rules.size { return scale }

@@ -63,8 +63,9 @@ fn attempt(proposal: Proposal, method: Method) -> Attempt {
     + found.rules.sum(rule => max(rule.grades.size, 1) + fits.penalty(rule.increase))
     + cells.exceptions(cells.trace_all(found, proposal)).size
 
+  // Idle rules are counted before they're dropped, or a method could gain by missing a raise.
   Attempt {
-    scale: found,
+    scale: polish.without_idle_rules(found, proposal),
     length,
     roughness: found.rules.sum(rule => fits.roughness(rule.increase)),
   }

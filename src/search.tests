@@ -200,3 +200,8 @@ test "a mistyped base rate doesn't leave a pay cut that nobody gets" {
   text = file_for(proposal.parse("grade,step,2027,2028,2029,2030,2031\n{rows}"))
   expect not text.contains("raise -") and text.contains("except A 1 2027 19.26\n")
 }
+
+test "a method doesn't win by giving up a raise that another one finds" {
+  text = file_for(proposal.parse("grade,step,a,b,c,d,e\nA,1,37.57,38.99,40.55,41.46,42.86"))
+  expect text.contains("raise 2.25% at d\n") and not text.contains("except")
+}
