@@ -205,3 +205,16 @@ test "a method doesn't win by giving up a raise that another one finds" {
   text = file_for(proposal.parse("grade,step,a,b,c,d,e\nA,1,37.57,38.99,40.55,41.46,42.86"))
   expect text.contains("raise 2.25% at d\n") and not text.contains("except")
 }
+
+fn vast_percentages(proposed: Proposal) -> List<Increase> {
+  saved = infer(proposed).best.rules.map(rule => rule.increase)
+  saved.filter(increase => increase.form == :percent and increase.amount.abs() > 1_000_000)
+}
+
+test "a grade that's paid 0.00 until it begins gets no vast percentage" {
+  var proposed = expand(contract.replace("raises on rounded", "raises on unrounded"))
+  steps = [1, 2, 3].map(step => Step { name: "{step}", wages: [0, 0, 0, 1450 + 50 * step, none] })
+  proposed.grades.push(Grade { name: "Intern", steps })
+
+  expect vast_percentages(proposed) == []
+}
