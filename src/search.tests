@@ -218,3 +218,25 @@ test "a grade that's paid 0.00 until it begins gets no vast percentage" {
 
   expect vast_percentages(proposed) == []
 }
+
+test "no percentage is over 100 if all wages are alike, apart from zeros and blanks" {
+  var rng = random.new(each(0..1000))
+  grades = List.filled_by(1 + rng.below(3), grade => {
+    steps = List.filled_by(1 + rng.below(4), step => {
+      wages: List<Wage?> = List.filled_by(3, year => drawn_wage(edit rng, can_be_blank: year > 0))
+      Step { name: "{step}", wages }
+    })
+
+    Grade { name: "{grade}", steps }
+  })
+
+  expect vast_percentages(Proposal { years: ["a", "b", "c"], grades }) == []
+}
+
+fn drawn_wage(edit rng: random.Rng, can_be_blank: Bool) -> Wage? {
+  match rng.below(8) {
+    0 if can_be_blank => none
+    0..=3 => 0
+    else => 30_000 + rng.below(1000)
+  }
+}
