@@ -28,6 +28,7 @@
 - If all of a rule's own cells are exceptions, the other form fits when it gives those cells the same
   wages as the rule does.
 - Only a grade's first base rate can have a hidden fraction.
+- 0.00 is a wage and not a blank. It's never taken to hide a fraction that a percentage could raise.
 - Where raises go to base rates only, one grade's own raise appears as an onward exception.
 - A step that no rule is found for gets its own base rate, and isn't an exception.
 - A rule that sets no wage is dropped, and its cells don't get base rates in its place. It still

@@ -21,7 +21,10 @@ pub fn scale_for(proposal: Proposal, method: Method) -> Scale {
 // Returns none if either cell is blank.
 pub fn vote(method: Method, kind: Kind, from: Wage?, to: Wage?) -> Vote? {
   printed = unrounded(try from)
-  hidden = if method.basis(kind) == :unrounded { method.rounding.undo(try from) } else { none }
+
+  // If 0.00 could hide a fraction, then a large enough percentage would take it to any wage.
+  may_hide = method.basis(kind) == :unrounded and printed > 0
+  hidden = if may_hide { method.rounding.undo(try from) } else { none }
   Vote(printed, hidden else (printed, printed), try to, method.rounding)
 }
 

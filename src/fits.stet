@@ -108,10 +108,13 @@ pub fn roundest(form: Form, span: Span) -> Increase? {
   claim if result is some(found) { found.form == form and span.has(found.amount) }
 
   if span.is_empty() { return none }
-  middle = (span.low + span.high).floor_div(2)
+
+  // Every percentage takes zero to zero, and the middle of such a span means nothing.
+  is_endless = span.low == -max_amount or span.high == max_amount
+  aim = if is_endless { 0.clamp(span.low, span.high) } else { (span.low + span.high).floor_div(2) }
   for grid in Grid.all {
     if grid.form != form { continue }
-    amount = (middle + grid.size / 2).floor_div(grid.size) * grid.size
+    amount = (aim + grid.size / 2).floor_div(grid.size) * grid.size
     if span.low <= amount <= span.high { return Increase { form, amount } }
   }
 
@@ -144,6 +147,7 @@ pub fn neighbors(increase: Increase) -> List<Increase> {
     below = increase.amount.floor_div(grid.size)
     for multiple in below - count..=below + count {
       amount = Amount.of(multiple * grid.size) else continue
+      if increase.form == :percent and amount < -million { continue }  // No cut is over 100%.
       if amount != increase.amount { found.push_unique(Increase { ..increase, amount }) }
     }
   }
