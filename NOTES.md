@@ -6,7 +6,17 @@
 - The spec doesn't say what it takes for a raise to "fit". Here it has to give the wages that the raise
   itself sets, from the wages before them. Where unrounded wages are carried on, a later cell might
   still tell the two forms apart, and the report shows both anyway. Each rule is judged alone, from the
-  earlier wages that the saved file gives.
+  earlier wages that the saved file gives. So an alternative that's shown can move a later wage by a
+  cent. Should those be marked, or left out?
+- Does "both fit" cover a form that needs another method? Today that's shown only if the search
+  happens to find it. The steps 22.00, 22.35, 22.70 and 23.05 are shown as 0.35 flat alone, though
+  1.57% on unrounded wages gives them too. Finding them all would take a much wider search.
+- Should one grade's own raise be a rule, where raises go to base rates only? Today it's an exception,
+  since one cell can't tell it from a mistake, and so neither of its forms is shown.
+- Should a base rate's hidden fraction be believed if it explains just one cell? Today it isn't, so a
+  spreadsheet with such fractions gets exceptions of a cent that aren't mistakes. Believing it would
+  hide some real mistakes of a cent.
+- Is `1,500` always 1500.00? Where commas mark decimals, it means 1.50.
 
 ## What must always hold
 1. Expanding the file gives every proposed wage to the cent, and no wage that wasn't proposed.

@@ -33,7 +33,7 @@ The exit code is 1 for a bad table, 2 for a bad argument or a file that can't be
 - **Reading.** Every row that has a wage is kept once, under its own grade and in order, with each
   wage in its own year and at just the amount that its cell spells. Nothing is added. A table is
   accepted exactly when it's [valid](src/proposal_spec.stet), so one with an unreadable wage never is.
-  The proof starts from the cells as Stet's libraries split and trim them.
+  The proof starts from the cells as Stet's libraries split and trim them, less any byte-order mark.
 - **Exceptions.** Each cell of the table is judged once, with its own place and proposed wage, by its
   base rate or by the last rule that covers it, from the year or the step before. It's an exception
   exactly when that doesn't give its wage. Each exception gets one row of the report, with its grade,
@@ -61,8 +61,11 @@ It's proved that no file is saved without passing both checks.
   are compared with what the old reader gives when a line of the file is changed or removed.
 - Which version of the earlier wage a rule builds on: rounded or not, and an exception's or its rule's.
   The proofs about exceptions and both forms take that as given.
-- The alternatives that need other exceptions or another method. Some may be missed.
+- The alternatives that need other exceptions or another method. They're tested on just a few
+  examples, and some are missed. One that needs another method may also need other rules or exceptions.
 - That a crash or a failing disk leaves the old file or the new one.
 - That the rules are the ones that were bargained. The search doesn't try everything, so a file can
-  be longer than it had to be. That's likeliest in a small table whose wages were carried unrounded,
-  where it shows as extra exceptions of a cent.
+  be longer than it had to be. That's likeliest if wages were carried unrounded, and the table is small
+  or has only a step or two in each grade. It shows as extra exceptions of a cent, a percentage that's
+  slightly off, or the wrong rounding.
+- That each saved rule sets some wage.
