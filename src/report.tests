@@ -102,3 +102,64 @@ test "no two lists of grades are worded alike" {
     expect meanings.get_or_insert(grade_names(proposed, rule), grades) == grades
   }
 }
+
+// Takes a line for each grade, with its name and its 2027 wages. Each rises by exactly 3% and 2.5%.
+fn raised_table(first_year: Str) -> Text {
+  var csv = "grade,step,2027,2028,2029\n"
+  for line in first_year.lines() {
+    words = line.words().list()
+    for step in 1..words.size {
+      first = money.parse_wage(words[step]) else panic("it's a wage")
+      second = (first * 1030 + 500) / 1000
+      wages = [first, second, (second * 1025 + 500) / 1000].map(wage => money.dollars(wage))
+      csv.add("{words[0]},{step},{wages.join(",")}\n")
+    }
+  }
+
+  csv
+}
+
+const drifted = """
+  Custodian 17.58 18.18 18.81 19.50 20.18 20.87
+  Clerk 22.24 23.02 23.81 24.65 25.51 26.41
+  Driver 27.18 28.12 29.11 30.12 31.18 32.27
+  Mechanic 31.97 33.10 34.27 35.45 36.69 38.00
+  Engineer 36.45 37.72 39.04 40.40 41.82 43.28
+  """
+
+test "a correct table whose first year has drifted gets its raises, and no exception" {
+  expect report_for(raised_table(drifted)) == """
+    Saved 90 wages as 30 base rates, 2 rules and 0 exceptions.
+    The first year's steps follow no rule to the cent, so its wages are taken as given.
+
+    METHOD                           OR JUST AS WELL
+    wages round to the nearest cent
+    raises build on rounded wages
+
+    RULE        INCREASE  CELLS THAT FIT  GRADES
+    raise 2028        3%        30 of 30  all
+    raise 2029      2.5%        30 of 30  all
+
+    No cell breaks the pattern.
+
+    """
+}
+
+test "a mistake in a later year isn't lost among drifted wages" {
+  expect report_for(raised_table(drifted).replace("30.73", "30.37")) == """
+    Saved 90 wages as 30 base rates, 2 rules and 1 exception.
+    The first year's steps follow no rule to the cent, so its wages are taken as given.
+
+    METHOD                           OR JUST AS WELL
+    wages round to the nearest cent
+    raises build on rounded wages
+
+    RULE        INCREASE  CELLS THAT FIT  GRADES
+    raise 2028        3%        30 of 30  all
+    raise 2029      2.5%        29 of 30  all
+
+    EXCEPTION  STEP  YEAR  PROPOSED  BY RULE  DIFFERENCE
+    Driver     3     2029     30.37    30.73       -0.36
+
+    """
+}
