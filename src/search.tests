@@ -240,3 +240,49 @@ fn drawn_wage(edit rng: random.Rng, can_be_blank: Bool) -> Wage? {
     else => 30_000 + rng.below(1000)
   }
 }
+
+// Returns a contract whose first year is a cent or a dollar off its step pattern, here and there.
+fn drifted_contract(seed: Int, unit: Wage) -> Text {
+  var rng = random.new(seed)
+  var lines: List<Text> = [
+    "wage-scale 1",
+    "years 2027 2028 2029 2030",
+    "round {["nearest", "down", "up"][seed % 3]} {money.dollars(unit)}",
+    "apply raises to every-step",
+    "build steps on rounded",
+    "build raises on {["rounded", "unrounded"][seed % 2]}",
+    "steps 1 2 3 4 5 6 7",
+  ]
+
+  per_mille = 1020 + 5 * rng.below(6)
+  for grade in 0..8 {
+    var exact = (if unit == 1 { 1500 + rng.below(2500) } else { 30_000 + rng.below(50_000) }) * 1000
+    var rates = List<Text>()
+    for _ in 0..7 {
+      rates.push(money.dollars((exact / 1000 + rng.below(3) - 1) * unit))
+      exact = exact * per_mille / 1000
+    }
+
+    lines.push("grade G{grade} base 2027 {rates.join(" ")}")
+  }
+
+  for year in 2028..=2030 { lines.push("raise {drawn_percent(edit rng)} at {year}") }
+  lines.join("\n") + "\n"
+}
+
+fn exceptions_in(proposed: Proposal) -> List<cells.Cell> {
+  cells.exceptions(cells.trace_all(infer(proposed).best, proposed))
+}
+
+test "a drifted contract is found again, unless its first year misses a few times or by a lot" {
+  unit: Wage = each(1, 100)
+  text = drifted_contract(each(0..60), unit)
+  proposed = expand(text)
+  if file_for(proposed) == text { return }
+
+  misses = exceptions_in(proposed).filter(cell => cell.slot.place.year == 0)
+  expect misses.size < 5 or misses.any(cell => {
+    (some(wage), some(ruled)) = (cell.slot.proposed, cell.ruled) else return true
+    (wage - ruled).abs() > 8 * unit
+  })
+}
