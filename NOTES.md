@@ -25,10 +25,17 @@
 4. When a flat raise and a percentage both fit, the report shows both.
 5. A wage that can't be read to the cent is refused, and never rounded or skipped.
 6. The proposed table is never overwritten.
+7. Taking the first year as given never hides a first-year wage that was more than 0.08 (or 8.00) from
+   its rule.
 
 ## Other rules
 - Of the scales that are found, the shortest is saved, then the one with the roundest numbers, and
   then the one with the commonest method. Between equally round increases, the percentage is saved.
+  Scales that take the first year as given are only compared in this way with each other.
+- When drift is judged, a blank isn't a first-year wage, so it counts neither for nor against. The limit
+  is 8.00 if the scale with step rules rounds to the dollar.
+- Where the first year is given, a step that's blank in it has no base rate, so its first wage is an
+  exception. So is a given wage with cents, if wages round to the dollar.
 - When scales are compared, a rule counts once for each grade that it names.
 - A new rule has to fit at least half of the cells that it covers. A year's raise for all grades can
   rest on one cell. Any other rule has to explain two more cells, or three for a group of grades that

@@ -25,6 +25,21 @@ The table is a UTF-8 CSV file with the columns `grade` and `step`, and then one 
 and each grade's steps go in order, earliest first, and can have any names. A wage is written as
 `20.5` or `"$41,600.00"`, is under ten billion, and may be blank.
 
+## A first year that has drifted
+A table's first year is usually today's pay, and past rounding may have left its steps a cent or two
+off any pattern. A grade's first-year wages are those of the first year in which it has any. The
+command first finds the shortest scale with step rules, and then takes the first year as given if:
+- at least five first-year wages are exceptions to that scale, and that's more than one in twenty,
+- each of them has a wage by rule, and is within 0.08 of it, or 8.00 where wages round to the dollar, and
+- taking it as given leaves fewer exceptions in the whole table.
+
+Then every first-year wage is saved as a base rate, there's no step rule, and the report's second line
+says so. A table can't tell drift from small mistakes, so **small first-year mistakes can pass for
+drift, and one larger mistake brings the long list of exceptions back until it's corrected.** A correct
+table can also keep its list, mostly where raises build on unrounded wages. The search may then settle
+on a step rule that's far from some wages, or on so many rules or base rates that too few wages miss.
+
+## Exit codes and speed
 The exit code is 1 for a bad table, 2 for a bad argument or a file that can't be read or written, and
 3 if the old reader doesn't confirm the file. 60,000 wages take a few seconds, and a million take
 10 to 20 seconds and 500 to 700 MB.
@@ -41,6 +56,8 @@ The exit code is 1 for a bad table, 2 for a bad argument or a file that can't be
 - **Both forms.** If any flat amount in cents gives all the wages that follow a saved percentage, or any
   percentage of up to four decimal places gives all that follow a saved flat amount, then a row of the
   report has the rule beside one that does. NOTES.md says what it takes to fit.
+- **Drift.** The scale with step rules is only given up if each first-year wage is within 0.08 (or 8.00)
+  of its rule's wage there, and if the saved scale has fewer exceptions.
 - **The report** of a run that succeeds is printed whole, includes the sections made from those rows,
   and is about the table that was read and the file that was saved. The proofs stop before rows are
   laid out in columns, and before a rule's name, grades and increase are put into words.
@@ -63,6 +80,7 @@ It's proved that no file is saved without passing both checks.
   The proofs about exceptions and both forms take that as given.
 - The alternatives that need other exceptions or another method. They're tested on just a few
   examples, and some are missed. One that needs another method may also need other rules or exceptions.
+- That a drifted first year is taken as given, how many misses that takes, and what's saved then.
 - That a crash or a failing disk leaves the old file or the new one.
 - That the rules are the ones that were bargained. The search doesn't try everything, so a file can
   be longer than it had to be. That's likeliest if wages were carried unrounded, and the table is small

@@ -3,11 +3,12 @@ import ./increases { unrounded }
 import ./money { Wage }
 import ./patterns { Sample }
 import ./proposal { Grade, Proposal }
-import ./scale { Base, Kind, Method, RuleIndex, Scale }
+import ./scale { Base, Kind, Method, Rule, RuleIndex, Scale }
 import ./votes { Vote }
 
 pub fn scale_for(proposal: Proposal, method: Method) -> Scale {
-  var rules = patterns.step_rules(step_samples(proposal, method))
+  var rules = List<Rule>()
+  if not method.is_first_year_given { rules = patterns.step_rules(step_samples(proposal, method)) }
   for year in 1..proposal.years.size {
     rules.append(patterns.raise_rules(proposal.years[year], raise_samples(proposal, method, year)))
   }
@@ -28,15 +29,10 @@ pub fn vote(method: Method, kind: Kind, from: Wage?, to: Wage?) -> Vote? {
   Vote(printed, hidden else (printed, printed), try to, method.rounding)
 }
 
-fn first_year(grade: Grade) -> Size {
-  years = grade.steps.filter_map(step => step.wages.find_where(wage => wage is not none))
-  years.min() else panic("a grade has a wage")
-}
-
 fn step_samples(proposal: Proposal, method: Method) -> List<Sample> {
   var samples = List<Sample>()
   for number, grade in proposal.grades {
-    first = first_year(grade)
+    first = grade.first_year()
     end = if method.raised == :every_step { first + 1 } else { proposal.years.size }
     for step in 1..grade.steps.size {
       for year in first..end {
@@ -65,7 +61,7 @@ fn raise_samples(proposal: Proposal, method: Method, year: Size) -> List<Sample>
 
 // The first step that has a wage gets a base rate, and so does each step that no rule covers.
 fn base_for(grade: Grade, number: Size, index: RuleIndex) -> Base {
-  year = first_year(grade)
+  year = grade.first_year()
   lowest = grade.steps.find_where(step => step.wages[year] is not none)
   rates = List.filled_by(grade.steps.size, at => {
     step = grade.steps[at]

@@ -11,6 +11,14 @@ pub data Proposal { years: List<Text>, grades: List<Grade> }
 
 pub data Grade { name: Text, steps: List<Step> }
 
+// Returns the first year in which the grade has any wage.
+pub fn Grade.first_year(self) -> Size {
+  claim @has_no_wage_before(result) and not @has_no_wage_before(result + 1)
+
+  years = @steps.filter_map(step => step.wages.find_where(wage => wage is not none))
+  years.min() else panic("a grade has a wage")
+}
+
 // A wage is none if its cell is blank.
 pub data Step { name: Text, wages: List<Wage?> }
 

@@ -86,3 +86,11 @@ spec fn is_valid_cell(cell: Str) -> Bool {
   opaque
   cell.is_empty() or any wage: Wage { money.spells(cell, wage) }
 }
+
+pub spec fn Grade.has_no_wage_before(self, end: Int) -> Bool {
+  every step in @steps {
+    every year, wage in step.wages {
+      if year < end { wage is none }
+    }
+  }
+}

@@ -73,6 +73,11 @@ fn summary(scale: Scale, grades: [List<Cell>], exceptions: [Cell]) -> Text {
   rules = scale.rules.size.with_noun("rule", "rules")
   others = exceptions.size.with_noun("exception", "exceptions")
   saved = "Saved {wages.with_noun("wage", "wages")} as {rates}, {rules} and {others}.\n"
+  if scale.method.is_first_year_given {
+    return saved
+      + "The first year's steps follow no rule to the cent, so its wages are taken as given.\n"
+  }
+
   if scale.fraction_count() == 0 { return saved }
 
   finer = scale.fraction_count().with_noun("base rate has", "base rates have")
@@ -87,17 +92,16 @@ fn choices(method: Method) -> List<Text> {
     :up => "up to the"
   }
 
+  rounding = "wages round {direction} {method.rounding.unit.name}"
+  raise_basis = "raises build on {method.raise_basis.name} wages"
+  if method.is_first_year_given { return [rounding, raise_basis] }
+
   raised = match method.raised {
     :every_step => "raises go to every step"
     :base_rates => "raises go to base rates only"
   }
 
-  [
-    "wages round {direction} {method.rounding.unit.name}",
-    raised,
-    "steps build on {method.step_basis.name} wages",
-    "raises build on {method.raise_basis.name} wages",
-  ]
+  [rounding, raised, "steps build on {method.step_basis.name} wages", raise_basis]
 }
 
 fn method_section(finding: Finding) -> Text {

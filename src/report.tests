@@ -163,3 +163,151 @@ test "a mistake in a later year isn't lost among drifted wages" {
 
     """
 }
+
+// Five of these wages miss a step of 4%, and the Driver's misses by 0.08.
+const five_misses = """
+  Custodian 18.43 19.17 19.95 20.75 21.58
+  Clerk 22.17 23.06 23.98 24.92 25.92
+  Driver 26.91 28.07 29.19 30.36 31.57
+  Mechanic 31.58 32.84 34.15 35.52 36.97
+  Engineer 37.26 38.75 40.27 41.88 43.56
+  """
+
+const driver_steps = "28.07 29.19 30.36 31.57"
+
+test "five misses of up to 0.08 are taken for drift" {
+  expect report_for(raised_table(five_misses)) == """
+    Saved 75 wages as 25 base rates, 2 rules and 0 exceptions.
+    The first year's steps follow no rule to the cent, so its wages are taken as given.
+
+    METHOD                           OR JUST AS WELL
+    wages round to the nearest cent
+    raises build on rounded wages
+
+    RULE        INCREASE  CELLS THAT FIT  GRADES
+    raise 2028        3%        25 of 25  all
+    raise 2029      2.5%        25 of 25  all
+
+    No cell breaks the pattern.
+
+    """
+}
+
+test "a miss of 0.09 isn't taken for drift" {
+  first_year = five_misses.replace(driver_steps, "28.08 29.20 30.37 31.58")
+  expect report_for(raised_table(first_year)) == """
+    Saved 75 wages as 5 base rates, 3 rules and 5 exceptions.
+
+    METHOD                           OR JUST AS WELL
+    wages round to the nearest cent
+    raises go to every step
+    steps build on rounded wages
+    raises build on rounded wages
+
+    RULE        INCREASE  CELLS THAT FIT  GRADES
+    each step         4%        15 of 20  all
+    raise 2028        3%        25 of 25  all
+    raise 2029      2.5%        25 of 25  all
+
+    EXCEPTION  STEP  YEAR  PROPOSED  BY RULE  DIFFERENCE
+    Custodian  3     2027     19.95    19.94       +0.01  later wages build on this
+    Clerk      4     2027     24.92    24.94       -0.02  later wages build on this
+    Driver     2     2027     28.08    27.99       +0.09  later wages build on this
+    Mechanic   5     2027     36.97    36.94       +0.03  later wages build on this
+    Engineer   3     2027     40.27    40.30       -0.03  later wages build on this
+
+    """
+}
+
+test "four misses aren't taken for drift" {
+  first_year = five_misses.replace(driver_steps, "27.99 29.11 30.27 31.48")
+  expect report_for(raised_table(first_year)) == """
+    Saved 75 wages as 5 base rates, 3 rules and 4 exceptions.
+
+    METHOD                           OR JUST AS WELL
+    wages round to the nearest cent
+    raises go to every step
+    steps build on rounded wages
+    raises build on rounded wages
+
+    RULE        INCREASE  CELLS THAT FIT  GRADES
+    each step         4%        16 of 20  all
+    raise 2028        3%        25 of 25  all
+    raise 2029      2.5%        25 of 25  all
+
+    EXCEPTION  STEP  YEAR  PROPOSED  BY RULE  DIFFERENCE
+    Custodian  3     2027     19.95    19.94       +0.01  later wages build on this
+    Clerk      4     2027     24.92    24.94       -0.02  later wages build on this
+    Mechanic   5     2027     36.97    36.94       +0.03  later wages build on this
+    Engineer   3     2027     40.27    40.30       -0.03  later wages build on this
+
+    """
+}
+
+const exact_grades = """
+  G6 25.22 26.23 27.28 28.37 29.50
+  G7 26.59 27.65 28.76 29.91 31.11
+  G8 27.96 29.08 30.24 31.45 32.71
+  G9 29.33 30.50 31.72 32.99 34.31
+  G10 30.70 31.93 33.21 34.54 35.92
+  G11 32.07 33.35 34.68 36.07 37.51
+  G12 33.44 34.78 36.17 37.62 39.12
+  G13 34.81 36.20 37.65 39.16 40.73
+  G14 36.18 37.63 39.14 40.71 42.34
+  G15 37.55 39.05 40.61 42.23 43.92
+  G16 38.92 40.48 42.10 43.78 45.53
+  G17 40.29 41.90 43.58 45.32 47.13
+  G18 41.66 43.33 45.06 46.86 48.73
+  G19 43.03 44.75 46.54 48.40 50.34
+  G20 44.40 46.18 48.03 49.95 51.95
+  """
+
+test "one miss in twenty isn't taken for drift" {
+  expect report_for(raised_table("{five_misses}\n{exact_grades}")) == """
+    Saved 300 wages as 20 base rates, 3 rules and 5 exceptions.
+
+    METHOD                           OR JUST AS WELL
+    wages round to the nearest cent
+    raises go to every step
+    steps build on rounded wages
+    raises build on rounded wages
+
+    RULE        INCREASE  CELLS THAT FIT  GRADES
+    each step         4%        75 of 80  all
+    raise 2028        3%      100 of 100  all
+    raise 2029      2.5%      100 of 100  all
+
+    EXCEPTION  STEP  YEAR  PROPOSED  BY RULE  DIFFERENCE
+    Custodian  3     2027     19.95    19.94       +0.01  later wages build on this
+    Clerk      4     2027     24.92    24.94       -0.02  later wages build on this
+    Driver     2     2027     28.07    27.99       +0.08  later wages build on this
+    Mechanic   5     2027     36.97    36.94       +0.03  later wages build on this
+    Engineer   3     2027     40.27    40.30       -0.03  later wages build on this
+
+    """
+}
+
+fn is_given(csv: Str) -> Bool { report_for(csv).lines()[1].ends_with("taken as given.") }
+
+test "five misses in 99 wages are taken for drift, since a blank isn't a wage" {
+  csv = raised_table("{five_misses}\n{exact_grades}").replace("51.95,53.51,54.85", ",53.51,54.85")
+  expect is_given(csv)
+}
+
+test "a grade that begins later is judged by its own first year" {
+  late = "Cook,1,,20.00,20.50\nCook,2,,20.80,21.32\nCook,3,,"
+  expect is_given(raised_table(five_misses) + late + "21.71,22.25")
+  expect not is_given(raised_table(five_misses) + late + "21.72,22.26")
+}
+
+test "small typing mistakes aren't taken for drift, since that would only move their exceptions" {
+  csv = raised_table(exact_grades)
+    .replace("G6,2,26.23", "G6,2,26.26")
+    .replace("G7,3,28.76", "G7,3,28.72")
+    .replace("G8,4,31.45", "G8,4,31.47")
+    .replace("G9,5,34.31", "G9,5,34.36")
+    .replace("G10,3,33.21", "G10,3,33.27")
+
+  expect report_for(csv)
+    .starts_with("Saved 225 wages as 15 base rates, 3 rules and 5 exceptions.\n\n")
+}

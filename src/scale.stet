@@ -10,15 +10,19 @@ pub fn Scale.base_rate_count(self) -> Int {
   @bases.sum(base => base.rates.count(rate => rate is not none))
 }
 
-// Counts the base rates that are finer than the table prints them.
+// Counts the base rates that are finer than the table prints them. A given wage hides nothing, even
+// if it has cents where wages round to the dollar.
 pub fn Scale.fraction_count(self) -> Int {
+  if @method.is_first_year_given { return 0 }
   @bases.sum(
     base => base.rates.count(rate => rate is some(exact) and @method.rounding.hides_part_of(exact))
   )
 }
 
-// The order in which the table was worked out, and where it was rounded.
+// The order in which the table was worked out, and where it was rounded. If the first year is
+// given, each of its wages is a base rate, so `raised` and `step_basis` make no difference.
 pub data Method {
+  is_first_year_given: Bool = false,
   raised: Raised = :every_step,
   step_basis: Basis = :rounded,
   raise_basis: Basis = :rounded,

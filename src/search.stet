@@ -2,6 +2,7 @@
 import cores
 import ./cells
 import ./draft
+import ./drift
 import ./fits
 import ./increases { Direction, Rounding, Unit }
 import ./polish
@@ -14,7 +15,30 @@ pub data Finding { best: Scale, rivals: List<Scale> }
 data Attempt { scale: Scale, length: Int, roughness: Int }
 
 pub fn infer(proposal: Proposal) -> Finding {
-  var attempts = cores.map(methods(proposal), method => attempt(proposal, method))
+  // The scale with step rules is only given up for one with fewer exceptions, and never if that
+  // would hide a first-year wage that's more than a few cents from its rule.
+  claim any shortest(_, is_given) returned stepped {
+    spec has_fewer =
+      exception_count(result.best, proposal) < exception_count(stepped.best, proposal)
+    not is_given
+      and (result == stepped or (has_fewer and drift.is_suspected(stepped.best, proposal)))
+  }
+
+  stepped = shortest(proposal, is_first_year_given: false)
+  if not drift.is_suspected(stepped.best, proposal) { return stepped }
+
+  given = shortest(proposal, is_first_year_given: true)
+  is_better = exception_count(given.best, proposal) < exception_count(stepped.best, proposal)
+  if is_better { given } else { stepped }
+}
+
+fn exception_count(scale: Scale, proposal: Proposal) -> Size {
+  cells.exceptions(cells.trace_all(scale, proposal)).size
+}
+
+fn shortest(proposal: Proposal, is_first_year_given: Bool) -> Finding {
+  var attempts =
+    cores.map(methods(proposal, is_first_year_given), method => attempt(proposal, method))
   attempts.sort_by(tried => (tried.length, tried.roughness))
 
   best = attempts[0]
@@ -23,14 +47,16 @@ pub fn infer(proposal: Proposal) -> Finding {
 }
 
 // The commonest methods come first, so that they win a tie.
-fn methods(proposal: Proposal) -> List<Method> {
+fn methods(proposal: Proposal, is_first_year_given: Bool) -> List<Method> {
   var all = List<Method>()
   for unit in units(proposal) {
     for direction in Direction.all {
       for raised in Raised.all {
         for step_basis in Basis.all {
+          if is_first_year_given and (raised != :every_step or step_basis != :rounded) { continue }
           for raise_basis in Basis.all {
             all.push(Method {
+              is_first_year_given,
               raised,
               step_basis,
               raise_basis,
@@ -61,7 +87,7 @@ fn attempt(proposal: Proposal, method: Method) -> Attempt {
   length = found.base_rate_count()
     + found.fraction_count()
     + found.rules.sum(rule => max(rule.grades.size, 1) + fits.penalty(rule.increase))
-    + cells.exceptions(cells.trace_all(found, proposal)).size
+    + exception_count(found, proposal)
 
   // Idle rules are counted before they're dropped, or a method could gain by missing a raise.
   Attempt {

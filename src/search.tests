@@ -286,3 +286,37 @@ test "a drifted contract is found again, unless its first year misses a few time
     (wage - ruled).abs() > 8 * unit
   })
 }
+
+// If no rule is found for its step, the mistake is a base rate, and shows in the year after.
+test "drift never hides a first-year mistake that's well over the limit" {
+  (seed, unit) = (each(0..20), each(1, 100))
+  var proposed = expand(drifted_contract(seed, unit))
+  (grade, step) = (seed % 8, 1 + seed % 6)
+  edit wage = proposed.grades[grade].steps[step].wages[0]
+  wage = (wage else panic("no cell is blank")) + each(-18, 18) * unit
+
+  places = exceptions_in(proposed).map(cell => cell.slot.place)
+  expect places.any(place => place.grade == grade and place.step == step and place.year <= 1)
+}
+
+test "a given wage stays the base rate, even if later years point to another" {
+  var proposed = expand(drifted_contract(0, 1))
+  edit wage = proposed.grades[0].steps[0].wages[0]
+  cents = (wage else panic("no cell is blank")) + 2
+  wage = cents
+
+  text = file_for(proposed)
+  expect text.contains("grade G0 base 2027 {money.dollars(cents)} ")
+  expect text.count("except") == 1 and text.contains("except G0 1 2028 ")
+}
+
+test "a given salary with cents hides no fraction, and is an exception to rounding by the dollar" {
+  var proposed = expand(drifted_contract(0, 100))
+  edit wage = proposed.grades[0].steps[3].wages[0]
+  cents = (wage else panic("no cell is blank")) + 25
+  wage = cents
+
+  text = file_for(proposed)
+  expect text.ends_with("at 2030\nexcept G0 4 2027 {money.dollars(cents)}\n")
+  expect text.count(money.dollars(cents)) == 2 and infer(proposed).best.fraction_count() == 0
+}

@@ -28,20 +28,24 @@ def run(*command):
     return subprocess.run(command, check=True, stdout=subprocess.PIPE, text=True).stdout
 
 
-def check(grade_gap, errors):
+def check(grade_gap, errors, is_drifted=False):
     """Plants mistakes in a table, checks that all are found, and returns any other exceptions."""
-    wages = {}
+    wages, drift = {}, random.Random(2)
     for grade in range(GRADES):
         first_year = 1500 + Fraction(grade_gap) * grade
         for step in range(STEPS):
-            exact = first_year
+            exact = round(first_year) + drift.randint(-1, 1) if is_drifted else first_year
             for year, increase in zip(YEARS, ["0", *RAISES]):
                 exact = increased(exact, increase)
                 wages[grade, step, year] = math.floor(exact + Fraction(1, 2))
+                if is_drifted:
+                    exact = wages[grade, step, year]
             first_year = increased(first_year, "1.8%")
 
     rng = random.Random(1)
     mistakes = sorted({(0, 0, 2027), *rng.sample(sorted(wages), 100)})
+    if is_drifted:
+        mistakes = [cell for cell in mistakes if cell[2] > 2027]
     for cell in mistakes:
         wages[cell] += rng.choice(errors)
 
@@ -56,7 +60,8 @@ def check(grade_gap, errors):
 
     lines = pathlib.Path("wages.scale").read_text().splitlines()
     rules = [line for line in lines if line.startswith(("step ", "raise "))]
-    assert rules == ["step 1.8%", *(f"raise {by} at {year}" for by, year in zip(RAISES, YEARS[1:]))], rules
+    raises = [f"raise {by} at {year}" for by, year in zip(RAISES, YEARS[1:])]
+    assert rules == (raises if is_drifted else ["step 1.8%", *raises]), rules
 
     exceptions = [line for line in lines if line.startswith("except ")]
     highlighted = [row.split()[:4] for row in report.split("EXCEPTION")[1].splitlines()[1:]]
@@ -73,3 +78,6 @@ assert check("13", [-1, 1, 27, -100]) == []
 # another fraction gives, so the smallest mistakes are two. G154's fraction shows in only one cell,
 # which isn't enough to believe in it.
 assert check("13.37", [-2, 2, 27, -100]) == ["except G154 3 2032 41.26"]
+
+# Here first-year wages are up to a cent off their pattern, and raises build on rounded wages.
+assert check("13", [-1, 1, 27, -100], is_drifted=True) == []

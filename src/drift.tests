@@ -1,0 +1,34 @@
+import ./increases { Increase, Rounding, unrounded }
+import ./scale { Base, Method, Rule }
+
+// Judges one grade whose steps should be 100.00, 200.00 and so on.
+// Only `rated_step` has a base rate.
+fn is_suspected_of(wages: Str, unit: Unit, rated_step: Size = 0) -> Bool {
+  var csv = "grade,step,a\n", rates = List<increases.Unrounded?>()
+  for step, wage in wages.words().list() {
+    csv.add("G,{step},{wage}\n")
+    rates.push(if step == rated_step { unrounded(10_000 * (step + 1)) } else { none })
+  }
+
+  stepped = Scale {
+    method: Method { rounding: Rounding { unit } },
+    bases: [Base { year: 0, rates }],
+    rules: [Rule { kind: :step, increase: Increase { form: :flat, amount: 10_000 } }],
+  }
+
+  is_suspected(stepped, proposal.parse(csv))
+}
+
+test "the limit is 8.00 either way where wages round to the dollar" {
+  expect is_suspected_of("100 208 292 408 492 608", :dollar)
+  expect not is_suspected_of("100 208 292 408 492 {each("608.01", "591.99")}", :dollar)
+}
+
+test "the limit is 0.08 either way where wages round to the cent" {
+  expect is_suspected_of("100 200.08 299.92 400.08 499.92 600.08", :cent)
+  expect not is_suspected_of("100 200.08 299.92 400.08 499.92 {each("600.09", "599.91")}", :cent)
+}
+
+test "a wage that has none by rule is over the limit" {
+  expect not is_suspected_of("100 200 301 399 501 599 701", :dollar, rated_step: 1)
+}
