@@ -311,3 +311,50 @@ test "small typing mistakes aren't taken for drift, since that would only move t
   expect report_for(csv)
     .starts_with("Saved 225 wages as 15 base rates, 3 rules and 5 exceptions.\n\n")
 }
+
+test "an alternative that would change another step's wage says so" {
+  expect report_for("grade,step,2027,2028\nClerk,1,31.97,32.84\nClerk,2,33.56,34.49\n") == """
+    Saved 4 wages as 1 base rate, 2 rules and 0 exceptions.
+
+    METHOD                          OR JUST AS WELL
+    wages round down to the cent
+    raises go to base rates only
+    steps build on unrounded wages
+    raises build on rounded wages   raises build on unrounded wages
+
+    RULE        INCREASE  CELLS THAT FIT  GRADES
+    each step         5%          2 of 2  all
+    raise 2028     2.75%          1 of 1  all
+
+    BOTH FIT    SAVED AS  COULD ALSO BE  GRADES
+    raise 2028  2.75%     0.87 flat      all     would change a later wage
+
+    No cell breaks the pattern.
+
+    """
+}
+
+test "only the alternatives that would change a later year's wage say so" {
+  expect report_for("grade,step,2027,2028,2029,2030\nEngineer,1,47.79,49.10,50.09,51.09\n") == """
+    Saved 4 wages as 1 base rate, 3 rules and 0 exceptions.
+
+    METHOD                           OR JUST AS WELL
+    wages round to the nearest cent  wages round up to the cent; wages round down to the cent
+    raises go to every step          raises go to base rates only
+    steps build on rounded wages     steps build on unrounded wages
+    raises build on unrounded wages  raises build on rounded wages
+
+    RULE        INCREASE  CELLS THAT FIT  GRADES
+    raise 2028     2.75%          1 of 1  all
+    raise 2029        2%          1 of 1  all
+    raise 2030        2%          1 of 1  all
+
+    BOTH FIT    SAVED AS  COULD ALSO BE  GRADES
+    raise 2028  2.75%     1.31 flat      all     would change a later wage
+    raise 2029  2%        0.99 flat      all     would change a later wage
+    raise 2030  2%        1.00 flat      all
+
+    No cell breaks the pattern.
+
+    """
+}
