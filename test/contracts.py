@@ -94,7 +94,8 @@ def check_rules(table, text, report):
         kind, amount, at, grades = line.groups()
         rule = [f"{kind} {at}" if at else f"each {kind}", label(amount), ", ".join((grades or "all").split())]
         expected.append(rule)
-        shown = [also for name, saved, also, scope in section(report, "BOTH FIT") if [name, saved, scope] == rule]
+        rows = [row for row in section(report, "BOTH FIT") if [*row[:2], row[3]] == rule]
+        shown = [row[2] for row in rows]
 
         def gives_table(other):
             return expand(text[: line.start(2)] + other + text[line.end(2) :]) == table
@@ -110,6 +111,12 @@ def check_rules(table, text, report):
             if "unrounded" not in text and "except" not in text:
                 assert gives_table(shown[0].removesuffix(" flat")), f"{shown[0]} doesn't fit"
                 seen["swapped"] += 1
+
+        # A row has the note just if it has no condition, and can't take the rule's place.
+        for _, _, also, _, *note in rows:
+            changes_wage = "," not in also and not gives_table(also.removesuffix(" flat"))
+            assert note == ["would change a later wage"] * changes_wage, f"wrong note for {also}"
+            seen["condition" if "," in also else "note" if note else "no note"] += 1
     assert [[name, saved, scope] for name, saved, _, scope in section(report, "RULE")] == expected
 
 
@@ -132,4 +139,4 @@ for seed in range(250):
     check(seed)
 
 # Steps and raises were each saved in both forms, and no check passed for want of cases.
-assert len(seen) == 6 and min(seen.values()) >= 5, seen
+assert len(seen) == 9 and min(seen.values()) >= 5, seen
