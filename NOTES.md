@@ -6,8 +6,7 @@
 - The spec doesn't say what it takes for a raise to "fit". Here it has to give the wages that the raise
   itself sets, from the wages before them. Where unrounded wages are carried on, a later cell might
   still tell the two forms apart, and the report shows both anyway. Each rule is judged alone, from the
-  earlier wages that the saved file gives. So an alternative that's shown can move a later wage by a
-  cent. Should those be marked, or left out?
+  earlier wages that the saved file gives.
 - Does "both fit" cover a form that needs another method? Today that's shown only if the search
   happens to find it. The steps 22.00, 22.35, 22.70 and 23.05 are shown as 0.35 flat alone, though
   1.57% on unrounded wages gives them too. Finding them all would take a much wider search.
@@ -27,6 +26,7 @@
 6. The proposed table is never overwritten.
 7. Taking the first year as given never hides a first-year wage that was more than 0.08 (or 8.00) from
    its rule.
+8. An alternative with no note and no condition can replace its rule, and every wage stays the same.
 
 ## Other rules
 - Of the scales that are found, the shortest is saved, then the one with the roundest numbers, and

@@ -21,6 +21,10 @@ That saves [this file](examples/wages.scale) ([the format](legacy/FORMAT.md)), a
     Clerk II   3     2028     24.41    24.14       +0.27
     Mechanic   5     2029     36.00    34.72       +1.28  later wages build on this
 
+An alternative's row ends with `would change a later wage` if putting it in its rule's place, with the
+rest of the file as it is, would change any wage. One with no note and no condition ("with other
+exceptions" or "if ...") can replace its rule. That holds for one alternative at a time.
+
 The table is a UTF-8 CSV file with the columns `grade` and `step`, and then one for each year. Years
 and each grade's steps go in order, earliest first, and can have any names. A wage is written as
 `20.5` or `"$41,600.00"`, is under ten billion, and may be blank.
@@ -56,6 +60,8 @@ The exit code is 1 for a bad table, 2 for a bad argument or a file that can't be
 - **Both forms.** If any flat amount in cents gives all the wages that follow a saved percentage, or any
   percentage of up to four decimal places gives all that follow a saved flat amount, then a row of the
   report has the rule beside one that does. NOTES.md says what it takes to fit.
+- **Notes.** That row has the note exactly if some wage changes when the table is worked out again with
+  the alternative in its rule's place, and the same exceptions.
 - **Drift.** The scale with step rules is only given up if each first-year wage is within 0.08 (or 8.00)
   of its rule's wage there, and if the saved scale has fewer exceptions.
 - **The report** of a run that succeeds is printed whole, includes the sections made from those rows,
@@ -74,10 +80,10 @@ It's proved that no file is saved without passing both checks.
 
 ## What's only tested
 - The Python module, the wording of the file, and that any table gets a file that passes the check.
-- The report's wording and layout. On random contracts, its printed rules, alternatives and exceptions
-  are compared with what the old reader gives when a line of the file is changed or removed.
+- The report's wording and layout. On random contracts, its printed rules, alternatives, notes and
+  exceptions are compared with what the old reader gives when a line of the file is changed or removed.
 - Which version of the earlier wage a rule builds on: rounded or not, and an exception's or its rule's.
-  The proofs about exceptions and both forms take that as given.
+  The proofs about exceptions, both forms, notes and drift take that as given.
 - The alternatives that need other exceptions or another method. They're tested on just a few
   examples, and some are missed. One that needs another method may also need other rules or exceptions.
 - That a drifted first year is taken as given, how many misses that takes, and what's saved then.

@@ -1,8 +1,8 @@
 // Works out what a scale's rules give for each cell, and makes an exception where that's wrong.
-import ./increases { Unrounded, unrounded }
+import ./increases { Increase, Unrounded, unrounded }
 import ./money { Wage }
 import ./proposal { Proposal }
-import ./scale { Link, Place, Scale, Slot, Source }
+import ./scale { Link, Place, Rule, Scale, Slot, Source }
 
 // Later cells build on an onward exception's wage, and on the rules' wage after any other.
 pub type Exception = once | onward
@@ -26,7 +26,11 @@ pub fn starting_wage(scale: Scale, link: Link, carried: Unrounded?) -> Unrounded
 }
 
 fn build(scale: Scale, link: Link, carried: Unrounded?) -> Unrounded? {
-  scale.rules[link.rule].increase.apply(try starting_wage(scale, link, carried))
+  build_by(scale.rules[link.rule].increase, scale, link, carried)
+}
+
+fn build_by(increase: Increase, scale: Scale, link: Link, carried: Unrounded?) -> Unrounded? {
+  increase.apply(try starting_wage(scale, link, carried))
 }
 
 fn evaluate(scale: Scale, source: Source, earlier: [Cell]) -> Unrounded? {
@@ -145,4 +149,59 @@ pub fn exceptions(grades: [List<Cell>]) -> List<Cell> {
   claim result.size == grades.sum(cells => cells.count(cell => cell.exception is not none))
 
   grades.flat_map(cells => cells.filter(cell => cell.exception is not none))
+}
+
+// Whether any of a grade's wages would change if one rule had another increase, and the rest of the
+// file, exceptions included, stayed as it is.
+pub fn changes_wage(scale: Scale, grade: [Cell], rule: Size, other: Increase) -> Bool {
+  reworked(scale, grade, rule, other)
+    .any(cell => cell.exception is none and cell.ruled != cell.slot.proposed)
+}
+
+pub spec fn has_rule(grade: [Cell], rule: Int) -> Bool {
+  any cell in grade { cell.slot.source is :built(link) and link.rule == rule }
+}
+
+fn reworked(scale: Scale, grade: [Cell], rule: Size, other: Increase) -> List<Cell> {
+  claim result.size == grade.size
+  claim every at, cell in result {
+    cell.slot == grade[at].slot and cell.exception == grade[at].exception
+  }
+
+  // The cells are just as any scale with that one change would work them out.
+  claim every swapped: Scale {
+    if differs_only_by(swapped, scale, rule, other) {
+      every at, cell in result {
+        cell.exact == evaluate(swapped, cell.slot.source, result[..at])
+          and cell.ruled == round(swapped, cell.exact)
+      }
+    }
+  }
+
+  // A grade that doesn't have the rule stays as it is, so it needn't be tried.
+  claim if not has_rule(grade, rule)
+      and every at, cell in grade { cell.is_judged_by(scale, grade[..at]) } {
+    result == grade
+  }
+
+  var cells = List<Cell>()
+  for cell in grade {
+    exact = if cell.slot.source is :built(link) and link.rule == rule {
+      build_by(other, scale, link, cells[link.parent].carried())
+    } else {
+      evaluate(scale, cell.slot.source, cells)
+    }
+
+    cells.push(Cell { ..cell, exact, ruled: round(scale, exact) })
+  }
+
+  cells
+}
+
+spec fn differs_only_by(scale: Scale, saved: Scale, rule: Size, other: Increase) -> Bool {
+  scale.method == saved.method
+    and scale.rules.size == saved.rules.size
+    and every number, was in saved.rules {
+      scale.rules[number] == if number == rule { Rule { ..was, increase: other } } else { was }
+    }
 }

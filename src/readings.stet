@@ -12,7 +12,13 @@ import ./search { Finding }
 import ./votes { Vote }
 
 // `covered` counts the rule's cells, and `followed` those that aren't exceptions.
-pub data Reading { rule: Rule, covered: Size, followed: Size, twin: Twin? }
+pub data Reading {
+  rule: Rule,
+  covered: Size,
+  followed: Size,
+  twin: Twin?,
+  twin_changes_wage: Bool = false,  // It fits the same cells, but a later one tells the two apart.
+}
 
 // A percentage that fits as well as a flat increase, or the other way round.
 pub type Twin =
@@ -32,8 +38,20 @@ fn Evidence.to_fit(self) -> [Pair] {
 pub fn of(proposal: Proposal, finding: Finding, grades: [List<Cell>]) -> List<Reading> {
   claim result.size == finding.best.rules.size
   claim every rule, reading in result { reading.describes(rule, finding.best, grades) }
+  claim every rule, reading in result {
+    reading.twin_changes_wage
+      == (reading.twin is some(:same_cells(twin))
+        and changes_table(finding.best, grades, rule, twin))
+  }
 
   var readings = within_scale(finding.best, grades)
+  users = grades_by_rule(finding.best, grades)
+  for rule, edit reading in readings {
+    some(:same_cells(twin)) = reading.twin else continue
+    reading.twin_changes_wage =
+      users[rule].any(grade => cells.changes_wage(finding.best, grades[grade], rule, twin))
+  }
+
   for rival in finding.rivals {
     others = Map.of(within_scale(rival, cells.trace_all(rival, proposal)), other => {
       ((other.rule.kind, other.rule.at, other.rule.grades), other)
@@ -48,6 +66,44 @@ pub fn of(proposal: Proposal, finding: Finding, grades: [List<Cell>]) -> List<Re
   }
 
   readings
+}
+
+// A large table can have thousands of rules, so each is only tried on the grades that use it.
+fn grades_by_rule(scale: Scale, grades: [List<Cell>]) -> List<Set<Size>> {
+  claim result.size == scale.rules.size
+  claim every rule, users in result {
+    every number: Size {
+      users.has(number) == (number < grades.size and cells.has_rule(grades[number], rule))
+    }
+  }
+
+  var users = List.filled(scale.rules.size, Set<Size>())
+  for number, grade in grades {
+    invariant users.size == scale.rules.size
+    invariant every rule, found in users {
+      every seen: Size {
+        found.has(seen) == (seen < number and cells.has_rule(grades[seen], rule))
+      }
+    }
+
+    for at, cell in grade {
+      invariant users.size == scale.rules.size
+      invariant every rule, found in users {
+        every seen: Size {
+          found.has(seen)
+            == if seen == number {
+              cells.has_rule(grade[..at], rule)
+            } else {
+              seen < number and cells.has_rule(grades[seen], rule)
+            }
+        }
+      }
+
+      if cell.slot.source is :built(link) { users[link.rule].add(number) }
+    }
+  }
+
+  users
 }
 
 fn Reading.in_form(self, form: Form) -> Increase? {

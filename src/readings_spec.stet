@@ -63,3 +63,10 @@ pub spec fn Reading.describes(self, rule: Int, scale: Scale, grades: [List<Cell>
     and @covered == followed.size + pairs_of(rule, scale, grades, :departed).size
     and is_twin_for(@twin, @rule.increase, wages_to_fit(rule, scale, grades), scale.method.rounding)
 }
+
+// Whether putting `other` in a rule's place would change a wage of any grade that has the rule.
+pub spec fn changes_table(scale: Scale, grades: [List<Cell>], rule: Size, other: Increase) -> Bool {
+  any grade in grades {
+    cells.has_rule(grade, rule) and cells.changes_wage(scale, grade, rule, other)
+  }
+}

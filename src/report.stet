@@ -26,14 +26,16 @@ pub fn of(proposal: Proposal, finding: Finding, grades: [List<Cell>]) -> Report 
     == grades.sum(grade => grade.count(cell => cell.exception is not none))
 
   // If any increase of the other form gives all the wages that a rule sets, then a row shows the
-  // rule beside one that does.
+  // rule beside one that does. The row has the note just if that one would change a wage.
   claim every number, rule in finding.best.rules {
     spec wages = readings.wages_to_fit(number, finding.best, grades)
     spec rounding = finding.best.method.rounding
     if any other: Increase { readings.also_fits(other, rule.increase, wages, rounding) } {
       any shown: Increase {
-        readings.also_fits(shown, rule.increase, wages, rounding)
-          and any row in result.twins { shows_both(row, rule, shown, proposal) }
+        readings.also_fits(shown, rule.increase, wages, rounding) and any row in result.twins {
+          shows_both(row, rule, shown, proposal)
+            and has_note(row) == readings.changes_table(finding.best, grades, number, shown)
+        }
       }
     }
   }
@@ -134,12 +136,15 @@ const twins_heading: List<List<Text>> = [["BOTH FIT", "SAVED AS", "COULD ALSO BE
 fn twins_table(rows: [List<Text>]) -> Text { unicode.format_table(twins_heading + rows, []) }
 
 spec fn shows_both(row: [Text], rule: Rule, other: Increase, proposal: Proposal) -> Bool {
-  [name, saved, also, grades] = row else return false
+  [name, saved, also, grades, ..] = row else return false
   name == rule_name(rule)
     and saved == increase_text(rule.increase)
     and also == increase_text(other)
     and grades == grade_names(proposal, rule)
+    and (row.size == 4 or has_note(row))
 }
+
+spec fn has_note(row: [Text]) -> Bool { row.size == 5 and row[4] == "would change a later wage" }
 
 fn twin_row(proposal: Proposal, method: Method, reading: Reading) -> List<Text>? {
   claim (result is none) == (reading.twin is none)
@@ -147,9 +152,18 @@ fn twin_row(proposal: Proposal, method: Method, reading: Reading) -> List<Text>?
     result is some(row) and shows_both(row, reading.rule, other, proposal)
   }
 
+  claim if result is some(row) { has_note(row) == reading.twin_changes_wage }
+
   other = twin_text(try reading.twin, method)
   rule = reading.rule
-  [rule_name(rule), increase_text(rule.increase), other, grade_names(proposal, rule)]
+  var row: List<Text> = [
+    rule_name(rule),
+    increase_text(rule.increase),
+    other,
+    grade_names(proposal, rule),
+  ]
+  if reading.twin_changes_wage { row.push("would change a later wage") }
+  row
 }
 
 fn twin_text(twin: Twin, method: Method) -> Text {
