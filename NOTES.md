@@ -1,21 +1,7 @@
 # Notes
 
 ## Open questions
-- The spec gives no layout for the table or for the comparison tool's file. Both were made up here.
-  If real ones exist, they have to be compared with these before anyone relies on the command.
-- The spec doesn't say what it takes for a raise to "fit". Here it has to give the wages that the raise
-  itself sets, from the wages before them. Where unrounded wages are carried on, a later cell might
-  still tell the two forms apart, and the report shows both anyway. Each rule is judged alone, from the
-  earlier wages that the saved file gives.
-- Does "both fit" cover a form that needs another method? Today that's shown only if the search
-  happens to find it. The steps 22.00, 22.35, 22.70 and 23.05 are shown as 0.35 flat alone, though
-  1.57% on unrounded wages gives them too. Finding them all would take a much wider search.
-- Should one grade's own raise be a rule, where raises go to base rates only? Today it's an exception,
-  since one cell can't tell it from a mistake, and so neither of its forms is shown.
-- Should a base rate's hidden fraction be believed if it explains just one cell? Today it isn't, so a
-  spreadsheet with such fractions gets exceptions of a cent that aren't mistakes. Believing it would
-  hide some real mistakes of a cent.
-- Is `1,500` always 1500.00? Where commas mark decimals, it means 1.50.
+None.
 
 ## What must always hold
 1. Expanding the file gives every proposed wage to the cent, and no wage that wasn't proposed.
@@ -29,6 +15,7 @@
 8. An alternative with no note and no condition can replace its rule, and every wage stays the same.
 
 ## Other rules
+- The table's layout is as README.md gives it, and the file's as legacy/FORMAT.md does.
 - Of the scales that are found, the shortest is saved, then the one with the roundest numbers, and
   then the one with the commonest method. Between equally round increases, the percentage is saved.
   Scales that take the first year as given are only compared in this way with each other.
@@ -42,11 +29,15 @@
   couldn't have it alone.
 - A percentage with more than two decimal places (other than eighths), or a base rate with a hidden
   fraction, has to explain one more cell than a plain number would, since it may be hiding a mistake.
+  So a hidden fraction that explains just one cell isn't believed, and that cell is an exception.
+- A form fits when it gives the wages that the rule itself sets, by the saved method, from the earlier
+  wages that the saved file gives. One that needs another method is shown only if it's found.
 - If all of a rule's own cells are exceptions, the other form fits when it gives those cells the same
   wages as the rule does.
 - Only a grade's first base rate can have a hidden fraction.
 - 0.00 is a wage and not a blank. It's never taken to hide a fraction that a percentage could raise.
-- Where raises go to base rates only, one grade's own raise appears as an onward exception.
+- Where raises go to base rates only, one grade's own raise appears as an onward exception, and neither
+  of its forms is shown.
 - A step that no rule is found for gets its own base rate, and isn't an exception.
 - A rule that sets no wage is dropped, and its cells don't get base rates in its place. It still
   counts when scales are compared.
