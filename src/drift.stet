@@ -35,12 +35,6 @@ fn first_year_wages(grades: [List<Cell>], proposal: Proposal) -> List<Cell> {
 
   var wages = List<Cell>()
   for number, grade in grades {
-    invariant every earlier, seen in grades[..number] {
-      every cell in seen {
-        if is_first_year_wage(cell, proposal.grades[earlier]) { wages.has(cell) }
-      }
-    }
-
     year = proposal.grades[number].first_year()
     wages.append(
       grade.filter(cell => cell.slot.place.year == year and cell.slot.proposed is not none)

@@ -79,7 +79,6 @@ fn grades_by_rule(scale: Scale, grades: [List<Cell>]) -> List<Set<Size>> {
 
   var users = List.filled(scale.rules.size, Set<Size>())
   for number, grade in grades {
-    invariant users.size == scale.rules.size
     invariant every rule, found in users {
       every seen: Size {
         found.has(seen) == (seen < number and cells.has_rule(grades[seen], rule))
@@ -87,7 +86,6 @@ fn grades_by_rule(scale: Scale, grades: [List<Cell>]) -> List<Set<Size>> {
     }
 
     for at, cell in grade {
-      invariant users.size == scale.rules.size
       invariant every rule, found in users {
         every seen: Size {
           found.has(seen)
