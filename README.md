@@ -46,7 +46,8 @@ on a step rule that's far from some wages, or on so many rules or base rates tha
 ## Exit codes and speed
 The exit code is 1 for a bad table, 2 for a bad argument or a file that can't be read or written, and
 3 if the old reader doesn't confirm the file. 60,000 wages take a few seconds, and a million take
-10 to 20 seconds and 500 to 700 MB.
+10 to 30 seconds and 500 to 700 MB. It's slower if one grade has hundreds of raises or step rules:
+60,000 wages over 600 years take 10 seconds, and over thousands of years, more than a minute.
 
 ## What's proved
 - **Reading.** Every row that has a wage is kept once, under its own grade and in order, with each
