@@ -13,6 +13,10 @@ None.
 7. Taking the first year as given never hides a first-year wage that was more than 0.08 (or 8.00) from
    its rule.
 8. An alternative with no note and no condition can replace its rule, and every wage stays the same.
+9. One or two wrong wages never become the second part of a raise: each saved two-part raise gives at
+   least three more of the wages that it covers than any single percentage or flat amount would.
+10. A table that gets no two-part raise is saved and reported exactly as without `--two-part`.
+11. Every version 1 file expands as it did before there was a version 2.
 
 ## Other rules
 - The table's layout is as README.md gives it, and the file's as legacy/FORMAT.md does.
@@ -23,7 +27,15 @@ None.
   is 8.00 if the scale with step rules rounds to the dollar.
 - Where the first year is given, a step that's blank in it has no base rate, so its first wage is an
   exception. So is a given wage with cents, if wages round to the dollar.
-- When scales are compared, a rule counts once for each grade that it names.
+- When scales are compared, a rule counts once for each grade that it names, and a two-part raise counts
+  twice. If a scale with no two-part raise is as short, that one is saved.
+- A two-part raise is a year's raise for all grades. It doesn't cover a grade that has a single raise of
+  its own. Its lead over single raises is judged by the saved method, from the earlier wages that the
+  saved file gives, and against percentages of up to four decimal places.
+- Among two-part raises that fit equally well by one method, the one with the roundest numbers is saved,
+  and then one whose flat amount comes first.
+- A `then` raise's only alternative is the other order with the same percentage, and the roundest flat
+  amount that fits. A `min` or `max` raise has none, and a single raise never has a two-part one.
 - A new rule has to fit at least half of the cells that it covers. A year's raise for all grades can
   rest on one cell. Any other rule has to explain two more cells, or three for a group of grades that
   couldn't have it alone.
