@@ -15,8 +15,8 @@
     raise 1.00 at 2029 for Custodian
     except "Clerk II" 3 2028 24.50 onward
 
-The first line is fixed. Words are separated by spaces, and any name may be a JSON string. The four
-lines after `years` may be left out, and then they are as shown.
+The first line gives the version, which is 1 or 2. Words are separated by spaces, and any name may be a
+JSON string. The four lines after `years` may be left out, and then they are as shown.
 
 | Line | Meaning |
 |-|-|
@@ -35,3 +35,20 @@ be negative. Where several lines cover a cell, the last one counts.
 
 Unless it's an exception, a cell has no wage if no line covers it, if it builds on a cell that has
 none, or if it would be outside 0.00 to 9,999,999,999.99.
+
+## Version 2
+In a file that begins `wage-scale 2`, the increase on any `raise` line may have two parts, as in
+`raise 3% min 0.90 at 2028`. All else is as in version 1.
+
+| Form | The new wage |
+|-|-|
+| `0.50 then 2%` | Add 0.50, and then 2% of that sum. |
+| `2% then 0.50` | Add 2%, and then 0.50. |
+| `3% min 0.90` | Add 3% or 0.90, whichever is more. |
+| `3% max 1.00` | Add 3% or 1.00, whichever is less. |
+
+The percentage has up to four decimal places. The wage is rounded once, after both parts. These forms
+are refused on a `step` line, in a version 1 file, and if either part isn't above zero.
+
+A reader from before version 2 refuses the whole file, so a file without such a line is written as
+version 1.

@@ -15,6 +15,7 @@ from dataclasses import dataclass, field
 MILLION = 1_000_000  # Unrounded wages are kept in millionths of a cent.
 MAX_CENTS = 999_999_999_999
 WORD = re.compile(r'"(?:[^"\\]|\\.)*"|\S+')
+VERSIONS = {"wage-scale 1": 1, "wage-scale 2": 2}
 
 
 class ScaleError(ValueError):
@@ -29,6 +30,7 @@ class Table:
 
 @dataclass
 class Scale:
+    version: int
     years: list = field(default_factory=list)
     direction: str = "nearest"
     unit: int = 1
@@ -56,8 +58,8 @@ class Scale:
             earlier = unrounded(self.round(earlier))
         if earlier is None or not lines:
             return None
-        _, (is_percent, amount) = max(lines)
-        exact = earlier * (MILLION + amount) // MILLION if is_percent else earlier + amount * MILLION
+        _, increase = max(lines)
+        exact = increased(earlier, increase)
         return exact if 0 <= exact <= MAX_CENTS * MILLION else None
 
     def expand_grade(self, grade):
@@ -86,6 +88,18 @@ def unrounded(cents):
     return None if cents is None else cents * MILLION
 
 
+def increased(exact, increase):
+    match increase:
+        case (first, "then", second):
+            return increased(increased(exact, first), second)
+        case (percent, "min", least):
+            return max(increased(exact, percent), increased(exact, least))
+        case (percent, "max", most):
+            return min(increased(exact, percent), increased(exact, most))
+        case (is_percent, amount):
+            return exact * (MILLION + amount) // MILLION if is_percent else exact + amount * MILLION
+
+
 def parse_number(word, places):
     match = re.fullmatch(rf"(-?[0-9]+)(?:\.([0-9]{{1,{places}}}))?", word)
     if not match:
@@ -107,9 +121,29 @@ def parse_base_rate(word):
     return exact
 
 
+def parse_single(word):
+    is_percent = word.endswith("%")
+    return (is_percent, parse_number(word[:-1], 4) if is_percent else parse_number(word, 2))
+
+
+def parse_two_parts(first_word, joint, second_word):
+    first, second = parse_single(first_word), parse_single(second_word)
+    if first[0] == second[0]:
+        raise ScaleError("a two-part raise needs a percentage and a flat amount")
+    if joint != "then" and not first[0]:
+        raise ScaleError(f"the percentage comes before `{joint}`")
+    if first[1] <= 0 or second[1] <= 0:
+        raise ScaleError("both parts of a raise have to be above zero")
+    return (first, joint, second)
+
+
 def add_rule(scale, line_number, kind, amount, scope):
-    is_percent = amount.endswith("%")
-    increase = (is_percent, parse_number(amount[:-1], 4) if is_percent else parse_number(amount, 2))
+    if len(scope) >= 2 and scope[0] in ("then", "min", "max"):
+        if kind != "raise" or scale.version < 2:
+            raise ScaleError("only a raise in a version 2 file can have two parts")
+        increase, scope = parse_two_parts(amount, *scope[:2]), scope[2:]
+    else:
+        increase = parse_single(amount)
     at, grades = None, [None]
     if len(scope) >= 2 and scope[0] == "at":
         at, scope = scope[1], scope[2:]
@@ -153,9 +187,9 @@ def add_line(scale, line_number, words):
 def expand(text):
     """Returns the Table that a scale file stands for."""
     first, *lines = text.split("\n")
-    if first.strip() != "wage-scale 1":
+    if first.strip() not in VERSIONS:
         raise ScaleError("line 1: this isn't a wage scale file")
-    scale = Scale()
+    scale = Scale(VERSIONS[first.strip()])
     for line_number, line in enumerate(lines, 2):
         try:
             words = [json.loads(word) if word[0] == '"' else word for word in WORD.findall(line)]
