@@ -1,5 +1,5 @@
 // Works out what a scale's rules give for each cell, and makes an exception where that's wrong.
-import ./increases { Increase, Unrounded, unrounded }
+import ./increases { Formula, Unrounded, unrounded }
 import ./money { Wage }
 import ./proposal { Proposal }
 import ./scale { Link, Place, Rule, Scale, Slot, Source }
@@ -26,11 +26,11 @@ pub fn starting_wage(scale: Scale, link: Link, carried: Unrounded?) -> Unrounded
 }
 
 fn build(scale: Scale, link: Link, carried: Unrounded?) -> Unrounded? {
-  build_by(scale.rules[link.rule].increase, scale, link, carried)
+  build_by(scale.rules[link.rule].formula, scale, link, carried)
 }
 
-fn build_by(increase: Increase, scale: Scale, link: Link, carried: Unrounded?) -> Unrounded? {
-  increase.apply(try starting_wage(scale, link, carried))
+fn build_by(formula: Formula, scale: Scale, link: Link, carried: Unrounded?) -> Unrounded? {
+  formula.apply(try starting_wage(scale, link, carried))
 }
 
 fn evaluate(scale: Scale, source: Source, earlier: [Cell]) -> Unrounded? {
@@ -153,7 +153,7 @@ pub fn exceptions(grades: [List<Cell>]) -> List<Cell> {
 
 // Whether any of a grade's wages would change if one rule had another increase, and the rest of the
 // file, exceptions included, stayed as it is.
-pub fn changes_wage(scale: Scale, grade: [Cell], rule: Size, other: Increase) -> Bool {
+pub fn changes_wage(scale: Scale, grade: [Cell], rule: Size, other: Formula) -> Bool {
   reworked(scale, grade, rule, other)
     .any(cell => cell.exception is none and cell.ruled != cell.slot.proposed)
 }
@@ -162,7 +162,7 @@ pub spec fn has_rule(grade: [Cell], rule: Int) -> Bool {
   any cell in grade { cell.slot.source is :built(link) and link.rule == rule }
 }
 
-fn reworked(scale: Scale, grade: [Cell], rule: Size, other: Increase) -> List<Cell> {
+fn reworked(scale: Scale, grade: [Cell], rule: Size, other: Formula) -> List<Cell> {
   claim result.size == grade.size
   claim every at, cell in result {
     cell.slot == grade[at].slot and cell.exception == grade[at].exception
@@ -198,10 +198,10 @@ fn reworked(scale: Scale, grade: [Cell], rule: Size, other: Increase) -> List<Ce
   cells
 }
 
-spec fn differs_only_by(scale: Scale, saved: Scale, rule: Size, other: Increase) -> Bool {
+spec fn differs_only_by(scale: Scale, saved: Scale, rule: Size, other: Formula) -> Bool {
   scale.method == saved.method
     and scale.rules.size == saved.rules.size
     and every number, was in saved.rules {
-      scale.rules[number] == if number == rule { Rule { ..was, increase: other } } else { was }
+      scale.rules[number] == if number == rule { Rule { ..was, formula: other } } else { was }
     }
 }

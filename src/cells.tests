@@ -4,8 +4,8 @@ import ./scale { Base, Method, Rule }
 // Lists the exceptions for one grade that starts at 10.00, with steps of 1.00 and raises of 10%.
 fn exceptions_for(rows: Str, method: Method = Method {}) -> List<Text> {
   rules: List<Rule> = [
-    Rule { kind: :step, increase: Increase { form: :flat, amount: 100 } },
-    Rule { kind: :raise, increase: Increase { form: :percent, amount: 100_000 } },
+    Rule { kind: :step, formula: :single(Increase { form: :flat, amount: 100 }) },
+    Rule { kind: :raise, formula: :single(Increase { form: :percent, amount: 100_000 }) },
   ]
   rates = Scale { method, bases: [Base { year: 0, rates: [unrounded(1000), none] }], rules }
   exceptions(trace_all(rates, proposal.parse("grade,step,a,b,c\n{rows}"))).map(cell => {

@@ -13,7 +13,7 @@ fn is_suspected_of(wages: Str, unit: Unit, rated_step: Size = 0) -> Bool {
   stepped = Scale {
     method: Method { rounding: Rounding { unit } },
     bases: [Base { year: 0, rates }],
-    rules: [Rule { kind: :step, increase: Increase { form: :flat, amount: 10_000 } }],
+    rules: [Rule { kind: :step, formula: :single(Increase { form: :flat, amount: 10_000 }) }],
   }
 
   is_suspected(stepped, proposal.parse(csv))

@@ -1,11 +1,22 @@
 // Runs the arithmetic backward, to find the increases that take one wage to another.
-import ./increases { Amount, Form, Increase, Rounding, Unrounded, max_amount, million }
+import ./increases {
+  Amount, Form, Formula, Increase, Rounding, TwoPart, Unrounded, max_amount, million,
+}
 import ./money { Wage }
 
 pub data Pair { from: Unrounded, to: Wage }
 
-pub spec fn gives(increase: Increase, pair: Pair, rounding: Rounding) -> Bool {
-  increase.apply(pair.from) is some(exact) and rounding.round(exact) == pair.to
+pub spec fn gives(formula: Formula, pair: Pair, rounding: Rounding) -> Bool {
+  formula.apply(pair.from) is some(exact) and rounding.round(exact) == pair.to
+}
+
+// A wage, and the one before it, which is only known to be between two.
+pub data LoosePair { least_from: Unrounded, most_from: Unrounded, to: Wage, rounding: Rounding }
+
+pub fn LoosePair.allows(self, raise: TwoPart) -> Bool {
+  (least_to, most_to) = @rounding.undo(@to) else return false
+  least = raise.apply(@least_from) else return false
+  least <= most_to and not (raise.apply(@most_from) is some(most) and most < least_to)
 }
 
 // A range of amounts, which is empty if `low` is above `high`.
@@ -56,7 +67,7 @@ fn least_percent(from: Unrounded, target: Int) -> Int {
 
 fn fitting(form: Form, pair: Pair, rounding: Rounding) -> Span {
   claim every amount: Amount {
-    result.has(amount) == gives(Increase { form, amount }, pair, rounding)
+    result.has(amount) == gives(:single(Increase { form, amount }), pair, rounding)
   }
 
   fitting_between(form, pair.from, pair.from, pair.to, rounding)
@@ -65,18 +76,20 @@ fn fitting(form: Form, pair: Pair, rounding: Rounding) -> Span {
 // Returns the roundest increase of this form that fits every pair, if any does.
 pub fn fit_all(form: Form, pairs: [Pair], rounding: Rounding) -> Increase? {
   claim if result is some(found) {
-    found.form == form and every pair in pairs { gives(found, pair, rounding) }
+    found.form == form and every pair in pairs { gives(:single(found), pair, rounding) }
   }
 
   claim every amount: Amount {
-    if pairs.all(pair => gives(Increase { form, amount }, pair, rounding)) { result is not none }
+    if pairs.all(pair => gives(:single(Increase { form, amount }), pair, rounding)) {
+      result is not none
+    }
   }
 
   var common = Span { low: -max_amount, high: max_amount }
   for at, pair in pairs {
     invariant every amount: Amount {
       common.has(amount)
-        == pairs[..at].all(seen => gives(Increase { form, amount }, seen, rounding))
+        == pairs[..at].all(seen => gives(:single(Increase { form, amount }), seen, rounding))
     }
 
     span = fitting(form, pair, rounding)
@@ -122,16 +135,25 @@ pub fn roundest(form: Form, span: Span) -> Increase? {
 }
 
 // Returns 0 for a round increase such as 3%, and more for one such as 3.17%.
-pub fn roughness(increase: Increase) -> Size {
+pub fn roughness(formula: Formula) -> Size {
+  match formula {
+    :single(increase) => part_roughness(increase)
+    :two_part(raise) => part_roughness(raise.percent()) + part_roughness(raise.flat())
+  }
+}
+
+fn part_roughness(increase: Increase) -> Size {
   grid =
     Grid.all.first_where(grid => grid.form == increase.form and increase.amount % grid.size == 0)
   (grid else panic("each form has a grid of 1")).roughness
 }
 
 // A percentage with more than two decimal places is likelier to be hiding a mistake than to have
-// been agreed, so it counts against a scale as much as an exception does.
-pub fn penalty(increase: Increase) -> Size {
-  if roughness(increase) > Grid.two_places.roughness { 1 } else { 0 }
+// been agreed, so it counts against a scale as much as an exception does. So does a raise's second
+// part, which counts as another rule.
+pub fn penalty(formula: Formula) -> Size {
+  :single(increase) = formula else return 1
+  if part_roughness(increase) > Grid.two_places.roughness { 1 } else { 0 }
 }
 
 // How many of the finest usual increments to look on either side. A cent of doubt in a wage of
@@ -155,14 +177,25 @@ pub fn neighbors(increase: Increase) -> List<Increase> {
   found
 }
 
-// Returns the rounded wages that this increase might have taken to `to`.
-pub fn origins(increase: Increase, to: Wage, rounding: Rounding) -> List<Wage> {
-  estimate = match increase.form {
-    :flat => to - increase.amount
-    :percent if increase.amount > -million => to * million / (million + increase.amount)
-    :percent => return []
+// Returns the rounded wages that this formula might have taken to `to`.
+pub fn origins(formula: Formula, to: Wage, rounding: Rounding) -> List<Wage> {
+  estimate = match formula {
+    :single(Increase { form: :flat, amount }) => to - amount
+    :single(Increase { amount, .. }) if amount > -million => before_percent(to, amount)
+    :single(_) => return []
+    :two_part(raise) => {
+      (percent, less_flat) = (raise.percent().amount, max(to - raise.cents, 0))
+      match raise.joint {
+        :flat_first => before_percent(to, percent) - raise.cents
+        :percent_first => before_percent(less_flat, percent)
+        :at_least => min(before_percent(to, percent), less_flat)
+        :at_most => max(before_percent(to, percent), less_flat)
+      }
+    }
   }
 
   unit = rounding.unit.cents
   [-1, 0, 1].filter_map(offset => Wage.of((estimate / unit + offset) * unit))
 }
+
+fn before_percent(to: Wage, amount: Amount) -> Int { to * million / (million + amount) }

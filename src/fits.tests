@@ -18,5 +18,19 @@ expect fit_text(:percent, [(0, 0)]) == "0%" and fit_text(:percent, [(0, 1)]) == 
 
 expect roundest(:percent, Span { low: 29_999, high: 30_000 })?.amount == 30_000
 expect roundest(:percent, Span { low: 31_650, high: 31_790 })?.amount == 31_700
-expect penalty(Increase { form: :percent, amount: 31_700 }) == 0
-expect penalty(Increase { form: :percent, amount: 31_710 }) == 1
+expect penalty(:single(Increase { form: :percent, amount: 31_700 })) == 0
+expect penalty(:single(Increase { form: :percent, amount: 31_710 })) == 1
+
+type Modest = Int where 1 <= it <= 100_000
+
+test "a wage is among the origins of what a two-part raise takes it to" (
+  joint: increases.Joint,
+  hundredths: Modest,
+  cents: Modest,
+  from: Modest,
+) {
+  raise = TwoPart { joint, hundredths, cents }
+  exact = raise.apply(unrounded(from)) else panic("it's far from the largest wage")
+  to = Rounding {}.round(exact) else panic("it's far from the largest wage")
+  expect origins(:two_part(raise), to, Rounding {}).has(from)
+}

@@ -14,6 +14,7 @@ pub fn estimate(scale: Scale, slots: [Slot], first: Size, rate: Unrounded) -> Un
   (least, most) = try rounding.undo(try rounding.round(rate))
 
   // Until it's rounded, each wage is a straight line in the base rate, so the two ends are enough.
+  // A raise's floor or cap only bends that line by a few percent.
   var ends: List<(Unrounded, Unrounded)?> = List.filled(slots.size, none), spans = List<Span>()
   for at, slot in slots {
     ends[at] = if at == first { (least, most) } else { carry(scale, slot, ends) }
@@ -36,7 +37,7 @@ fn carry(scale: Scale, slot: Slot, ends: [(Unrounded, Unrounded)?]) -> (Unrounde
   rule = scale.rules[link.rule]
   if scale.method.basis(rule.kind) == :rounded { return none }
   (low, high) = try ends[link.parent]
-  (try rule.increase.apply(low), try rule.increase.apply(high))
+  (try rule.formula.apply(low), try rule.formula.apply(high))
 }
 
 fn share(part: Int, whole: Int, rounding: Round) -> Int {

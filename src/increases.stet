@@ -96,3 +96,61 @@ pub fn Increase.text(self) -> Text {
     :percent => "{Percent.units(@amount).text().without_trailing_zeros()}%"
   }
 }
+
+// How a raise's two parts go together, as in `0.50 then 2%`, `2% then 0.50`, `3% min 0.90` and
+// `3% max 1.00`.
+pub type Joint = flat_first | percent_first | at_least | at_most
+
+// The reader takes four decimal places, but a two-part raise is only ever saved with two.
+pub const hundredth = 100
+pub type Hundredths = Int where 1 <= it <= max_amount / hundredth
+pub type Cents = Int where 1 <= it <= max_amount
+
+// A percentage, in hundredths of a percent, and a flat amount.
+pub data TwoPart { joint: Joint, hundredths: Hundredths, cents: Cents }
+
+pub fn TwoPart.percent(self) -> Increase {
+  Increase { form: :percent, amount: @hundredths * hundredth }
+}
+
+pub fn TwoPart.flat(self) -> Increase { Increase { form: :flat, amount: @cents } }
+
+// Returns none if the wage would be too large.
+pub fn TwoPart.apply(self, earlier: Unrounded) -> Unrounded? {
+  match @joint {
+    :flat_first => @percent().apply(try @flat().apply(earlier))
+    :percent_first => @flat().apply(try @percent().apply(earlier))
+    :at_least => max(try @percent().apply(earlier), try @flat().apply(earlier))
+    :at_most => {
+      capped = @flat().apply(earlier) else return @percent().apply(earlier)
+      min(@percent().apply(earlier) else return capped, capped)
+    }
+  }
+}
+
+pub fn TwoPart.text(self) -> Text {
+  (percent, flat) = (@percent().text(), @flat().text())
+  match @joint {
+    :flat_first => "{flat} then {percent}"
+    :percent_first => "{percent} then {flat}"
+    :at_least => "{percent} min {flat}"
+    :at_most => "{percent} max {flat}"
+  }
+}
+
+// What a rule does to a wage. Only a year's raise for all grades is ever given two parts.
+pub type Formula = single(Increase) | two_part(TwoPart)
+
+pub fn Formula.apply(self, earlier: Unrounded) -> Unrounded? {
+  match self {
+    :single(increase) => increase.apply(earlier)
+    :two_part(raise) => raise.apply(earlier)
+  }
+}
+
+pub fn Formula.text(self) -> Text {
+  match self {
+    :single(increase) => increase.text()
+    :two_part(raise) => raise.text()
+  }
+}

@@ -14,3 +14,15 @@ expect Rounding { unit: :dollar }.round(max_amount) is none
 expect five_percent.text() == "5%" and Increase { form: :percent, amount: 0 }.text() == "0%"
 expect Increase { form: :percent, amount: -31_250 }.text() == "-3.125%"
 expect Increase { form: :flat, amount: -5 }.text() == "-0.05"
+
+fn raised(joint: Joint, wage: Wage) -> Unrounded? {
+  TwoPart { joint, hundredths: 300, cents: 90 }.apply(unrounded(wage))
+}
+
+expect raised(:flat_first, 2001) == 2153_730_000 and raised(:percent_first, 2001) == 2151_030_000
+expect raised(:at_least, 2001) == 2091_000_000 and raised(:at_least, 4001) == 4121_030_000
+expect raised(:at_most, 2001) == 2061_030_000 and raised(:at_most, 4001) == 4091_000_000
+expect raised(:at_most, max_wage - 90) == max_amount and raised(:at_least, max_wage - 90) is none
+
+expect Joint.all.map(joint => TwoPart { joint, hundredths: 250, cents: 100 }.text())
+  == ["1.00 then 2.5%", "2.5% then 1.00", "2.5% min 1.00", "2.5% max 1.00"]

@@ -55,7 +55,7 @@ fn Draft.new(kind: Kind, samples: [Sample]) -> Draft {
 fn Draft.everything(self) -> List<Size> { List.filled_by(@samples.size, index => index) }
 
 fn Draft.is_explained(self, index: Size) -> Bool {
-  @owners[index] is some(owner) and @samples[index].vote.is_for(@rules[owner].increase)
+  @owners[index] is some(owner) and @samples[index].vote.is_for(@rules[owner].formula)
 }
 
 fn Draft.cost(self) -> Int {
@@ -70,7 +70,7 @@ fn Draft.winner(self, part: [Size]) -> Increase? {
 // Returns how many more samples a new rule would explain, or 0 unless it fits at least half of
 // them.
 fn Draft.gain(self, part: [Size], increase: Increase) -> Int {
-  support = part.count(index => @samples[index].vote.is_for(increase))
+  support = part.count(index => @samples[index].vote.is_for(:single(increase)))
   if support * 2 < part.size { 0 } else { support - part.count(index => @is_explained(index)) }
 }
 
@@ -78,7 +78,11 @@ fn Draft.gain(self, part: [Size], increase: Increase) -> Int {
 fn Draft.improvement(self, part: [Size], least_gain: Int) -> Increase? {
   if part.count(index => not @is_explained(index)) < least_gain { return none }
   increase = try @winner(part)
-  if @gain(part, increase) - fits.penalty(increase) >= least_gain { increase } else { none }
+  if @gain(part, increase) - fits.penalty(:single(increase)) >= least_gain {
+    increase
+  } else {
+    none
+  }
 }
 
 fn Draft.add(edit self, part: [Size], take rule: Rule) {
@@ -88,12 +92,17 @@ fn Draft.add(edit self, part: [Size], take rule: Rule) {
 
 fn Draft.add_for_grades(edit self, grades: [List<Size>], at: Text?, increase: Increase) {
   listed = grades.map(part => @samples[part[0]].grade)
-  @add(grades.flat_map(part => part), Rule { kind: @kind, increase, at, grades: listed })
+  @add(grades.flat_map(part => part), Rule {
+    kind: @kind,
+    formula: :single(increase),
+    at,
+    grades: listed,
+  })
 }
 
 fn Draft.try_all_grades(edit self, part: [Size], at: Text?, least_gain: Int) {
   increase = @improvement(part, least_gain) else return
-  @add(part, Rule { kind: @kind, increase, at })
+  @add(part, Rule { kind: @kind, formula: :single(increase), at })
 }
 
 fn Draft.try_some_grades(edit self, part: [Size], at: Text?) {
@@ -114,7 +123,7 @@ fn Draft.try_group(edit self, grades: [List<Size>], at: Text?) -> Bool {
   unexplained = grades.filter(part => part.count(index => @is_explained(index)) * 2 < part.size)
   increase = @winner(unexplained.flat_map(part => part)) else return false
   members = unexplained.filter(part => @gain(part, increase) > 0)
-  gain = members.sum(part => @gain(part, increase)) - fits.penalty(increase)
+  gain = members.sum(part => @gain(part, increase)) - fits.penalty(:single(increase))
   if gain < min_group_gain or members.size * 4 < unexplained.size { return false }
 
   @add_for_grades(members, at, increase)
@@ -133,7 +142,8 @@ fn Draft.finish(self) -> List<Rule> {
 
     increase = @winner(part) else panic("the rule itself has support")
     remaining = Set.of(part.map(index => @samples[index].grade))
-    rules.push(Rule { ..rule, increase, grades: rule.grades.filter(grade => remaining.has(grade)) })
+    grades = rule.grades.filter(grade => remaining.has(grade))
+    rules.push(Rule { ..rule, formula: :single(increase), grades })
   }
 
   rules

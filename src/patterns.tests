@@ -1,4 +1,5 @@
 import ./fits { Span }
+import ./increases { Rounding }
 
 const names: List<Text> = ["a", "b", "c", "d", "e"]
 
@@ -8,7 +9,7 @@ fn samples_of(rows: [Str], at: fn(Size) -> Size) -> List<Sample> {
   for grade, row in rows {
     for column, digit in row.bytes {
       cents = Int(digit - '0')
-      vote = Vote { percent: Span { low: 1, high: 0 }, flat: Span { low: cents, high: cents } }
+      vote = Vote { ..Vote(0, (0, 0), cents, Rounding {}), percent: Span { low: 1, high: 0 } }
       samples.push(Sample { grade, at: names[at(column)], vote })
     }
   }
@@ -17,7 +18,12 @@ fn samples_of(rows: [Str], at: fn(Size) -> Size) -> List<Sample> {
 }
 
 fn describe(rules: [Rule]) -> Text {
-  rules.map(rule => "{rule.increase.amount} {rule.at else "*"} {rule.grades}").join("; ")
+  rules.map(rule => "{amount_of(rule)} {rule.at else "*"} {rule.grades}").join("; ")
+}
+
+fn amount_of(rule: Rule) -> Int {
+  :single(increase) = rule.formula else panic("no two-part raise was asked for")
+  increase.amount
 }
 
 fn steps(rows: [Str]) -> Text { describe(step_rules(samples_of(rows, column => column))) }

@@ -5,7 +5,7 @@ import ./cells { Cell }
 import ./draft
 import ./fits
 import ./fractions
-import ./increases { Increase, Unrounded, unrounded }
+import ./increases { Formula, Unrounded, unrounded }
 import ./money { Wage }
 import ./proposal { Proposal }
 import ./scale { Scale, Slot }
@@ -63,8 +63,8 @@ fn Workbench.improve(edit self, trials: [Trial], with_fractions: Bool) -> Bool {
   }
 
   for trial in trials {
-    for increase in trial.increases {
-      if @try_increase(trial, increase) { has_changed = true }
+    for formula in trial.formulas {
+      if @try_formula(trial, formula) { has_changed = true }
     }
   }
 
@@ -75,8 +75,8 @@ fn Workbench.count_misses(self, grade: Size) -> Int {
   cells.trace_grade(@scale, @slots[grade], @year_count).count(cell => cell.exception is not none)
 }
 
-// The other increases that a rule might have, and the grades that a change would affect.
-data Trial { rule: Size, increases: List<Increase>, grades: List<Size> }
+// The other formulas that a rule might have, and the grades that a change would affect.
+data Trial { rule: Size, formulas: List<Formula>, grades: List<Size> }
 
 fn Workbench.trials(self) -> List<Trial> {
   var cast = List.filled(@scale.rules.size, List<Vote>())
@@ -95,35 +95,36 @@ fn Workbench.trials(self) -> List<Trial> {
   List.filled_by(@scale.rules.size, rule => {
     Trial {
       rule,
-      increases: runners_up(@scale.rules[rule].increase, cast[rule]),
+      formulas: runners_up(@scale.rules[rule].formula, cast[rule]),
       grades: grades[rule].keys(),
     }
   })
 }
 
-// Returns the increases that the pairs of wages like about as much as this one. It's among them, so
+// Returns the formulas that the pairs of wages like about as much as this one. It's among them, so
 // that a change can be undone once another rule has been put right.
-fn runners_up(increase: Increase, cast: [Vote]) -> List<Increase> {
-  var others = fits.neighbors(increase) + [increase]
+fn runners_up(formula: Formula, cast: [Vote]) -> List<Formula> {
+  :single(increase) = formula else return []
+  var others = fits.neighbors(increase).map(near => Formula.single(near)) + [formula]
   if votes.winner_of_form(increase.form.opposite(), cast) is some(tally) {
-    others.push(tally.increase)
+    others.push(:single(tally.increase))
   }
 
-  support = cast.count(vote => vote.is_for(increase))
+  support = cast.count(vote => vote.is_for(formula))
   least_support = max(support - 1 - support / 100, 1)
   others.filter(other => cast.count(vote => vote.is_for(other)) >= least_support)
 }
 
-// Keeps the increase, and returns true, if it makes the scale shorter, or as short and rounder.
-fn Workbench.try_increase(edit self, trial: Trial, increase: Increase) -> Bool {
-  was = @scale.rules[trial.rule].increase
+// Keeps the formula, and returns true, if it makes the scale shorter, or as short and rounder.
+fn Workbench.try_formula(edit self, trial: Trial, formula: Formula) -> Bool {
+  was = @scale.rules[trial.rule].formula
   to_beat = rank(was, trial.grades.sum(grade => @misses[grade]))
-  if increase == was or rank(increase, 0) >= to_beat { return false }
+  if formula == was or rank(formula, 0) >= to_beat { return false }
 
-  @scale.rules[trial.rule].increase = increase
+  @scale.rules[trial.rule].formula = formula
   misses = trial.grades.map(grade => @count_misses(grade))
-  if rank(increase, misses.sum()) >= to_beat {
-    @scale.rules[trial.rule].increase = was
+  if rank(formula, misses.sum()) >= to_beat {
+    @scale.rules[trial.rule].formula = was
     return false
   }
 
@@ -131,8 +132,8 @@ fn Workbench.try_increase(edit self, trial: Trial, increase: Increase) -> Bool {
   true
 }
 
-fn rank(increase: Increase, misses: Int) -> (Int, Int) {
-  (misses + fits.penalty(increase), fits.roughness(increase))
+fn rank(formula: Formula, misses: Int) -> (Int, Int) {
+  (misses + fits.penalty(formula), fits.roughness(formula))
 }
 
 // If a grade's first cell is mistaken, or hides a fraction, then the cells that build on it point
@@ -177,8 +178,8 @@ fn Workbench.implied_rates(self, grade: Size, parent: Size) -> List<Wage> {
   for slot in @slots[grade] {
     :built(link) = slot.source else continue
     if link.parent != parent { continue }
-    increase = @scale.rules[link.rule].increase
-    rates.append(fits.origins(increase, slot.proposed else continue, @scale.method.rounding))
+    formula = @scale.rules[link.rule].formula
+    rates.append(fits.origins(formula, slot.proposed else continue, @scale.method.rounding))
   }
 
   rates

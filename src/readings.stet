@@ -4,7 +4,7 @@ part readings_spec
 
 import ./cells { Cell }
 import ./fits { Pair }
-import ./increases { Amount, Form, Increase, Rounding }
+import ./increases { Amount, Form, Formula, Increase, Rounding }
 import ./money { Wage }
 import ./proposal { Proposal }
 import ./scale { Link, Method, Rule, Scale }
@@ -22,7 +22,7 @@ pub data Reading {
 
 // A percentage that fits as well as a flat increase, or the other way round.
 pub type Twin =
-  | same_cells(Increase)
+  | same_cells(Formula)
   | other_cells(Increase)           // It fits as many cells, but not the same ones.
   | other_method(Increase, Method)  // It's in a rival scale, or fits there.
 
@@ -60,7 +60,8 @@ pub fn of(proposal: Proposal, finding: Finding, grades: [List<Cell>]) -> List<Re
     for edit reading in readings {
       if reading.twin is not none { continue }
       other = others.get((reading.rule.kind, reading.rule.at, reading.rule.grades)) else continue
-      increase = other.in_form(reading.rule.increase.form.opposite()) else continue
+      :single(saved) = reading.rule.formula else continue
+      increase = other.in_form(saved.form.opposite()) else continue
       reading.twin = :other_method(increase, rival.method)
     }
   }
@@ -105,8 +106,8 @@ fn grades_by_rule(scale: Scale, grades: [List<Cell>]) -> List<Set<Size>> {
 }
 
 fn Reading.in_form(self, form: Form) -> Increase? {
-  if @rule.increase.form == form { return @rule.increase }
-  if @twin is some(:same_cells(increase)) { increase } else { none }
+  if @rule.formula is :single(own) and own.form == form { return own }
+  if @twin is some(:same_cells(:single(increase))) { increase } else { none }
 }
 
 fn within_scale(scale: Scale, grades: [List<Cell>]) -> List<Reading> {
@@ -120,7 +121,10 @@ fn within_scale(scale: Scale, grades: [List<Cell>]) -> List<Reading> {
       rule,
       covered: pairs.followed.size + pairs.departed.size,
       followed: pairs.followed.size,
-      twin: find_twin(rule.increase, pairs, scale.method.rounding),
+      twin: match rule.formula {
+        :single(increase) => find_twin(increase, pairs, scale.method.rounding)
+        :two_part(_) => none
+      },
     }
   })
 }
@@ -131,7 +135,8 @@ fn find_twin(increase: Increase, evidence: Evidence, rounding: Rounding) -> Twin
     every amount: Amount {
       if form != increase.form
           and not evidence.to_fit().is_empty()
-          and evidence.to_fit().all(pair => fits.gives(Increase { form, amount }, pair, rounding)) {
+          and evidence.to_fit()
+            .all(pair => fits.gives(:single(Increase { form, amount }), pair, rounding)) {
         result is some(:same_cells(_))
       }
     }
@@ -139,13 +144,16 @@ fn find_twin(increase: Increase, evidence: Evidence, rounding: Rounding) -> Twin
 
   // And one that's said to give those wages does.
   claim if result is some(:same_cells(twin)) {
-    twin.form != increase.form
+    is_alternative(twin, :single(increase))
       and every pair in evidence.to_fit() { fits.gives(twin, pair, rounding) }
   }
 
   if evidence.to_fit().is_empty() { return none }
   form = increase.form.opposite()
-  if fits.fit_all(form, evidence.to_fit(), rounding) is some(twin) { return :same_cells(twin) }
+  if fits.fit_all(form, evidence.to_fit(), rounding) is some(twin) {
+    return :same_cells(:single(twin))
+  }
+
   if evidence.followed.is_empty() { return none }
 
   cast = (evidence.followed + evidence.departed).map(pair => {

@@ -39,21 +39,26 @@ pub proof fn followers_are_paired(scale: Scale, grade: [Cell], at: Size, link: L
   claim if grade[at].is_judged_by(scale, grade[..at]) and grade[at].exception is none {
     pair_of(link.rule, scale, grade, grade[at], :followed) is some(pair)
       and pair.to == wage
-      and fits.gives(scale.rules[link.rule].increase, pair, scale.method.rounding)
+      and fits.gives(scale.rules[link.rule].formula, pair, scale.method.rounding)
   }
 }
 
+// Whether one is a percentage and the other is a flat amount.
+spec fn is_alternative(other: Formula, saved: Formula) -> Bool {
+  (other, saved) is (:single(one), :single(two)) and one.form != two.form
+}
+
 // Whether `other` is of the other form, and gives all these wages.
-pub spec fn also_fits(other: Increase, saved: Increase, pairs: [Pair], rounding: Rounding) -> Bool {
-  other.form != saved.form
+pub spec fn also_fits(other: Formula, saved: Formula, pairs: [Pair], rounding: Rounding) -> Bool {
+  is_alternative(other, saved)
     and pairs.size > 0
     and every pair in pairs { fits.gives(other, pair, rounding) }
 }
 
 // Whether a twin for the same cells is found whenever there is one, and really does fit them.
-pub spec fn is_twin_for(twin: Twin?, saved: Increase, pairs: [Pair], rounding: Rounding) -> Bool {
+pub spec fn is_twin_for(twin: Twin?, saved: Formula, pairs: [Pair], rounding: Rounding) -> Bool {
   if twin is some(:same_cells(found)) { return also_fits(found, saved, pairs, rounding) }
-  every other: Increase { not also_fits(other, saved, pairs, rounding) }
+  every other: Formula { not also_fits(other, saved, pairs, rounding) }
 }
 
 pub spec fn Reading.describes(self, rule: Int, scale: Scale, grades: [List<Cell>]) -> Bool {
@@ -61,11 +66,11 @@ pub spec fn Reading.describes(self, rule: Int, scale: Scale, grades: [List<Cell>
   scale.rules.get(rule) == @rule
     and @followed == followed.size
     and @covered == followed.size + pairs_of(rule, scale, grades, :departed).size
-    and is_twin_for(@twin, @rule.increase, wages_to_fit(rule, scale, grades), scale.method.rounding)
+    and is_twin_for(@twin, @rule.formula, wages_to_fit(rule, scale, grades), scale.method.rounding)
 }
 
 // Whether putting `other` in a rule's place would change a wage of any grade that has the rule.
-pub spec fn changes_table(scale: Scale, grades: [List<Cell>], rule: Size, other: Increase) -> Bool {
+pub spec fn changes_table(scale: Scale, grades: [List<Cell>], rule: Size, other: Formula) -> Bool {
   any grade in grades {
     cells.has_rule(grade, rule) and cells.changes_wage(scale, grade, rule, other)
   }

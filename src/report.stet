@@ -2,7 +2,7 @@
 import json
 import unicode
 import ./cells { Cell }
-import ./increases { Increase }
+import ./increases { Formula, Increase }
 import ./money { Wage }
 import ./proposal { Proposal }
 import ./readings { Reading, Twin }
@@ -30,9 +30,9 @@ pub fn of(proposal: Proposal, finding: Finding, grades: [List<Cell>]) -> Report 
   claim every number, rule in finding.best.rules {
     spec wages = readings.wages_to_fit(number, finding.best, grades)
     spec rounding = finding.best.method.rounding
-    if any other: Increase { readings.also_fits(other, rule.increase, wages, rounding) } {
-      any shown: Increase {
-        readings.also_fits(shown, rule.increase, wages, rounding) and any row in result.twins {
+    if any other: Formula { readings.also_fits(other, rule.formula, wages, rounding) } {
+      any shown: Formula {
+        readings.also_fits(shown, rule.formula, wages, rounding) and any row in result.twins {
           shows_both(row, rule, shown, proposal)
             and has_note(row) == readings.changes_table(finding.best, grades, number, shown)
         }
@@ -122,7 +122,7 @@ fn rules_section(proposal: Proposal, all: [Reading]) -> Text {
   for reading in all {
     rows.push([
       rule_name(reading.rule),
-      increase_text(reading.rule.increase),
+      increase_text(reading.rule.formula),
       "{reading.followed} of {reading.covered}",
       grade_names(proposal, reading.rule),
     ])
@@ -135,10 +135,10 @@ const twins_heading: List<List<Text>> = [["BOTH FIT", "SAVED AS", "COULD ALSO BE
 
 fn twins_table(rows: [List<Text>]) -> Text { unicode.format_table(twins_heading + rows, []) }
 
-spec fn shows_both(row: [Text], rule: Rule, other: Increase, proposal: Proposal) -> Bool {
+spec fn shows_both(row: [Text], rule: Rule, other: Formula, proposal: Proposal) -> Bool {
   [name, saved, also, grades, ..] = row else return false
   name == rule_name(rule)
-    and saved == increase_text(rule.increase)
+    and saved == increase_text(rule.formula)
     and also == increase_text(other)
     and grades == grade_names(proposal, rule)
     and (row.size == 4 or has_note(row))
@@ -158,7 +158,7 @@ fn twin_row(proposal: Proposal, method: Method, reading: Reading) -> List<Text>?
   rule = reading.rule
   var row: List<Text> = [
     rule_name(rule),
-    increase_text(rule.increase),
+    increase_text(rule.formula),
     other,
     grade_names(proposal, rule),
   ]
@@ -168,11 +168,11 @@ fn twin_row(proposal: Proposal, method: Method, reading: Reading) -> List<Text>?
 
 fn twin_text(twin: Twin, method: Method) -> Text {
   match twin {
-    :same_cells(increase) => increase_text(increase)
-    :other_cells(increase) => "{increase_text(increase)}, with other exceptions"
+    :same_cells(formula) => increase_text(formula)
+    :other_cells(increase) => "{increase_text(:single(increase))}, with other exceptions"
     :other_method(increase, other) => {
       changes = choices(other).filter(choice => not choices(method).has(choice))
-      "{increase_text(increase)}, if {changes.join(" and ")}"
+      "{increase_text(:single(increase))}, if {changes.join(" and ")}"
     }
   }
 }
@@ -192,10 +192,11 @@ fn listed_name(name: Str) -> Text {
   if is_unclear { json.quote(name) } else { name }
 }
 
-fn increase_text(increase: Increase) -> Text {
-  match increase.form {
-    :flat => "{increase.text()} flat"
-    :percent => increase.text()
+fn increase_text(formula: Formula) -> Text {
+  if formula is :single(Increase { form: :flat, .. }) {
+    "{formula.text()} flat"
+  } else {
+    formula.text()
   }
 }
 

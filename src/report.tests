@@ -98,7 +98,7 @@ test "no two lists of grades are worded alike" {
 
   var meanings = Map<Text, List<Size>>()
   for grades in lists {
-    rule = Rule { kind: :raise, increase: Increase { form: :flat, amount: 1 }, grades }
+    rule = Rule { kind: :raise, formula: :single(Increase { form: :flat, amount: 1 }), grades }
     expect meanings.get_or_insert(grade_names(proposed, rule), grades) == grades
   }
 }

@@ -1,5 +1,5 @@
 // A scale's base rates and rules, and which of them each cell of the table comes from.
-import ./increases { Increase, Rounding, Unrounded }
+import ./increases { Formula, Rounding, Unrounded }
 import ./money { Wage }
 import ./proposal { Grade, Proposal }
 
@@ -9,6 +9,8 @@ pub data Scale { method: Method, bases: List<Base>, rules: List<Rule> }
 pub fn Scale.base_rate_count(self) -> Int {
   @bases.sum(base => base.rates.count(rate => rate is not none))
 }
+
+pub fn Scale.has_two_part_raise(self) -> Bool { @rules.any(rule => rule.formula is :two_part(_)) }
 
 // Counts the base rates that are finer than the table prints them. A given wage hides nothing, even
 // if it has cents where wages round to the dollar.
@@ -48,7 +50,7 @@ pub fn Method.basis(self, kind: Kind) -> Basis {
 pub data Base { year: Size, rates: List<Unrounded?> }
 
 // `at` names a step or a year. If it's none, or `grades` is empty, the rule covers them all.
-pub data Rule { kind: Kind, increase: Increase, at: Text? = none, grades: List<Size> = [] }
+pub data Rule { kind: Kind, formula: Formula, at: Text? = none, grades: List<Size> = [] }
 
 spec fn Rule.covers(self, kind: Kind, at: Str, grade: Size) -> Bool {
   @kind == kind and (@at is none or @at == at) and (@grades.is_empty() or @grades.has(grade))

@@ -7,7 +7,9 @@ import ./proposal { Proposal }
 import ./scale { Base, Method, Rule, Scale }
 
 pub fn text(proposal: Proposal, scale: Scale, exceptions: [Cell]) -> Text {
-  var lines: List<Text> = ["wage-scale 1", "years {words(proposal.years)}"]
+  // An older copy of the comparison tool refuses version 2, so it's only used where it's needed.
+  version = if scale.has_two_part_raise() { 2 } else { 1 }
+  var lines: List<Text> = ["wage-scale {version}", "years {words(proposal.years)}"]
   lines.append(method_lines(scale.method))
 
   var steps_in_force = ""
@@ -47,7 +49,7 @@ fn rate_text(rate: Unrounded) -> Text {
 }
 
 fn rule_line(proposal: Proposal, rule: Rule) -> Text {
-  var line = "{rule.kind.name} {rule.increase.text()}"
+  var line = "{rule.kind.name} {rule.formula.text()}"
   if rule.at is some(at) { line.add(" at {word(at)}") }
   if not rule.grades.is_empty() {
     line.add(" for {words(rule.grades.map(grade => proposal.grades[grade].name))}")

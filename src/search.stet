@@ -86,13 +86,13 @@ fn attempt(proposal: Proposal, method: Method) -> Attempt {
   found = polish.polished(draft.scale_for(proposal, method), proposal)
   length = found.base_rate_count()
     + found.fraction_count()
-    + found.rules.sum(rule => max(rule.grades.size, 1) + fits.penalty(rule.increase))
+    + found.rules.sum(rule => max(rule.grades.size, 1) + fits.penalty(rule.formula))
     + exception_count(found, proposal)
 
   // Idle rules are counted before they're dropped, or a method could gain by missing a raise.
   Attempt {
     scale: polish.without_idle_rules(found, proposal),
     length,
-    roughness: found.rules.sum(rule => fits.roughness(rule.increase)),
+    roughness: found.rules.sum(rule => fits.roughness(rule.formula)),
   }
 }

@@ -30,7 +30,7 @@ fn file_for(proposed: Proposal) -> Text {
   // Each rule sets some wage, which is lost if the rule gives less than nothing.
   for number in 0..best.rules.size {
     var spoiled = copy best
-    spoiled.rules[number].increase = Increase { form: :flat, amount: -money.max_wage - 1 }
+    spoiled.rules[number].formula = :single(Increase { form: :flat, amount: -money.max_wage - 1 })
     expect expand(scale_file.text(proposed, spoiled, listed)) != proposed
   }
 
@@ -207,7 +207,8 @@ test "a method doesn't win by giving up a raise that another one finds" {
 }
 
 fn vast_percentages(proposed: Proposal) -> List<Increase> {
-  saved = infer(proposed).best.rules.map(rule => rule.increase)
+  saved = infer(proposed).best.rules
+    .filter_map(rule => if rule.formula is :single(one) { one } else { none })
   saved.filter(increase => increase.form == :percent and increase.amount.abs() > 1_000_000)
 }
 

@@ -1,11 +1,12 @@
 // Finds the increase that the most pairs of wages agree on. One wrong wage spoils only the pairs
 // that it's in, so it can't pull the answer away from the rest.
-import ./fits { Span }
-import ./increases { Form, Increase, Rounding, Unrounded }
+import ./fits { LoosePair, Span }
+import ./increases { Form, Formula, Increase, Rounding, Unrounded }
 import ./money { Wage }
 
-// The increases that would explain one wage, given the wage before it.
-pub data Vote { percent: Span, flat: Span }
+// The increases that would explain one wage, given the wage before it. There are too many two-part
+// raises to list, so `wages` is kept to try them on.
+pub data Vote { percent: Span, flat: Span, wages: LoosePair }
 
 // `hidden` is the range that the earlier wage may have had before it was rounded. That makes no
 // difference to a flat increase, which carries the hidden part along as it is.
@@ -18,6 +19,7 @@ pub fn Vote.new(
   Vote {
     percent: fits.fitting_between(:percent, hidden.0, hidden.1, to, rounding),
     flat: fits.fitting_between(:flat, from, from, to, rounding),
+    wages: LoosePair { least_from: hidden.0, most_from: hidden.1, to, rounding },
   }
 }
 
@@ -28,13 +30,18 @@ fn Vote.span(self, form: Form) -> Span {
   }
 }
 
-pub fn Vote.is_for(self, increase: Increase) -> Bool { @span(increase.form).has(increase.amount) }
+pub fn Vote.is_for(self, formula: Formula) -> Bool {
+  match formula {
+    :single(increase) => @span(increase.form).has(increase.amount)
+    :two_part(raise) => @wages.allows(raise)
+  }
+}
 
 pub data Tally { increase: Increase, support: Size }
 
 // Lower is better: the most support, and then the roundest.
 fn Tally.rank(self) -> (Int, Int) {
-  (fits.penalty(@increase) - @support, fits.roughness(@increase))
+  (fits.penalty(:single(@increase)) - @support, fits.roughness(:single(@increase)))
 }
 
 pub fn winner(votes: [Vote]) -> Tally? {

@@ -20,11 +20,18 @@ test "an odd percentage isn't chosen just to take in a wage that's a cent off" {
 type Near = Int where -40 <= it <= 40
 
 test "the sweep finds as good an amount as trying them all" (ends: List<(Near, Near)>, form: Form) {
-  votes = ends.map(((low, high)) => Vote { percent: Span { low, high }, flat: Span { low, high } })
+  votes = ends.map(((low, high)) => {
+    Vote {
+      ..Vote(0, (0, 0), 0, Rounding {}),
+      percent: Span { low, high },
+      flat: Span { low, high },
+    }
+  })
+
   var tallies = List<Tally>()
   for amount in -40..=40 {
     increase = Increase { form, amount }
-    support = votes.count(vote => vote.is_for(increase))
+    support = votes.count(vote => vote.is_for(:single(increase)))
     if support > 0 { tallies.push(Tally { increase, support }) }
   }
 
