@@ -1,6 +1,7 @@
 // Runs the arithmetic backward, to find the increases that take one wage to another.
 import ./increases {
-  Amount, Form, Formula, Increase, Rounding, TwoPart, Unrounded, max_amount, million,
+  Amount, Cents, Form, Formula, Hundredths, Increase, Joint, hundredth, Rounding, TwoPart,
+  Unrounded, max_amount, million,
 }
 import ./money { Wage }
 
@@ -97,6 +98,68 @@ pub fn fit_all(form: Form, pairs: [Pair], rounding: Rounding) -> Increase? {
   }
 
   roundest(form, common)
+}
+
+// Returns the flat amounts that fit, beside some percentage from `least` to `most`.
+pub fn LoosePair.flat_parts(self, joint: Joint, least: Hundredths, most: Hundredths) -> Span {
+  (least_to, most_to) = @rounding.undo(@to) else return no_amounts
+  (slow, fast) = (million + least * hundredth, million + most * hundredth)
+  (low, high) = match joint {
+    :flat_first => (
+      least_to_reach(least_to, fast) - @most_from,
+      least_to_reach(most_to + 1, slow) - 1 - @least_from,
+    )
+    :percent_first => (least_to - scaled(@most_from, fast), most_to - scaled(@least_from, slow))
+    :at_least => {
+      if scaled(@least_from, slow) > most_to { return no_amounts }
+      (
+        if scaled(@most_from, fast) >= least_to { 0 } else { least_to - @most_from },
+        most_to - @least_from,
+      )
+    }
+    :at_most => {
+      if scaled(@most_from, fast) < least_to { return no_amounts }
+      if scaled(@least_from, slow) <= most_to {
+        return Span { low: max((least_to - @most_from).ceil_div(million), 1), high: max_amount }
+      }
+
+      (least_to - @most_from, most_to - @least_from)
+    }
+  }
+
+  Span { low: max(low.ceil_div(million), 1), high: high.floor_div(million) }
+}
+
+// Returns a wage times `factor` millionths, or one past the largest wage.
+fn scaled(from: Unrounded, factor: Int) -> Int {
+  require factor >= million
+
+  Int(min(i128(from) * factor / million, max_amount + 1))
+}
+
+// Returns the least wage that's `target` or more when it's scaled.
+fn least_to_reach(target: Int, factor: Int) -> Int {
+  require 0 <= target <= max_amount + 1, factor >= million
+
+  Int((i128(target) * million + factor - 1) / factor)
+}
+
+// Returns the raise with this joint and percentage that fits every pair, and has the roundest flat
+// amount, if any does.
+pub fn fit_flat_part(
+  joint: Joint,
+  hundredths: Hundredths,
+  pairs: [Pair],
+  rounding: Rounding,
+) -> TwoPart? {
+  var common = Span { low: 1, high: max_amount }
+  for pair in pairs {
+    loose = LoosePair { least_from: pair.from, most_from: pair.from, to: pair.to, rounding }
+    span = loose.flat_parts(joint, hundredths, hundredths)
+    common = Span { low: max(common.low, span.low), high: min(common.high, span.high) }
+  }
+
+  TwoPart { joint, hundredths, cents: (try roundest(:flat, common)).amount }
 }
 
 // The multiples that people bargain in, likeliest first.

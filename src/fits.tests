@@ -34,3 +34,19 @@ test "a wage is among the origins of what a two-part raise takes it to" (
   to = Rounding {}.round(exact) else panic("it's far from the largest wage")
   expect origins(:two_part(raise), to, Rounding {}).has(from)
 }
+
+type Offset = Int where -150 <= it <= 150
+
+test "a flat part fits a pair just if the raise gives its wage" (
+  raise: TwoPart,
+  from: Unrounded,
+  rounding: Rounding,
+  offset: Offset,
+) {
+  to = rounding.round(raise.apply(from) else return) else return
+  other = TwoPart { ..raise, cents: Cents.of(raise.cents + offset) else return }
+  pair = LoosePair { least_from: from, most_from: from, to, rounding }
+  expect pair.flat_parts(raise.joint, raise.hundredths, raise.hundredths).has(other.cents)
+    == pair.allows(other)
+  expect pair.allows(other) == (other.apply(from) is some(exact) and rounding.round(exact) == to)
+}

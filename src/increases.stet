@@ -101,6 +101,15 @@ pub fn Increase.text(self) -> Text {
 // `3% max 1.00`.
 pub type Joint = flat_first | percent_first | at_least | at_most
 
+// Returns the other order of a `then` raise.
+pub fn Joint.reversed(self) -> Joint? {
+  match self {
+    :flat_first => :percent_first
+    :percent_first => :flat_first
+    :at_least | :at_most => none
+  }
+}
+
 // The reader takes four decimal places, but a two-part raise is only ever saved with two.
 pub const hundredth = 100
 pub type Hundredths = Int where 1 <= it <= max_amount / hundredth

@@ -4,7 +4,7 @@ part readings_spec
 
 import ./cells { Cell }
 import ./fits { Pair }
-import ./increases { Amount, Form, Formula, Increase, Rounding }
+import ./increases { Amount, Form, Formula, Increase, Rounding, TwoPart }
 import ./money { Wage }
 import ./proposal { Proposal }
 import ./scale { Link, Method, Rule, Scale }
@@ -20,7 +20,8 @@ pub data Reading {
   twin_changes_wage: Bool = false,  // It fits the same cells, but a later one tells the two apart.
 }
 
-// A percentage that fits as well as a flat increase, or the other way round.
+// A percentage that fits as well as a flat increase, or the other way round. A `then` raise's twin
+// is its other order.
 pub type Twin =
   | same_cells(Formula)
   | other_cells(Increase)           // It fits as many cells, but not the same ones.
@@ -123,7 +124,7 @@ fn within_scale(scale: Scale, grades: [List<Cell>]) -> List<Reading> {
       followed: pairs.followed.size,
       twin: match rule.formula {
         :single(increase) => find_twin(increase, pairs, scale.method.rounding)
-        :two_part(_) => none
+        :two_part(raise) => find_other_order(raise, pairs, scale.method.rounding)
       },
     }
   })
@@ -162,6 +163,14 @@ fn find_twin(increase: Increase, evidence: Evidence, rounding: Rounding) -> Twin
 
   tally = try votes.winner_of_form(form, cast)
   if tally.support >= evidence.followed.size { :other_cells(tally.increase) } else { none }
+}
+
+fn find_other_order(raise: TwoPart, evidence: Evidence, rounding: Rounding) -> Twin? {
+  if evidence.to_fit().is_empty() { return none }
+  joint = try raise.joint.reversed()
+  :same_cells(
+    :two_part(try fits.fit_flat_part(joint, raise.hundredths, evidence.to_fit(), rounding))
+  )
 }
 
 fn evidence_by_rule(scale: Scale, grades: [List<Cell>]) -> List<Evidence> {

@@ -43,9 +43,15 @@ pub proof fn followers_are_paired(scale: Scale, grade: [Cell], at: Size, link: L
   }
 }
 
-// Whether one is a percentage and the other is a flat amount.
+// Whether one is a percentage and the other is a flat amount, or they're `then` raises with the
+// same percentage in opposite orders.
 spec fn is_alternative(other: Formula, saved: Formula) -> Bool {
-  (other, saved) is (:single(one), :single(two)) and one.form != two.form
+  match (other, saved) {
+    (:single(one), :single(two)) => one.form != two.form
+    (:two_part(one), :two_part(two)) => one.hundredths == two.hundredths
+      and (one.joint, two.joint) is (:flat_first, :percent_first) | (:percent_first, :flat_first)
+    else => false
+  }
 }
 
 // Whether `other` is of the other form, and gives all these wages.

@@ -1,3 +1,5 @@
+import ./increases
+
 fn report_for(csv: Str) -> Text {
   proposed = proposal.parse(csv)
   finding = search.infer(proposed)
@@ -357,4 +359,58 @@ test "only the alternatives that would change a later year's wage say so" {
     No cell breaks the pattern.
 
     """
+}
+
+// Reports on a scale for grades of one step each, whose raises are given and not found.
+fn both_fit_for(rows: Str, raises: [Formula], basis: scale.Basis = :rounded) -> List<Text> {
+  years = ["a", "b", "c"].first_items(raises.size + 1)
+  proposed = proposal.parse("grade,step,{years.join(",")}\n{rows}")
+  best = Scale {
+    method: Method { raise_basis: basis },
+    bases: proposed.grades.map(grade => {
+      scale.Base {
+        year: 0,
+        rates: [grade.steps[0].wages[0].map(wage => increases.unrounded(wage))],
+      }
+    }),
+    rules: List.filled_by(raises.size, at => Rule {
+      kind: :raise,
+      formula: raises[at],
+      at: years[at + 1],
+    }),
+  }
+
+  report = of(proposed, Finding { best, rivals: [] }, cells.trace_all(best, proposed))
+  expect report.exceptions == []
+  report.twins.map(row => row.join("|"))
+}
+
+fn two_percent(joint: increases.Joint, cents: increases.Cents) -> Formula {
+  :two_part(increases.TwoPart { joint, hundredths: 200, cents })
+}
+
+test "a `then` raise is shown in the other order, if that fits" {
+  rows = "A,1,20.00,20.91\nB,1,30.24,31.35"
+  expect both_fit_for(rows, [two_percent(:flat_first, 50)])
+    == ["raise b|0.50 then 2%|2% then 0.51|all"]
+  expect both_fit_for(rows, [two_percent(:percent_first, 51)])
+    == ["raise b|2% then 0.51|0.50 then 2%|all"]
+  expect both_fit_for("A,1,20.00,21.15\nB,1,30.24,31.59\nC,1,30.25,31.61", [
+    two_percent(:percent_first, 75),
+  ]) == []
+}
+
+test "a floor or a cap has no alternative" {
+  expect both_fit_for("A,1,20.00,20.50\nB,1,30.00,30.60", [two_percent(:at_least, 50)]) == []
+  expect both_fit_for("A,1,20.00,20.40\nB,1,30.00,30.50", [two_percent(:at_most, 50)]) == []
+}
+
+test "the other order has the note if it would change a later wage" {
+  doubled = Formula.single(Increase { form: :percent, amount: 1_000_000 })
+  shown =
+    both_fit_for("A,1,20.00,20.81,41.62", [two_percent(:percent_first, 41), doubled], :unrounded)
+  expect shown[0] == "raise b|2% then 0.41|0.40 then 2%|all"
+  later =
+    both_fit_for("A,1,20.00,20.71,41.42", [two_percent(:percent_first, 31), doubled], :unrounded)
+  expect later[0] == "raise b|2% then 0.31|0.30 then 2%|all|would change a later wage"
 }
