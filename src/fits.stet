@@ -66,7 +66,7 @@ fn least_percent(from: Unrounded, target: Int) -> Int {
   Int(min(factor - million, max_amount + 1))
 }
 
-fn fitting(form: Form, pair: Pair, rounding: Rounding) -> Span {
+pub fn fitting(form: Form, pair: Pair, rounding: Rounding) -> Span {
   claim every amount: Amount {
     result.has(amount) == gives(:single(Increase { form, amount }), pair, rounding)
   }

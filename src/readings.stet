@@ -29,7 +29,11 @@ pub type Twin =
 
 // A rule's wages, each with the one that it builds on. An exception's proposed wage is in
 // `departed`, and the wage that the rule would have given it is in `overridden`.
-data Evidence { followed: List<Pair> = [], departed: List<Pair> = [], overridden: List<Pair> = [] }
+pub data Evidence {
+  followed: List<Pair> = [],
+  departed: List<Pair> = [],
+  overridden: List<Pair> = [],
+}
 
 // A rule whose own cells are all exceptions can still set the wages that are built on them.
 fn Evidence.to_fit(self) -> [Pair] {
@@ -173,7 +177,7 @@ fn find_other_order(raise: TwoPart, evidence: Evidence, rounding: Rounding) -> T
   )
 }
 
-fn evidence_by_rule(scale: Scale, grades: [List<Cell>]) -> List<Evidence> {
+pub fn evidence_by_rule(scale: Scale, grades: [List<Cell>]) -> List<Evidence> {
   claim result.size == scale.rules.size
   claim every rule, found in result {
     every side: Side { found.on(side) == pairs_of(rule, scale, grades, side) }
