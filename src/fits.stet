@@ -100,6 +100,12 @@ pub fn fit_all(form: Form, pairs: [Pair], rounding: Rounding) -> Increase? {
   roundest(form, common)
 }
 
+// Returns the largest percentage that doesn't by itself give more than the wage, if there is one.
+pub fn LoosePair.most_percent(self) -> Int? {
+  (_, most_to) = try @rounding.undo(@to)
+  if @least_from == 0 { none } else { least_percent(@least_from, most_to + 1) - 1 }
+}
+
 // Returns the flat amounts that fit, beside some percentage from `least` to `most`.
 pub fn LoosePair.flat_parts(self, joint: Joint, least: Hundredths, most: Hundredths) -> Span {
   (least_to, most_to) = @rounding.undo(@to) else return no_amounts
