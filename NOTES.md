@@ -33,7 +33,8 @@ None.
   its own. Its lead over single raises is judged by the saved method, from the earlier wages that the
   saved file gives, and against percentages of up to four decimal places.
 - Among two-part raises that fit equally well by one method, the one with the roundest numbers is saved,
-  and then one whose flat amount comes first.
+  and then one whose flat amount comes first. Where all else is as round, whole dollars beat cents, and
+  more zeros beat fewer, so `3% then 1000.00` beats `971.00 then 3%`.
 - A `then` raise's only alternative is the other order with the same percentage, and the roundest flat
   amount that fits. A `min` or `max` raise has none, and a single raise never has a two-part one.
 - A new rule has to fit at least half of the cells that it covers. A year's raise for all grades can

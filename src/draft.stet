@@ -19,6 +19,30 @@ pub fn scale_for(proposal: Proposal, method: Method) -> Scale {
   Scale { method, bases, rules }
 }
 
+// Gives a two-part raise to each year that it would shorten, going by the printed wages.
+pub fn with_two_parts(take scale: Scale, proposal: Proposal) -> Scale {
+  method = scale.method
+  with_raises(scale, proposal, (year, current) => {
+    patterns.two_part_rules(proposal.years[year], raise_samples(proposal, method, year), current)
+  })
+}
+
+// Replaces each year's raises with what `choose` returns for them, if it returns any.
+pub fn with_raises(
+  take scale: Scale,
+  proposal: Proposal,
+  choose: fn(Size, [Rule]) -> List<Rule>?,
+) -> Scale {
+  raises = scale.rules.filter(rule => rule.kind == :raise).group_by(rule => rule.at)
+  var rules = scale.rules.filter(rule => rule.kind == :step)
+  for year in 1..proposal.years.size {
+    current: List<Rule> = raises.get(proposal.years[year]) else []
+    rules.append(choose(year, current) else current)
+  }
+
+  Scale { ..scale, rules }
+}
+
 // Returns none if either cell is blank.
 pub fn vote(method: Method, kind: Kind, from: Wage?, to: Wage?) -> Vote? {
   printed = unrounded(try from)

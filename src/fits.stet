@@ -217,6 +217,15 @@ fn part_roughness(increase: Increase) -> Size {
   (grid else panic("each form has a grid of 1")).roughness
 }
 
+// Decides between two-part raises that are equally rough, and lower is better. In a salary, 1000.00
+// is rounder than 971.00, and that's rounder than 970.75. After that, the flat amount comes first.
+pub fn tie_break(formula: Formula) -> (Int, Int) {
+  :two_part(raise) = formula else return (0, 0)
+  var zeros = 0, rest: Int = raise.cents
+  while rest % 10 == 0 { (zeros, rest) = (zeros + 1, rest / 10) }
+  (-max(zeros - 1, 0), Int(raise.joint))
+}
+
 // A percentage with more than two decimal places is likelier to be hiding a mistake than to have
 // been agreed, so it counts against a scale as much as an exception does. So does a raise's second
 // part, which counts as another rule.

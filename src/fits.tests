@@ -50,3 +50,16 @@ test "a flat part fits a pair just if the raise gives its wage" (
     == pair.allows(other)
   expect pair.allows(other) == (other.apply(from) is some(exact) and rounding.round(exact) == to)
 }
+
+test "of two equally rough raises, the one with more zeros wins, and then the flat amount first" {
+  raises: List<(Joint, Cents)> = [
+    (:percent_first, 100_000),
+    (:flat_first, 97_000),
+    (:percent_first, 97_000),
+    (:flat_first, 97_100),
+    (:flat_first, 97_075),
+  ]
+  ranks =
+    raises.map(((joint, cents)) => tie_break(:two_part(TwoPart { joint, hundredths: 300, cents })))
+  expect every at in 1..ranks.size { ranks[at - 1] < ranks[at] }
+}

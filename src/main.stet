@@ -1,4 +1,4 @@
-// wagescale TABLE OUT
+// wagescale [--two-part] TABLE OUT
 //
 // Reads a table of proposed wages, saves a scale file that expands to it, and reports what it
 // found.
@@ -16,6 +16,8 @@ import ./search
 data Options {
   wages: cli.File,  // a CSV file with the columns grade and step, and then one per year
   out: cli.File,    // the scale file to write
+  // also look for raises such as "0.50 then 2%", "2% then 0.50", "3% min 0.90" and "3% max 1.00"
+  two_part: Bool,
 }
 
 Options is cli.Cli { wages as "TABLE", out as "OUT" }
@@ -83,7 +85,7 @@ fn run(options: Options) {
   // saved.
   claim if succeeds {
     any read_table(_) returned proposed {
-      any search.infer(_) returned finding {
+      any search.infer(_, _) returned finding {
         spec grades = cells.trace_all(finding.best, proposed)
         io.printed() == report.of(proposed, finding, grades).text().bytes
           and any io.save(_, bytes, _) returned _ {
@@ -102,7 +104,7 @@ fn run(options: Options) {
     fail Failure { cause: :file, message: "OUT is the table itself" }
   }
 
-  finding = search.infer(proposed)
+  finding = search.infer(proposed, allows_two_parts: options.two_part)
   grades = cells.trace_all(finding.best, proposed)
   text = scale_file.text(proposed, finding.best, cells.exceptions(grades))
   save_checked(options.out.path(), text, proposed)

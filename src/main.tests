@@ -72,3 +72,27 @@ test "nothing is saved if the old reader doesn't answer" with scenarios {
 test "whatever fails, the scale file is the old one or the new one" with scenarios {
   with_table(wages, () => check_all_or_nothing("in out"))
 }
+
+const floored = """
+  grade,step,2027,2028
+  A,1,10.00,10.90
+  B,1,15.00,15.90
+  C,1,20.00,20.90
+  D,1,40.00,41.20
+  E,1,50.00,51.50
+  F,1,60.00,61.80
+  """
+
+test "a two-part raise is only saved with the option" with scenarios {
+  with_table(floored, () => {
+    ran = run_command("--two-part in out")
+    expect ran.stdout.starts_with("Saved 12 wages as 6 base rates, 1 rule and 0 exceptions.\n")
+    expect read_file("out") is some(text)
+      and text.starts_with("wage-scale 2\n")
+      and text.ends_with("\nraise 3% min 0.90 at 2028\n")
+
+    expect run_command("in out").exit_code == 0
+    expect read_file("out") is some(single) and single.starts_with("wage-scale 1\n")
+    expect run_command("--help").stdout.contains("--two-part  also look for")
+  })
+}

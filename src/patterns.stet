@@ -1,7 +1,8 @@
 // Chooses rules to cover the table's steps or raises, from the most general to the most particular.
 import ./fits
-import ./increases { Increase }
+import ./increases { Formula, Increase, TwoPart }
 import ./scale { Kind, Rule }
+import ./two_parts
 import ./votes { Vote }
 
 // One cell's vote. `at` is the name of its step or its year, whichever the rules are about.
@@ -21,6 +22,58 @@ pub fn raise_rules(year: Str, samples: [Sample]) -> List<Rule> {
   draft.try_all_grades(everything, year, least_gain: 1)
   draft.try_some_grades(everything, year)
   draft.finish()
+}
+
+// Returns better rules for a year than `current`, with a two-part raise for all grades, if any are
+// found.
+pub fn two_part_rules(year: Str, samples: [Sample], current: [Rule]) -> List<Rule>? {
+  to_beat = rank(current, samples)
+  if to_beat.length < 2 { return none }
+
+  grades =
+    samples.group_by(sample => sample.grade).values().map(part => part.map(sample => sample.vote))
+  drafts = two_parts.candidates(grades, most_lines: to_beat.length - 2)
+    .filter_map(raise => rules_with(raise, year, samples))
+  best = try drafts.min_by(rules => rank(rules, samples))
+  if rank(best, samples) < to_beat { best } else { none }
+}
+
+// Returns none unless the raise fits at least half of the samples that it's left with.
+fn rules_with(raise: TwoPart, year: Str, samples: [Sample]) -> List<Rule>? {
+  var draft = Draft(:raise, samples)
+  everything = draft.everything()
+  draft.add(everything, Rule { kind: :raise, formula: :two_part(raise), at: year })
+  draft.try_some_grades(everything, year)
+
+  covered = everything.filter(index => draft.owners[index] == 0)
+  support = covered.count(index => draft.is_explained(index))
+  if support > 0 and support * 2 >= covered.size { draft.finish() } else { none }
+}
+
+// Lower is better, so single raises win if they're as short.
+data Rank { length: Int, has_two_parts: Bool, roughness: Int, tie_break: (Int, Int) }
+
+Rank is Ordered
+
+// Ranks a year's rules, of which only the first can be for all grades.
+fn rank(rules: [Rule], samples: [Sample]) -> Rank {
+  var formulas = Map<Size?, Formula>()
+  for rule in rules {
+    if rule.grades.is_empty() { formulas[none] = rule.formula }
+    for grade in rule.grades { formulas[grade] = rule.formula }
+  }
+
+  misses = samples.count(sample => {
+    not ((formulas.get(sample.grade) else formulas.get(none)) is some(formula)
+      and sample.vote.is_for(formula))
+  })
+
+  Rank {
+    length: rules.sum(rule => rule.length()) + misses,
+    has_two_parts: formulas.get(none) is some(:two_part(_)),
+    roughness: rules.sum(rule => fits.roughness(rule.formula)),
+    tie_break: formulas.get(none).map(formula => fits.tie_break(formula)) else (0, 0),
+  }
 }
 
 pub fn step_rules(samples: [Sample]) -> List<Rule> {
@@ -130,8 +183,8 @@ fn Draft.try_group(edit self, grades: [List<Size>], at: Text?) -> Bool {
   true
 }
 
-// Drops the rules that later ones have hidden, and lets each of the rest be chosen again by only
-// the samples that it still has.
+// Drops the rules that later ones have hidden, and lets each single increase be chosen again by
+// only the samples that it still has.
 fn Draft.finish(self) -> List<Rule> {
   owned = @everything().group_by(index => @owners[index])
   var rules = List<Rule>()
@@ -139,6 +192,11 @@ fn Draft.finish(self) -> List<Rule> {
     part = owned.get(number) else continue
     least_support = if @kind == :raise { 1 } else { min_gain }
     if part.count(index => @is_explained(index)) < least_support { continue }
+
+    if rule.formula is :two_part(_) {
+      rules.push(rule)
+      continue
+    }
 
     increase = @winner(part) else panic("the rule itself has support")
     remaining = Set.of(part.map(index => @samples[index].grade))

@@ -1,4 +1,5 @@
 // A scale's base rates and rules, and which of them each cell of the table comes from.
+import ./fits
 import ./increases { Formula, Rounding, Unrounded }
 import ./money { Wage }
 import ./proposal { Grade, Proposal }
@@ -51,6 +52,10 @@ pub data Base { year: Size, rates: List<Unrounded?> }
 
 // `at` names a step or a year. If it's none, or `grades` is empty, the rule covers them all.
 pub data Rule { kind: Kind, formula: Formula, at: Text? = none, grades: List<Size> = [] }
+
+// How much a rule adds to its scale's length. It counts once for each grade that it names, or else
+// any number of stray cents could be passed off as one group's raise.
+pub fn Rule.length(self) -> Int { max(@grades.size, 1) + fits.penalty(@formula) }
 
 spec fn Rule.covers(self, kind: Kind, at: Str, grade: Size) -> Bool {
   @kind == kind and (@at is none or @at == at) and (@grades.is_empty() or @grades.has(grade))

@@ -5,6 +5,7 @@ import ./draft
 import ./drift
 import ./fits
 import ./increases { Direction, Rounding, Unit }
+import ./leads
 import ./polish
 import ./proposal { Proposal }
 import ./scale { Basis, Method, Raised, Scale }
@@ -14,20 +15,29 @@ pub data Finding { best: Scale, rivals: List<Scale> }
 
 data Attempt { scale: Scale, length: Int, roughness: Int }
 
-pub fn infer(proposal: Proposal) -> Finding {
+pub fn infer(proposal: Proposal, allows_two_parts: Bool = false) -> Finding {
+  if allows_two_parts {
+    found = stepped_or_given(proposal, allows_two_parts: true)
+    if found.best.has_two_part_raise() { return found }
+  }
+
+  stepped_or_given(proposal, allows_two_parts: false)
+}
+
+fn stepped_or_given(proposal: Proposal, allows_two_parts: Bool) -> Finding {
   // The scale with step rules is only given up for one with fewer exceptions, and never if that
   // would hide a first-year wage that's more than a few cents from its rule.
-  claim any shortest(_, is_given) returned stepped {
+  claim any shortest(_, is_given, _) returned stepped {
     spec has_fewer =
       exception_count(result.best, proposal) < exception_count(stepped.best, proposal)
     not is_given
       and (result == stepped or (has_fewer and drift.is_suspected(stepped.best, proposal)))
   }
 
-  stepped = shortest(proposal, is_first_year_given: false)
+  stepped = shortest(proposal, is_first_year_given: false, allows_two_parts)
   if not drift.is_suspected(stepped.best, proposal) { return stepped }
 
-  given = shortest(proposal, is_first_year_given: true)
+  given = shortest(proposal, is_first_year_given: true, allows_two_parts)
   is_better = exception_count(given.best, proposal) < exception_count(stepped.best, proposal)
   if is_better { given } else { stepped }
 }
@@ -36,9 +46,19 @@ fn exception_count(scale: Scale, proposal: Proposal) -> Size {
   cells.exceptions(cells.trace_all(scale, proposal)).size
 }
 
-fn shortest(proposal: Proposal, is_first_year_given: Bool) -> Finding {
-  var attempts =
-    cores.map(methods(proposal, is_first_year_given), method => attempt(proposal, method))
+fn shortest(proposal: Proposal, is_first_year_given: Bool, allows_two_parts: Bool) -> Finding {
+  all = methods(proposal, is_first_year_given)
+  var attempts = cores.map(all, method => attempt(proposal, method))
+  if allows_two_parts {
+    // A scale with no two-part raise wins if it's as short.
+    to_beat = attempts.map(tried => tried.length).min() else panic("there's a method")
+    shorter = cores
+      .map(all, method => two_part_attempt(proposal, method))
+      .filter_map(tried => tried)
+      .filter(tried => tried.length < to_beat)
+    attempts.append(shorter)
+  }
+
   attempts.sort_by(tried => (tried.length, tried.roughness))
 
   best = attempts[0]
@@ -79,14 +99,46 @@ fn units(proposal: Proposal) -> List<Unit> {
   if wages.count(wage => wage % 100 == 0) * 2 > wages.size { [:cent, :dollar] } else { [:cent] }
 }
 
-// A scale's length is how many base rates, rules and exceptions it has, with the finer
-// numbers counted twice. A rule counts once for each grade that it names, or else any number of
-// stray cents could be passed off as one group's raise.
 fn attempt(proposal: Proposal, method: Method) -> Attempt {
-  found = polish.polished(draft.scale_for(proposal, method), proposal)
+  measured(polish.polished(draft.scale_for(proposal, method), proposal), proposal)
+}
+
+// Returns none unless it has a two-part raise.
+fn two_part_attempt(proposal: Proposal, method: Method) -> Attempt? {
+  singles = draft.scale_for(proposal, method)
+  believed(draft.with_two_parts(singles, proposal), singles, proposal)
+}
+
+// Polishes a draft. A year whose two-part raise then turns out too weak gets its raises from
+// `singles`. Returns none if no two-part raise is left.
+fn believed(take scale: Scale, singles: Scale, proposal: Proposal) -> Attempt? {
+  while scale.has_two_part_raise() {
+    tried = measured(polish.polished(copy scale, proposal), proposal)
+    weak = leads.weak_raises(tried.scale, proposal)
+    if weak.is_empty() {
+      return if tried.scale.has_two_part_raise() { tried } else { none }
+    }
+
+    years = Set.of(weak.map(number => tried.scale.rules[number].at))
+    scale = draft.with_raises(scale, proposal, (year, _) => {
+      name = proposal.years[year]
+      if years.has(name) {
+        singles.rules.filter(rule => rule.kind == :raise and rule.at == name)
+      } else {
+        none
+      }
+    })
+  }
+
+  none
+}
+
+// A scale's length is how many base rates, rules and exceptions it has, with the finer
+// numbers counted twice.
+fn measured(found: Scale, proposal: Proposal) -> Attempt {
   length = found.base_rate_count()
     + found.fraction_count()
-    + found.rules.sum(rule => max(rule.grades.size, 1) + fits.penalty(rule.formula))
+    + found.rules.sum(rule => rule.length())
     + exception_count(found, proposal)
 
   // Idle rules are counted before they're dropped, or a method could gain by missing a raise.

@@ -11,8 +11,8 @@ fn expand(text: Str) -> Proposal {
   expanded
 }
 
-fn file_for(proposed: Proposal) -> Text {
-  best = infer(proposed).best
+fn file_for(proposed: Proposal, allows_two_parts: Bool = false) -> Text {
+  best = infer(proposed, allows_two_parts).best
   listed = cells.exceptions(cells.trace_all(best, proposed))
   text = scale_file.text(proposed, best, listed)
   expect expand(text) == proposed
@@ -127,10 +127,14 @@ test "any table at all comes back to the cent" (
     steps.push(Step { name: "{steps.size}{name}", wages })
   }
 
-  _ = file_for(Proposal {
+  proposed = Proposal {
     years: ["at", "for", "-", "none"],
     grades: grades.map((grade, steps) => Grade { name: grade, steps }),
-  })
+  }
+
+  single = file_for(proposed)
+  either = file_for(proposed, allows_two_parts: true)
+  expect either == single or either.starts_with("wage-scale 2\n")
 }
 
 test "a rate that printed wages leave in doubt is settled by what's carried" {
@@ -320,4 +324,49 @@ test "a given salary with cents hides no fraction, and is an exception to roundi
   text = file_for(proposed)
   expect text.ends_with("at 2030\nexcept G0 4 2027 {money.dollars(cents)}\n")
   expect text.count(money.dollars(cents)) == 2 and infer(proposed).best.fraction_count() == 0
+}
+
+fn two_part_contract(raise: Str) -> Text {
+  contract.replace("wage-scale 1", "wage-scale 2").replace("raise 3% at", "raise {raise} at")
+}
+
+fn expect_rediscovered_with_option(text: Str) {
+  expect file_for(expand(text), allows_two_parts: true) == text
+}
+
+test "each two-part raise is found again, whichever way the table was rounded" {
+  expect_rediscovered_with_option(
+    two_part_contract(each("0.50 then 2%", "2% then 0.50", "3% min 0.90", "3% max 0.90"))
+      .replace("nearest", each("nearest", "down", "up"))
+      .replace("steps on rounded", each("steps on rounded", "steps on unrounded"))
+      .replace("raises on rounded", each("raises on rounded", "raises on unrounded"))
+  )
+}
+
+test "a table with no two-part raise gets the same scale and rivals with the option" {
+  proposed = expand(
+    contract.replace("nearest", each("nearest", "down", "up"))
+      + each("", "raise 1.25 at 2031 for A\n", "except C 5 2031 36.00\nexcept C 6 2031 37.00\n")
+  )
+
+  expect infer(proposed, allows_two_parts: true) == infer(proposed)
+}
+
+test "a floor that just one whole grade gets is saved as its own raise, which is as short" {
+  proposed = expand(two_part_contract("3% min 0.70"))
+  expect file_for(proposed, allows_two_parts: true)
+    .contains("raise 3% at 2030\nraise 0.70 at 2030 for A\n")
+}
+
+test "a grade's own raise isn't taken for the cap" {
+  expect_rediscovered_with_option(
+    two_part_contract("3% max 0.95")
+      .replace("raise 2.2%", "raise 1.10 at 2030 for \"D 2\"\nraise 2.2%")
+  )
+}
+
+test "the rounder order is saved, and of two that are as round, the flat amount first" {
+  expect_rediscovered_with_option(
+    two_part_contract(each("25% then 1.00", "0.60 then 50%", "0.56 then 12.5%"))
+  )
 }
