@@ -9,6 +9,7 @@ import ./increases { Formula, Unrounded, unrounded }
 import ./money { Wage }
 import ./proposal { Proposal }
 import ./scale { Scale, Slot }
+import ./two_parts
 import ./votes { Vote }
 
 // `misses` has each grade's number of exceptions.
@@ -104,9 +105,14 @@ fn Workbench.trials(self) -> List<Trial> {
 // Returns the formulas that the pairs of wages like about as much as this one. It's among them, so
 // that a change can be undone once another rule has been put right.
 fn runners_up(formula: Formula, cast: [Vote]) -> List<Formula> {
-  :single(increase) = formula else return []
-  var others = fits.neighbors(increase).map(near => Formula.single(near)) + [formula]
-  if votes.winner_of_form(increase.form.opposite(), cast) is some(tally) {
+  var others = match formula {
+    :single(increase) => fits.neighbors(increase).map(near => Formula.single(near))
+    :two_part(raise) => two_parts.neighbors(raise, cast).map(near => Formula.two_part(near))
+  }
+
+  others.push_unique(formula)
+  if formula is :single(increase)
+      and votes.winner_of_form(increase.form.opposite(), cast) is some(tally) {
     others.push(:single(tally.increase))
   }
 
@@ -132,8 +138,8 @@ fn Workbench.try_formula(edit self, trial: Trial, formula: Formula) -> Bool {
   true
 }
 
-fn rank(formula: Formula, misses: Int) -> (Int, Int) {
-  (misses + fits.penalty(formula), fits.roughness(formula))
+fn rank(formula: Formula, misses: Int) -> (Int, Int, (Int, Int)) {
+  (misses + fits.penalty(formula), fits.roughness(formula), fits.tie_break(formula))
 }
 
 // If a grade's first cell is mistaken, or hides a fraction, then the cells that build on it point

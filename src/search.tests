@@ -370,3 +370,8 @@ test "the rounder order is saved, and of two that are as round, the flat amount 
     two_part_contract(each("25% then 1.00", "0.60 then 50%", "0.56 then 12.5%"))
   )
 }
+
+test "a two-part raise that printed wages leave in doubt is settled by what's carried" {
+  raise = each("2% then 0.32", "3.66% then 0.93")
+  expect_rediscovered_with_option(two_part_contract(raise).replace("on rounded", "on unrounded"))
+}

@@ -5,7 +5,7 @@
 // the same count says how well any of them could do. The likeliest range is halved until it's a
 // single percentage.
 import ./fits { LoosePair, Span }
-import ./increases { Hundredths, Joint, TwoPart, hundredth }
+import ./increases { Cents, Hundredths, Joint, TwoPart, hundredth }
 import ./votes { Vote }
 
 // Both parts of a `then` raise show in every wage, so about this many are enough to find it by.
@@ -25,6 +25,27 @@ pub fn candidates(grades: [List<Vote>], most_lines: Int) -> List<TwoPart> {
   } else {
     sampled.best(joint)
   })
+}
+
+// Returns the raises that are close to this one, in either order.
+pub fn neighbors(raise: TwoPart, cast: [Vote]) -> List<TwoPart> {
+  var found = fits.neighbors(raise.flat())
+    .filter_map(flat => { TwoPart { ..raise, cents: try Cents.of(flat.amount) } })
+
+  // Another percentage needs another flat amount to make up for it.
+  for percent in fits.neighbors(raise.percent()) + [raise.percent()] {
+    if percent.amount % hundredth != 0 { continue }
+    hundredths = Hundredths.of(percent.amount / hundredth) else continue
+    for joint in Joint.all.filter(
+      joint => joint == raise.joint or joint == raise.joint.reversed()
+    ) {
+      spans = cast.map(vote => vote.wages.flat_parts(joint, hundredths, hundredths))
+      flat = votes.most_covered(:flat, spans) else continue
+      found.push_unique(TwoPart { joint, hundredths, cents: flat.increase.amount })
+    }
+  }
+
+  found
 }
 
 fn thinned(grades: [List<Vote>]) -> List<List<Vote>> {
@@ -74,13 +95,7 @@ fn Year.new(cast: [List<Vote>], most_lines: Int) -> Year {
 
 // The percentages from `least` to `most`. No raise with one of them needs fewer `lines`, or is
 // less rough in as few. `cents` is the best flat amount, once there's just one percentage.
-data Range {
-  least: Hundredths,
-  most: Hundredths,
-  lines: Int,
-  roughness: Int,
-  cents: increases.Cents,
-}
+data Range { least: Hundredths, most: Hundredths, lines: Int, roughness: Int, cents: Cents }
 
 fn is_likelier(one: Range, other: Range) -> Bool {
   (one.lines, one.roughness, one.most - one.least, one.least)
