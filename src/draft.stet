@@ -1,4 +1,5 @@
 // Drafts a scale for a table, supposing that it was worked out by a given method.
+import ./cells
 import ./increases { unrounded }
 import ./money { Wage }
 import ./patterns { Sample }
@@ -24,6 +25,30 @@ pub fn with_two_parts(take scale: Scale, proposal: Proposal) -> Scale {
   method = scale.method
   with_raises(scale, proposal, (year, current) => {
     patterns.two_part_rules(proposal.years[year], raise_samples(proposal, method, year), current)
+  })
+}
+
+// The same, going by the earlier wages that the scale itself gives. Those have the fractions of a
+// cent that the table hides, and don't have its typing mistakes.
+pub fn with_traced_two_parts(take scale: Scale, proposal: Proposal) -> Scale {
+  var samples = List.filled(proposal.years.size, List<Sample>())
+  for grade in cells.trace_all(scale, proposal) {
+    for cell in grade {
+      :built(link) = cell.slot.source else continue
+      if scale.rules[link.rule].kind != :raise { continue }
+      from = cells.starting_wage(scale, link, grade[link.parent].carried()) else continue
+      cast = Vote(from, (from, from), cell.slot.proposed else continue, scale.method.rounding)
+      place = cell.slot.place
+      samples[place.year].push(Sample {
+        grade: place.grade,
+        at: proposal.years[place.year],
+        vote: cast,
+      })
+    }
+  }
+
+  with_raises(scale, proposal, (year, current) => {
+    patterns.two_part_rules(proposal.years[year], samples[year], current)
   })
 }
 

@@ -1,5 +1,6 @@
 // The tables here are expanded, and the files checked, by the real Python reader.
 import random
+import ./cells
 import ./increases { Increase }
 import ./money { Wage }
 import ./old_reader { OldReader }
@@ -372,6 +373,11 @@ test "the rounder order is saved, and of two that are as round, the flat amount 
 }
 
 test "a two-part raise that printed wages leave in doubt is settled by what's carried" {
-  raise = each("2% then 0.32", "3.66% then 0.93")
+  raise = each("2% then 0.32", "2.81% max 0.85", "0.25 then 1.74%", "3.66% then 0.93")
   expect_rediscovered_with_option(two_part_contract(raise).replace("on rounded", "on unrounded"))
+}
+
+test "a wage that follows a typing mistake still shows the second part" {
+  capped = two_part_contract("3% max 1.13")
+  expect_rediscovered_with_option(capped + each("", "except \"D 2\" 3 2029 93.44\n"))
 }
