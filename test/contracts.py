@@ -4,6 +4,7 @@
 The claims stop at the report's rows. This reads the printed text, and lets only the old reader say
 what a rule gives.
 """
+import bisect
 import collections
 import os
 import pathlib
@@ -11,10 +12,11 @@ import random
 import re
 import subprocess
 import sys
+from unittest import mock
 
 sys.dont_write_bytecode = True
 sys.path.insert(0, str(pathlib.Path(__file__).resolve().parent.parent / "legacy"))
-from wage_scale import dollars, expand
+from wage_scale import MILLION, Scale, dollars, expand, increased
 
 FLAT_AMOUNTS = [dollars(cents) for cents in range(150)]
 PERCENTAGES = [f"{dollars(hundredths)}%" for hundredths in range(0, 700, 5)]
@@ -46,6 +48,35 @@ def random_table(rng):
         wage = dollars(rng.randrange(1800, 2200))
         cell = " ".join(map(rng.choice, [grades, steps, years]))
         lines.append(f"except {cell} {rng.choice([wage, f'{wage} onward', 'none'])}")
+    return expand("\n".join(lines))
+
+
+def two_part_table(rng):
+    """A second part shows in anything from none of these wages to all of them."""
+    years, steps, grades = ["2027", "2028", "2029"], "1234"[: rng.randint(1, 4)], "ABCDEF"[: rng.randint(3, 6)]
+
+    def two_parts():
+        percent, flat = rng.choice(PERCENTAGES[40:70]), rng.choice(FLAT_AMOUNTS[50:120])
+        return rng.choice([f"{flat} then {percent}", *(f"{percent} {word} {flat}" for word in ["then", "min", "max"])])
+
+    lines = [
+        "wage-scale 2",
+        f"years {' '.join(years)}",
+        f"round {rng.choice(['nearest', 'down', 'up'])} 0.01",
+        f"apply raises to {rng.choice(['every-step', 'base-rates'])}",
+        *(f"build {kind} on {rng.choice(['rounded', 'unrounded'])}" for kind in ["steps", "raises"]),
+        f"steps {' '.join(steps)}",
+        *(f"grade {grade} base 2027 {dollars(rng.randrange(1500, 5000))}" for grade in grades),
+        "step 4%",
+        f"raise {two_parts()} at 2028",
+        f"raise {rng.choice([two_parts(), '3%'])} at 2029",
+    ]
+
+    if rng.random() < 0.3:
+        lines.append(f"raise 1.50 at 2028 for {rng.choice(grades)}")
+    for _ in range(rng.randint(0, 2)):
+        cell = " ".join(map(rng.choice, [grades, steps, years]))
+        lines.append(f"except {cell} {dollars(rng.randrange(1800, 5000))}")
     return expand("\n".join(lines))
 
 
@@ -84,13 +115,60 @@ def check_exceptions(table, text, report):
     seen["exceptions"] += len(expected)
 
 
+def covered_wages(table, text, year):
+    """Returns the reader's rounding, and the (earlier, proposed) wages under a year's raise for all grades."""
+    with mock.patch.object(Scale, "increase", autospec=True, side_effect=Scale.increase) as spy:
+        expand(text)
+    scale, pairs = spy.call_args.args[0], []
+    for grade, (steps, _, bases) in scale.grades.items():
+        if ("raise", year, grade) in scale.rules:
+            continue
+        earlier_wages = [call.args[4] for call in spy.call_args_list if call.args[1:4] == ("raise", year, grade)]
+        for step, earlier in zip([step for step in steps if scale.raises_every_step or step in bases], earlier_wages):
+            if earlier is not None:
+                start = scale.round(earlier) * MILLION if scale.builds_on_rounded["raise"] else earlier
+                pairs.append((start, table.grades[grade][step][table.years.index(year)]))
+    return scale, pairs
+
+
+def check_two_parts(table, text, year, shown):
+    """Checks a two-part raise's lead, and its alternative."""
+    scale, pairs = covered_wages(table, text, year)
+
+    def given_by(increase):
+        return {at for at, (start, wage) in enumerate(pairs) if scale.round(increased(start, increase)) == wage}
+
+    _, saved = scale.rules["raise", year, None]
+    followed = given_by(saved)
+
+    # If any amount is best, so is the least that gives one of the wages.
+    for is_percent in [False, True]:
+        for start, wage in pairs:
+            amounts = range(-(10**7), 10**7)
+            least = bisect.bisect_left(
+                amounts, wage, key=lambda amount: scale.round(increased(start, (is_percent, amount)))
+            )
+            assert len(given_by((is_percent, amounts[least]))) <= len(followed) - 3, f"weak raise at {year}"
+
+    first, joint, second = saved
+    fitting = []
+    for cents in range(1, 300) if joint == "then" else []:
+        percent = first if first[0] else second
+        words = [f"{percent[1] / 10_000:g}%", "then", dollars(cents)]
+        other = (percent, "then", (False, cents))
+        if followed <= given_by(other[::-1] if first[0] else other):
+            fitting.append(" ".join(words[::-1] if first[0] else words))
+    assert len(shown) == bool(fitting) and set(shown) <= set(fitting), f"{fitting} fit at {year}"
+    seen[joint, first[0], bool(shown)] += 1
+
+
 def label(amount):
-    return amount if amount.endswith("%") else f"{amount} flat"
+    return amount if "%" in amount else f"{amount} flat"
 
 
 def check_rules(table, text, report):
     expected = []
-    for line in re.finditer(r"^(step|raise) (\S+)(?: at (\S+))?(?: for (.*))?$", text, re.MULTILINE):
+    for line in re.finditer(r"^(step|raise) (\S+(?: (?:then|min|max) \S+)?)(?: at (\S+))?(?: for (.*))?$", text, re.MULTILINE):
         kind, amount, at, grades = line.groups()
         rule = [f"{kind} {at}" if at else f"each {kind}", label(amount), ", ".join((grades or "all").split())]
         expected.append(rule)
@@ -102,7 +180,12 @@ def check_rules(table, text, report):
 
         assert not gives_table("1000%"), f"{line[0]} sets no wage"
 
-        if any(map(gives_table, FLAT_AMOUNTS if amount.endswith("%") else PERCENTAGES)):
+        if " " in amount:
+            assert kind == "raise" and at and not grades
+            check_two_parts(table, text, at, shown)
+        elif any(re.search(" (then|min|max) ", also) for also in shown):
+            raise AssertionError(f"{line[0]} has a two-part alternative")
+        elif any(map(gives_table, FLAT_AMOUNTS if amount.endswith("%") else PERCENTAGES)):
             assert len(shown) == 1 and "," not in shown[0], f"both forms fit {line[0]}"
             assert shown[0].endswith("%") != amount.endswith("%")
             seen[kind, amount.endswith("%")] += 1
@@ -120,12 +203,32 @@ def check_rules(table, text, report):
     assert [[name, saved, scope] for name, saved, _, scope in section(report, "RULE")] == expected
 
 
+def run(*options):
+    report = subprocess.check_output([os.environ["PROGRAM"], *options, "wages.csv", "wages.scale"], text=True)
+    return report, pathlib.Path("wages.scale").read_text()
+
+
 def check(seed):
     rng = random.Random(seed)
     table = random_table(rng)
     pathlib.Path("wages.csv").write_text(untidy_csv(table, rng))
-    report = subprocess.check_output([os.environ["PROGRAM"], "wages.csv", "wages.scale"], text=True)
-    text = pathlib.Path("wages.scale").read_text()
+    check_saved(seed, table, *run())
+
+
+def check_option(seed):
+    rng = random.Random(seed)
+    table = two_part_table(rng)
+    pathlib.Path("wages.csv").write_text(untidy_csv(table, rng))
+    report, text = run("--two-part")
+    if re.search(" (then|min|max) ", text):
+        assert text.startswith("wage-scale 2\n"), f"seed {seed}"
+        check_saved(seed, table, report, text)
+    else:
+        assert text.startswith("wage-scale 1\n") and (report, text) == run(), f"seed {seed}"
+        seen["as without the option"] += 1
+
+
+def check_saved(seed, table, report, text):
     try:
         assert expand(text) == table
         check_exceptions(table, text, report)
@@ -140,3 +243,9 @@ for seed in range(250):
 
 # Steps and raises were each saved in both forms, and no check passed for want of cases.
 assert len(seen) == 9 and min(seen.values()) >= 5, seen
+
+for seed in range(160):
+    check_option(seed)
+
+# Each form was saved, and each order of `then` was saved both with and without an alternative.
+assert len(seen) == 16 and min(seen.values()) >= 5, seen

@@ -6,15 +6,22 @@ import pathlib
 import random
 import subprocess
 import sys
+import time
 from fractions import Fraction
 
 OLD_TOOL = pathlib.Path(__file__).resolve().parent.parent / "legacy" / "wage_scale.py"
 GRADES, STEPS = 200, 30
 RAISES = ["2.5%", "3.17%", "0.85", "0%", "1.75%", "4%", "1.20", "2.125%", "2%"]
+TWO_PART_RAISES = ["0.50 then 2%", "3% min 0.90", "2.17% then 0.33", "2.5% max 1.50", *RAISES[4:]]
 YEARS = range(2027, 2028 + len(RAISES))
 
 
 def increased(cents, increase):
+    match increase.split():
+        case [first, "then", second]:
+            return increased(increased(cents, first), second)
+        case [percent, limit, flat]:
+            return (max if limit == "min" else min)(increased(cents, percent), increased(cents, flat))
     if increase.endswith("%"):
         return cents * (1 + Fraction(increase[:-1]) / 100)
     return cents + Fraction(increase) * 100
@@ -28,14 +35,14 @@ def run(*command):
     return subprocess.run(command, check=True, stdout=subprocess.PIPE, text=True).stdout
 
 
-def check(grade_gap, errors, is_drifted=False):
+def check(grade_gap, errors, is_drifted=False, agreed=RAISES, options=()):
     """Plants mistakes in a table, checks that all are found, and returns any other exceptions."""
     wages, drift = {}, random.Random(2)
     for grade in range(GRADES):
         first_year = 1500 + Fraction(grade_gap) * grade
         for step in range(STEPS):
             exact = round(first_year) + drift.randint(-1, 1) if is_drifted else first_year
-            for year, increase in zip(YEARS, ["0", *RAISES]):
+            for year, increase in zip(YEARS, ["0", *agreed]):
                 exact = increased(exact, increase)
                 wages[grade, step, year] = math.floor(exact + Fraction(1, 2))
                 if is_drifted:
@@ -55,12 +62,14 @@ def check(grade_gap, errors, is_drifted=False):
             table += f"G{grade},{step}," + ",".join(dollars(wages[grade, step, year]) for year in YEARS) + "\n"
     pathlib.Path("wages.csv").write_text(table)
 
-    report = run(os.environ["PROGRAM"], "wages.csv", "wages.scale")
+    started = time.monotonic()
+    report = run(os.environ["PROGRAM"], *options, "wages.csv", "wages.scale")
+    assert time.monotonic() - started < 30
     assert run(sys.executable, "-B", OLD_TOOL, "expand", "wages.scale") == table
 
     lines = pathlib.Path("wages.scale").read_text().splitlines()
     rules = [line for line in lines if line.startswith(("step ", "raise "))]
-    raises = [f"raise {by} at {year}" for by, year in zip(RAISES, YEARS[1:])]
+    raises = [f"raise {by} at {year}" for by, year in zip(agreed, YEARS[1:])]
     assert rules == (raises if is_drifted else ["step 1.8%", *raises]), rules
 
     exceptions = [line for line in lines if line.startswith("except ")]
@@ -81,3 +90,8 @@ assert check("13.37", [-2, 2, 27, -100]) == ["except G154 3 2032 41.26"]
 
 # Here first-year wages are up to a cent off their pattern, and raises build on rounded wages.
 assert check("13", [-1, 1, 27, -100], is_drifted=True) == []
+
+# The option invents no second part, and finds each kind that there is.
+assert check("13", [-1, 1, 27, -100], options=["--two-part"]) == []
+for is_drifted in [False, True]:
+    assert check("13", [-1, 1, 27, -100], is_drifted, TWO_PART_RAISES, ["--two-part"]) == []
