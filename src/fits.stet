@@ -146,8 +146,23 @@ fn scaled(from: Unrounded, factor: Int) -> Int {
 // Returns the least wage that's `target` or more when it's scaled.
 fn least_to_reach(target: Int, factor: Int) -> Int {
   require 0 <= target <= max_amount + 1, factor >= million
+  claim every from: Int { (from * factor >= target * million) == (from >= result) }
 
   Int((i128(target) * million + factor - 1) / factor)
+}
+
+fn fitting_flat_parts(
+  joint: Joint,
+  hundredths: Hundredths,
+  pair: Pair,
+  rounding: Rounding,
+) -> Span {
+  claim every cents: Cents {
+    result.has(cents) == gives(:two_part(TwoPart { joint, hundredths, cents }), pair, rounding)
+  }
+
+  loose = LoosePair { least_from: pair.from, most_from: pair.from, to: pair.to, rounding }
+  loose.flat_parts(joint, hundredths, hundredths)
 }
 
 // Returns the raise with this joint and percentage that fits every pair, and has the roundest flat
@@ -158,10 +173,28 @@ pub fn fit_flat_part(
   pairs: [Pair],
   rounding: Rounding,
 ) -> TwoPart? {
+  claim if result is some(found) {
+    found.joint == joint
+      and found.hundredths == hundredths
+      and every pair in pairs { gives(:two_part(found), pair, rounding) }
+  }
+
+  claim every cents: Cents {
+    if pairs.all(pair => gives(:two_part(TwoPart { joint, hundredths, cents }), pair, rounding)) {
+      result is not none
+    }
+  }
+
   var common = Span { low: 1, high: max_amount }
-  for pair in pairs {
-    loose = LoosePair { least_from: pair.from, most_from: pair.from, to: pair.to, rounding }
-    span = loose.flat_parts(joint, hundredths, hundredths)
+  for at, pair in pairs {
+    invariant common.low >= 1
+    invariant every cents: Cents {
+      common.has(cents) == pairs[..at].all(
+        seen => gives(:two_part(TwoPart { joint, hundredths, cents }), seen, rounding)
+      )
+    }
+
+    span = fitting_flat_parts(joint, hundredths, pair, rounding)
     common = Span { low: max(common.low, span.low), high: min(common.high, span.high) }
   }
 

@@ -126,6 +126,19 @@ pub fn TwoPart.flat(self) -> Increase { Increase { form: :flat, amount: @cents }
 
 // Returns none if the wage would be too large.
 pub fn TwoPart.apply(self, earlier: Unrounded) -> Unrounded? {
+  // Only the percentage is cut, to a millionth of a cent, and nothing is rounded between the parts.
+  claim every later: Unrounded {
+    spec flat = @cents * 1_000_000
+    spec percent = earlier * @hundredths / 10_000
+    (result == later)
+      == (later - earlier == match @joint {
+        :flat_first => flat + (earlier + flat) * @hundredths / 10_000
+        :percent_first => percent + flat
+        :at_least => max(percent, flat)
+        :at_most => min(percent, flat)
+      })
+  }
+
   match @joint {
     :flat_first => @percent().apply(try @flat().apply(earlier))
     :percent_first => @flat().apply(try @percent().apply(earlier))

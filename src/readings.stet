@@ -153,6 +153,8 @@ fn find_twin(increase: Increase, evidence: Evidence, rounding: Rounding) -> Twin
       and every pair in evidence.to_fit() { fits.gives(twin, pair, rounding) }
   }
 
+  claim is_twin_for(result, :single(increase), evidence.to_fit(), rounding)
+
   if evidence.to_fit().is_empty() { return none }
   form = increase.form.opposite()
   if fits.fit_all(form, evidence.to_fit(), rounding) is some(twin) {
@@ -170,6 +172,8 @@ fn find_twin(increase: Increase, evidence: Evidence, rounding: Rounding) -> Twin
 }
 
 fn find_other_order(raise: TwoPart, evidence: Evidence, rounding: Rounding) -> Twin? {
+  claim is_twin_for(result, :two_part(raise), evidence.to_fit(), rounding)
+
   if evidence.to_fit().is_empty() { return none }
   joint = try raise.joint.reversed()
   :same_cells(

@@ -2,10 +2,10 @@
 part of readings
 
 // An exception's proposed wage has `departed` from its rule, and the rule's wage is `overridden`.
-type Side = followed | departed | overridden
+pub type Side = followed | departed | overridden
 
 // All of a rule's wages on one side, each with the wage that it builds on.
-spec fn pairs_of(rule: Int, scale: Scale, grades: [List<Cell>], side: Side) -> [Pair] {
+pub spec fn pairs_of(rule: Int, scale: Scale, grades: [List<Cell>], side: Side) -> [Pair] {
   grades.flat_map(grade => grade.filter_map(cell => pair_of(rule, scale, grade, cell, side)))
 }
 

@@ -1,8 +1,10 @@
 // Tries each way that the table may have been worked out, and keeps the one with the shortest file.
 import cores
 import ./attempts { Attempt, exception_count }
+import ./cells
 import ./drift
 import ./increases { Direction, Rounding, Unit }
+import ./leads
 import ./proposal { Proposal }
 import ./scale { Basis, Method, Raised, Scale }
 
@@ -14,12 +16,26 @@ pub data Finding { best: Scale, rivals: List<Scale> }
 type Singles = Map<Bool, List<Attempt>>
 
 pub fn infer(proposal: Proposal, allows_two_parts: Bool = false) -> Finding {
-  var singles = Singles()
-  plain = stepped_or_given(proposal, allows_two_parts: false, edit singles)
-  if not allows_two_parts { return plain }
+  // Unless there's a two-part raise, the answer is just what the search without them found.
+  claim any stepped_or_given(_, allows, _) returned plain {
+    not allows and (result == plain or (allows_two_parts and result.best.has_two_part_raise()))
+  }
 
-  found = stepped_or_given(proposal, allows_two_parts: true, edit singles)
-  if found.best.has_two_part_raise() { found } else { plain }
+  claim leads.has_only_strong_raises(result.best, cells.trace_all(result.best, proposal))
+
+  var singles = Singles()
+  var finding = stepped_or_given(proposal, allows_two_parts: false, edit singles)
+  if allows_two_parts {
+    other = stepped_or_given(proposal, allows_two_parts: true, edit singles)
+    if other.best.has_two_part_raise() { finding = other }
+  }
+
+  if finding.best.has_two_part_raise()
+      and not leads.weak_raises(finding.best, proposal).is_empty() {
+    panic("an attempt keeps no weak two-part raise")
+  }
+
+  finding
 }
 
 fn stepped_or_given(proposal: Proposal, allows_two_parts: Bool, edit singles: Singles) -> Finding {

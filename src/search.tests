@@ -1,6 +1,5 @@
 // The tables here are expanded, and the files checked, by the real Python reader.
 import random
-import ./cells
 import ./increases { Increase }
 import ./money { Wage }
 import ./old_reader { OldReader }
