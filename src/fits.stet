@@ -187,7 +187,6 @@ pub fn fit_flat_part(
 
   var common = Span { low: 1, high: max_amount }
   for at, pair in pairs {
-    invariant common.low >= 1
     invariant every cents: Cents {
       common.has(cents) == pairs[..at].all(
         seen => gives(:two_part(TwoPart { joint, hundredths, cents }), seen, rounding)
