@@ -58,6 +58,7 @@ pub fn trace_grade(scale: Scale, slots: [Slot], year_count: Size) -> List<Cell> 
   }
 
   var cells = List<Cell>()
+  cells.reserve(slots.size)
   for at, slot in slots {
     exact = evaluate(scale, slot.source, cells)
     ruled = round(scale, exact)

@@ -62,6 +62,7 @@ pub fn most_covered(form: Form, all: [Span]) -> Tally? {
   ends.sort_by_int(end => end)
 
   var best: Tally? = none, started = 0, ended = 0, low = try starts.first()
+  var best_rank = (0, 0)
   loop {
     while starts.get(started) == low { started += 1 }
     while ends.get(ended) == low { ended += 1 }
@@ -73,7 +74,8 @@ pub fn most_covered(form: Form, all: [Span]) -> Tally? {
     if support > 0 and not (best is some(leader) and leader.support > support + 1) {
       increase = fits.roundest(form, Span { low, high: next - 1 }) else panic("it isn't empty")
       tally = Tally { increase, support }
-      if not (best is some(leader) and leader.rank() <= tally.rank()) { best = tally }
+      rank = tally.rank()
+      if best is none or rank < best_rank { (best, best_rank) = (tally, rank) }
     }
 
     low = next
