@@ -21,6 +21,11 @@ pub fn infer(proposal: Proposal, allows_two_parts: Bool = false) -> Finding {
     not allows and (result == plain or (allows_two_parts and result.best.has_two_part_raise()))
   }
 
+  // Either way, it has been through the rule on drift.
+  claim any stepped_or_given(searched, _, _) returned found {
+    searched == proposal and result == found
+  }
+
   claim leads.has_only_strong_raises(result.best, cells.trace_all(result.best, proposal))
 
   var singles = Singles()
