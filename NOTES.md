@@ -35,6 +35,9 @@ None.
 - Among two-part raises that fit equally well by one method, the one with the roundest numbers is saved,
   and then one whose flat amount comes first. Where all else is as round, whole dollars beat cents, and
   more zeros beat fewer, so `3% then 1000.00` beats `971.00 then 3%`.
+- A two-part raise has to fit at least half of the cells that are left once grades have their own raises.
+- With `--two-part`, drift is judged on the shortest scale with step rules, which may have two-part
+  raises. If the scale that's then chosen has none, the answer is the one without the option.
 - A `then` raise's only alternative is the other order with the same percentage, and the roundest flat
   amount that fits. A `min` or `max` raise has none, and a single raise never has a two-part one.
 - A new rule has to fit at least half of the cells that it covers. A year's raise for all grades can

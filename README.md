@@ -29,6 +29,28 @@ The table is a UTF-8 CSV file with the columns `grade` and `step`, and then one 
 and each grade's steps go in order, earliest first, and can have any names. A wage is written as
 `20.5` or `"$41,600.00"`, is under ten billion, and may be blank.
 
+## Raises that have two parts
+With `--two-part`, a year's raise for all grades may also take one of these forms. Both parts are above
+zero, the percentage has up to two decimal places, and the wage is rounded once, after both.
+
+| Form | The new wage |
+|-|-|
+| `0.50 then 2%` | Add 0.50, and then 2% of that sum. |
+| `2% then 0.50` | Add 2%, and then 0.50. |
+| `3% min 0.90` | Add 3% or 0.90, whichever is more. |
+| `3% max 1.00` | Add 3% or 1.00, whichever is less. |
+
+A grade can still have a single raise of its own in its place, and steps keep single increases. Where a
+`then` raise's wages also come from the other order, with the same percentage, BOTH FIT shows that.
+
+A two-part raise is only saved if it gives at least three more of the wages that it covers than any
+single percentage or flat amount would. So **a second part that shows in only one or two wages is
+reported as exceptions.** It also counts as two rules, and has to make the scale shorter, so a floor
+that just one whole grade gets is saved as that grade's own raise.
+
+A file with such a raise begins `wage-scale 2`, and an older copy of the comparison tool refuses it. A
+table that gets none is saved and reported just as it is without the option.
+
 ## A first year that has drifted
 A table's first year is usually today's pay, and past rounding may have left its steps a cent or two
 off any pattern. A grade's first-year wages are those of the first year in which it has any. The
@@ -46,8 +68,11 @@ on a step rule that's far from some wages, or on so many rules or base rates tha
 ## Exit codes and speed
 The exit code is 1 for a bad table, 2 for a bad argument or a file that can't be read or written, and
 3 if the old reader doesn't confirm the file. 60,000 wages take a few seconds, and a million take
-10 to 30 seconds and 500 to 700 MB. It's slower if one grade has hundreds of raises or step rules:
+10 to 30 seconds and 500 to 900 MB. It's slower if one grade has hundreds of raises or step rules:
 60,000 wages over 600 years take 10 seconds, and over thousands of years, more than a minute.
+
+`--two-part` adds a second or two to 60,000 wages. It can add 20 seconds if they span dozens of years
+and thousands of them fit no rule, and more if they span hundreds.
 
 ## What's proved
 - **Reading.** Every row that has a wage is kept once, under its own grade and in order, with each
@@ -60,31 +85,36 @@ The exit code is 1 for a bad table, 2 for a bad argument or a file that can't be
   step, year, proposed wage and rule's wage, and no other cell does.
 - **Both forms.** If any flat amount in cents gives all the wages that follow a saved percentage, or any
   percentage of up to four decimal places gives all that follow a saved flat amount, then a row of the
-  report has the rule beside one that does. NOTES.md says what it takes to fit.
+  report has the rule beside one that does. The same goes for a `then` raise and its other order. NOTES.md
+  says what it takes to fit.
 - **Notes.** That row has the note exactly if some wage changes when the table is worked out again with
   the alternative in its rule's place, and the same exceptions.
 - **Drift.** The scale with step rules is only given up if each first-year wage is within 0.08 (or 8.00)
   of its rule's wage there, and if the saved scale has fewer exceptions.
+- **No two-part raise.** Unless the saved scale has one, it and its rivals are those that the search
+  without the option found.
 - **The report** of a run that succeeds is printed whole, includes the sections made from those rows,
   and is about the table that was read and the file that was saved. The proofs stop before rows are
   laid out in columns, and before a rule's name, grades and increase are put into words.
-- **Arithmetic.** An increase adds its amount, to a millionth of a cent. Rounding goes to the nearest
-  cent or dollar, or down or up, as the method says.
+- **Arithmetic.** An increase adds its amount, to a millionth of a cent, and a two-part raise adds what
+  the table above says. Rounding goes to the nearest cent or dollar, or down or up, as the method says.
 
 None of this proves that a run finishes without a crash.
 
 ## What's checked on every run
 - The old reader expands the file to just the wages in the CSV, or else nothing is saved.
 - The output isn't the table itself.
+- Each two-part raise gives at least three more of its wages than any single percentage or flat amount.
 
-It's proved that no file is saved without passing both checks.
+It's proved that no file is saved without passing all three checks, and that the third misses no
+percentage of up to four decimal places, and no flat amount in cents.
 
 ## What's only tested
-- The Python module, the wording of the file, and that any table gets a file that passes the check.
+- The Python module, the wording and version of the file, and that any table gets a file that passes the check.
 - The report's wording and layout. On random contracts, its printed rules, alternatives, notes and
   exceptions are compared with what the old reader gives when a line of the file is changed or removed.
 - Which version of the earlier wage a rule builds on: rounded or not, and an exception's or its rule's.
-  The proofs about exceptions, both forms, notes and drift take that as given.
+  The proofs about exceptions, both forms, notes, drift and two-part raises take that as given.
 - The alternatives that need other exceptions or another method. They're tested on just a few
   examples, and some are missed. One that needs another method may also need other rules or exceptions.
 - That a drifted first year is taken as given, how many misses that takes, and what's saved then.
@@ -93,4 +123,8 @@ It's proved that no file is saved without passing both checks.
   be longer than it had to be. That's likeliest if wages were carried unrounded, and the table is small
   or has only a step or two in each grade. It shows as extra exceptions of a cent, a percentage that's
   slightly off, or the wrong rounding.
+- That a two-part raise is found, that it's the roundest and makes the scale shorter, and that none is
+  saved without the option. Of 1,800 small random contracts, most with such raises, 12 got a longer
+  file than they had to. All but one of those carried unrounded wages.
+- That an alternative's numbers are the roundest, and that a single raise never gets a two-part one.
 - That each saved rule sets some wage.
