@@ -92,7 +92,7 @@ and thousands of them fit no rule, and more if they span hundreds.
 - **Drift.** The scale with step rules is only given up if each first-year wage is within 0.08 (or 8.00)
   of its rule's wage there, and if the saved scale has fewer exceptions.
 - **No two-part raise.** Unless the saved scale has one, it and its rivals are those that the search
-  without the option found.
+  for single raises found. That two runs, with and without the option, then match is only tested.
 - **The report** of a run that succeeds is printed whole, includes the sections made from those rows,
   and is about the table that was read and the file that was saved. The proofs stop before rows are
   laid out in columns, and before a rule's name, grades and increase are put into words.
@@ -106,11 +106,12 @@ None of this proves that a run finishes without a crash.
 - The output isn't the table itself.
 - Each two-part raise gives at least three more of its wages than any single percentage or flat amount.
 
-It's proved that no file is saved without passing all three checks, and that the third misses no
-percentage of up to four decimal places, and no flat amount in cents.
+It's proved that no file is saved without passing the first two checks, and that no run succeeds without
+passing the third, which misses no flat amount in cents and no percentage of up to four decimal places.
 
 ## What's only tested
-- The Python module, the wording and version of the file, and that any table gets a file that passes the check.
+- The Python module, the wording and version of the file, and that any table gets a file that passes the
+  checks.
 - The report's wording and layout. On random contracts, its printed rules, alternatives, notes and
   exceptions are compared with what the old reader gives when a line of the file is changed or removed.
 - Which version of the earlier wage a rule builds on: rounded or not, and an exception's or its rule's.

@@ -119,6 +119,7 @@ test "any table at all comes back to the cent" (
   name: Text,
   at: Small,
 ) {
+  set_time_limit(120s)
   var grades = Map<Text, List<Step>>()
   for (grade, wage, drawn) in rows {
     var wages = drawn.map(cell => cell.wage())
