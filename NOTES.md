@@ -1,11 +1,13 @@
 # Notes
 
 ## Open questions
-None.
+- Should the list of exceptions guard names against a spreadsheet? One may run a name that begins with `=`,
+  `+`, `-` or `@` as a formula, and the table comes from the employer. For now names are written as the
+  table has them, since the ticket gives each field's exact form and a guard would change it.
 
 ## What must always hold
 1. Expanding the file gives every proposed wage to the cent, and no wage that wasn't proposed.
-2. No file is saved until the old reader has expanded it to the proposed table.
+2. No scale file is saved until the old reader has expanded it to the proposed table.
 3. A cell that departs from its rule is always an exception, and a cell that follows it never is.
 4. When a flat raise and a percentage both fit, the report shows both.
 5. A wage that can't be read to the cent is refused, and never rounded or skipped.
@@ -17,6 +19,10 @@ None.
    least three more of the wages that it covers than any single percentage or flat amount would.
 10. A table that gets no two-part raise is saved and reported exactly as without `--two-part`.
 11. Every version 1 file expands as it did before there was a version 2.
+12. The list that `--exceptions` saves has just the exceptions that the report has, with the same wages.
+13. A run that succeeds prints the same report, and saves the same scale file, as it would without
+    `--exceptions`.
+14. A run that saves no scale file leaves the list's file as it was.
 
 ## Other rules
 - The table's layout is as README.md gives it, and the file's as legacy/FORMAT.md does.
@@ -67,3 +73,7 @@ None.
   A grade's rows needn't be together.
 - Rounding to the dollar is only tried if most wages are whole dollars.
 - In a rule's list of grades, the report quotes a name that has a comma or a quote, or is `all`.
+- The list's file can't be the table or the scale file, under any name. The table is refused before
+  anything is saved, and the scale file once it has been saved.
+- The list keeps the control characters in a name, which the report replaces. A line break is a line feed
+  or a carriage return. The file doesn't begin with a byte-order mark.
