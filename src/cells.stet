@@ -15,6 +15,9 @@ pub fn Cell.carried(self) -> Unrounded? {
   if @exception == :onward { unrounded(try @slot.proposed) } else { @exact }
 }
 
+// Returns how many cents the proposed wage is above the rules', if there are both.
+pub fn Cell.difference(self) -> Int? { (try @slot.proposed) - (try @ruled) }
+
 fn round(scale: Scale, exact: Unrounded?) -> Wage? { scale.method.rounding.round(try exact) }
 
 // Returns the wage that a link's increase is applied to.

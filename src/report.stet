@@ -236,6 +236,6 @@ fn exception_row(proposal: Proposal, cell: Cell) -> List<Text> {
 fn wage_text(wage: Wage?) -> Text { money.dollars(wage else return "none") }
 
 fn difference(cell: Cell) -> Text? {
-  cents = (try cell.slot.proposed) - (try cell.ruled)
+  cents = try cell.difference()
   "{if cents > 0 { "+" } else { "" }}{money.dollars(cents)}"
 }
