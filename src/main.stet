@@ -1,4 +1,4 @@
-// wagescale [--two-part] TABLE OUT
+// wagescale [--two-part] [--exceptions FILE] TABLE OUT
 //
 // Reads a table of proposed wages, saves a scale file that expands to it, and reports what it
 // found.
@@ -6,6 +6,7 @@ import cli
 import io
 import system
 import ./cells
+import ./exception_list
 import ./old_reader { OldReader }
 import ./proposal { Proposal }
 import ./report
@@ -18,9 +19,12 @@ data Options {
   out: cli.File,    // the scale file to write
   // also look for raises such as "0.50 then 2%", "2% then 0.50", "3% min 0.90" and "3% max 1.00"
   two_part: Bool,
+  exceptions: cli.File?,  // also save the exceptions in this CSV file, replacing any earlier one
 }
 
-Options is cli.Cli { wages as "TABLE", out as "OUT" }
+Options is cli.Cli {
+  wages as "TABLE", out as "OUT", exceptions as "--exceptions FILE"
+}
 
 table Cause    | exit_code: u8 {
   bad_table    | 1
@@ -66,6 +70,10 @@ fn read_table(path: Path) -> Proposal {
   }
 }
 
+fn is_same_file(first: Path, second: Path) -> Bool {
+  io.is_same_file(first, second) catch e { fail Failure { cause: :file, message: "{e}" } }
+}
+
 fn save_checked(path: Path, text: Str, proposed: Proposal) {
   problem = match OldReader.expand(text) {
     :ok(expanded) if expanded == proposed => {
@@ -78,6 +86,15 @@ fn save_checked(path: Path, text: Str, proposed: Proposal) {
   }
 
   fail Failure { cause: :failed_check, message: "the old reader {problem}, so nothing was saved" }
+}
+
+fn save_list(path: Path, text: Str, scale_path: Path) {
+  // Two names for a new file can only be told to be the same once it's there.
+  if is_same_file(scale_path, path) {
+    fail Failure { cause: :file, message: "--exceptions {path} is the scale file itself" }
+  }
+
+  io.save(path, text) catch e { fail Failure { cause: :file, message: "{e}" } }
 }
 
 fn run(options: Options) {
@@ -96,18 +113,22 @@ fn run(options: Options) {
   }
 
   proposed = read_table(options.wages.path())
-  is_overwriting = io.is_same_file(options.wages.path(), options.out.path()) catch e {
-    fail Failure { cause: :file, message: "{e}" }
+  if is_same_file(options.wages.path(), options.out.path()) {
+    fail Failure { cause: :file, message: "OUT is the table itself" }
   }
 
-  if is_overwriting {
-    fail Failure { cause: :file, message: "OUT is the table itself" }
+  if options.exceptions is some(file) and is_same_file(options.wages.path(), file.path()) {
+    fail Failure { cause: :file, message: "--exceptions {file} is the table itself" }
   }
 
   finding = search.infer(proposed, allows_two_parts: options.two_part)
   grades = cells.trace_all(finding.best, proposed)
   text = scale_file.text(proposed, finding.best, cells.exceptions(grades))
   save_checked(options.out.path(), text, proposed)
+  if options.exceptions is some(file) {
+    list = exception_list.text(proposed, cells.exceptions(grades))
+    save_list(file.path(), list, options.out.path())
+  }
 
   io.write_stdout(report.of(proposed, finding, grades).text()) catch e {
     fail Failure { cause: :file, message: "the file was saved, but the report is incomplete: {e}" }

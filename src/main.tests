@@ -5,13 +5,19 @@ import server/scenarios { CommandResult, check_all_or_nothing, read_file, run_co
 const wages = "grade,step,2027,2028\nClerk,1,20.00,20.60\n"
 
 fn with_table(text: Str, scene: fn()) {
-  scenarios.run(main, autostart: false, files: [("in", text), ("out", "earlier")], scene)
+  scenarios.run(
+    main,
+    autostart: false,
+    files: [("in", text), ("out", "earlier"), ("list", "earlier list")],
+    scene,
+  )
 }
 
 fn expect_refusal(arguments: Str, exit_code: u8, message: Str) {
   table_before = read_file("in")
   expect run_command(arguments) == CommandResult { exit_code, stderr: "wagescale: {message}\n" }
   expect read_file("in") == table_before and read_file("out") == "earlier"
+  expect read_file("list") == "earlier list"
 }
 
 test "a table is saved as a scale file" with scenarios {
@@ -93,6 +99,217 @@ test "a two-part raise is only saved with the option" with scenarios {
 
     expect run_command("in out").exit_code == 0
     expect read_file("out") is some(single) and single.starts_with("wage-scale 1\n")
-    expect run_command("--help").stdout.contains("--two-part  also look for")
+    expect run_command("--help").stdout.contains("--two-part         also look for")
   })
+}
+
+test "the help explains --exceptions" with scenarios {
+  with_table(wages, () => {
+    expect run_command("--help").stdout.contains("--exceptions FILE  also save the exceptions")
+  })
+}
+
+test "a run that saves no scale file leaves the list as it was" with scenarios {
+  with_table("grade,step,2027,2028\nClerk,1,20.00,twenty\n", () => {
+    message = `line 2: "twenty" isn't a wage to the cent, from 0 to 9999999999.99`
+    expect_refusal("--exceptions list in out", 1, message)
+  })
+}
+
+test "so does one whose scale file can't be written, or isn't confirmed" with scenarios {
+  with_table(wages, () => {
+    expect_refusal("--exceptions list in missing/out", 2, `"missing/out": no such file or folder`)
+    expect_refusal("--exceptions list in in", 2, "OUT is the table itself")
+
+    OldReader.expand.answer_next(:timed_out)
+    message = "the old reader didn't answer, so nothing was saved"
+    expect_refusal("--exceptions list in out", 3, message)
+  })
+}
+
+test "the list is never written over the table" with scenarios {
+  with_table(wages, () => {
+    expect_refusal("--exceptions ./in in out", 2, "--exceptions ./in is the table itself")
+  })
+}
+
+test "the list is never written over the scale file, even if that's new" with scenarios {
+  out = each("out", "new")
+  with_table(wages, () => {
+    stderr = "wagescale: --exceptions ./{out} is the scale file itself\n"
+    expect run_command("--exceptions ./{out} in {out}") == CommandResult { exit_code: 2, stderr }
+    expect read_file(out) is some(text) and text.starts_with("wage-scale 1\n")
+  })
+}
+
+test "a list that can't be written is named, and no report is printed" with scenarios {
+  with_table(wages, () => {
+    stderr = "wagescale: \"missing/list.csv\": no such file or folder\n"
+    expect run_command("--exceptions missing/list.csv in out")
+      == CommandResult { exit_code: 2, stderr }
+  })
+}
+
+test "an empty name for the list is refused" with scenarios {
+  with_table(wages, () => {
+    expect_refusal("--exceptions= in out", 2, "--exceptions: the path is empty (see --help)")
+  })
+}
+
+const list_header = "grade,step,year,proposed,by rule,difference,note\n"
+
+// Checks the list and the report, and that the option changes nothing else.
+fn expect_list(csv: Str, rows: Str, printed: Str, options: Str = "") {
+  with_table(csv, () => {
+    expect run_command("{options}in plain") == CommandResult { stdout: printed }
+    for list in ["list", "new"] {
+      expect run_command("{options}--exceptions {list} in out") == CommandResult { stdout: printed }
+      expect read_file(list) == list_header + rows and read_file("out") == read_file("plain")
+    }
+  })
+}
+
+test "the list has a row for each exception, in the report's order" with scenarios {
+  csv = """
+    grade,step,2027,2028,2029
+    Custodian,1,18.49,18.95,19.47
+    Custodian,2,19.04,19.52,20.06
+    Custodian,3,19.61,20.10,20.65
+    Custodian,4,20.20,20.71,21.28
+    Clerk,1,26.47,27.13,27.88
+    Clerk,2,27.26,27.94,28.71
+    Clerk,3,28.08,28.51,29.57
+    Clerk,4,28.92,29.64,30.46
+    Mechanic,1,33.53,34.37,35.32
+    Mechanic,2,34.54,35.40,36.37
+    Mechanic,3,35.58,36.47,37.47
+    Mechanic,4,36.65,38.57,39.63
+    Engineer,1,40.55,41.56,42.70
+    Engineer,2,41.77,42.81,43.99
+    Engineer,3,43.02,44.10,45.31
+    Engineer,4,44.31,45.42,46.67
+
+    """
+
+  rows = """
+    Clerk,3,2028,28.51,28.78,-0.27,
+    Mechanic,4,2028,38.57,37.57,1.00,later wages build on this
+
+    """
+
+  printed = """
+    Saved 48 wages as 4 base rates, 3 rules and 2 exceptions.
+
+    METHOD                           OR JUST AS WELL
+    wages round to the nearest cent
+    raises go to every step
+    steps build on rounded wages
+    raises build on rounded wages
+
+    RULE        INCREASE  CELLS THAT FIT  GRADES
+    each step         3%        12 of 12  all
+    raise 2028      2.5%        14 of 16  all
+    raise 2029     2.75%        16 of 16  all
+
+    EXCEPTION  STEP  YEAR  PROPOSED  BY RULE  DIFFERENCE
+    Clerk      3     2028     28.51    28.78       -0.27
+    Mechanic   4     2028     38.57    37.57       +1.00  later wages build on this
+
+    """
+
+  expect_list(csv, rows, printed)
+}
+
+test "with no exception, the list has only its header" with scenarios {
+  csv = """
+    grade,step,2027,2028,2029
+    Custodian,1,18.49,18.86,19.47
+    Custodian,2,19.04,19.42,20.05
+    Custodian,3,19.61,20.00,20.65
+    Custodian,4,20.20,20.60,21.27
+    Clerk,1,26.47,27.00,27.88
+    Clerk,2,27.26,27.81,28.71
+    Clerk,3,28.08,28.64,29.57
+    Clerk,4,28.92,29.50,30.46
+    Mechanic,1,33.53,34.20,35.31
+    Mechanic,2,34.54,35.23,36.37
+    Mechanic,3,35.58,36.29,37.47
+    Mechanic,4,36.65,37.38,38.59
+    Engineer,1,40.55,41.36,42.70
+    Engineer,2,41.77,42.61,43.99
+    Engineer,3,43.02,43.88,45.31
+    Engineer,4,44.31,45.20,46.67
+
+    """
+
+  printed = """
+    Saved 48 wages as 4 base rates, 3 rules and 0 exceptions.
+
+    METHOD                           OR JUST AS WELL
+    wages round to the nearest cent
+    raises go to every step
+    steps build on rounded wages
+    raises build on rounded wages
+
+    RULE        INCREASE  CELLS THAT FIT  GRADES
+    each step         3%        12 of 12  all
+    raise 2028        2%        16 of 16  all
+    raise 2029     3.25%        16 of 16  all
+
+    No cell breaks the pattern.
+
+    """
+
+  expect_list(csv, "", printed)
+}
+
+test "the list quotes a name, and leaves a missing wage empty" with scenarios {
+  csv = """
+    grade,step,2027,2028,2029
+    Custodian,1,18.49,19.39,19.87
+    Custodian,2,19.04,19.94,20.44
+    Custodian,3,19.61,20.51,21.02
+    Custodian,4,20.20,21.10,21.63
+    "Clerk, ""Senior""",1,26.47,27.37,28.05
+    "Clerk, ""Senior""",2,27.26,28.16,28.95
+    "Clerk, ""Senior""",3,28.08,28.98,29.70
+    "Clerk, ""Senior""",4,28.92,29.82,30.57
+    Mechanic,1,33.53,34.54,35.40
+    Mechanic,2,34.54,35.58,36.47
+    Mechanic,3,35.58,36.65,37.57
+    Mechanic,4,36.65,37.75,38.69
+    Engineer,1,40.55,41.77,42.81
+    Engineer,2,41.77,,44.10
+    Engineer,3,43.02,44.31,45.42
+    Engineer,4,44.31,45.64,46.78
+
+    """
+
+  rows = """
+    "Clerk, ""Senior""",2,2029,28.95,28.86,0.09,
+    Engineer,2,2028,,43.02,,
+
+    """
+
+  printed = """
+    Saved 47 wages as 4 base rates, 3 rules and 2 exceptions.
+
+    METHOD                           OR JUST AS WELL
+    wages round to the nearest cent
+    raises go to every step
+    steps build on rounded wages
+    raises build on rounded wages
+
+    RULE           INCREASE  CELLS THAT FIT  GRADES
+    each step            3%        12 of 12  all
+    raise 2028  3% min 0.90        15 of 15  all
+    raise 2029         2.5%        15 of 16  all
+
+    EXCEPTION        STEP  YEAR  PROPOSED  BY RULE  DIFFERENCE
+    Clerk, "Senior"  2     2029     28.95    28.86       +0.09
+    Engineer         2     2028      none    43.02
+
+    """
+
+  expect_list(csv, rows, printed, "--two-part ")
 }
