@@ -158,6 +158,17 @@ test "an empty name for the list is refused" with scenarios {
 
 const list_header = "grade,step,year,proposed,by rule,difference,note\n"
 
+test "whatever fails, the list is the old one, or the new one beside the new scale file"
+    with scenarios {
+  with_table(wages, () => {
+    expect run_command("in plain").exit_code == 0
+    ran = simulate(() => run_command("--exceptions list in out"))
+    if ran.exit_code == 0 or read_file("list") != "earlier list" {
+      expect read_file("list") == list_header and read_file("out") == read_file("plain")
+    }
+  })
+}
+
 // Checks the list and the report, and that the option changes nothing else.
 fn expect_list(csv: Str, rows: Str, printed: Str, options: Str = "") {
   with_table(csv, () => {

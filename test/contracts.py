@@ -208,6 +208,18 @@ def run(*options):
     return report, pathlib.Path("wages.scale").read_text()
 
 
+def check_list(report, text, *options):
+    """Runs again with --exceptions, which only adds a file with the report's exceptions."""
+    assert run(*options, "--exceptions", "list.csv") == (report, text)
+    expected = "grade,step,year,proposed,by rule,difference,note\n"
+    for row in section(report, "EXCEPTION"):
+        if "none" in row:
+            row.insert(5, "")
+        fields = ["" if field == "none" else field.removeprefix("+") for field in row]
+        expected += ",".join([*fields, ""][:7]) + "\n"
+    assert pathlib.Path("list.csv").read_bytes() == expected.encode(), expected
+
+
 def check(seed):
     rng = random.Random(seed)
     table = random_table(rng)
@@ -222,17 +234,19 @@ def check_option(seed):
     report, text = run("--two-part")
     if re.search(" (then|min|max) ", text):
         assert text.startswith("wage-scale 2\n"), f"seed {seed}"
-        check_saved(seed, table, report, text)
+        check_saved(seed, table, report, text, "--two-part")
     else:
         assert text.startswith("wage-scale 1\n") and (report, text) == run(), f"seed {seed}"
         seen["as without the option"] += 1
 
 
-def check_saved(seed, table, report, text):
+def check_saved(seed, table, report, text, *options):
     try:
         assert expand(text) == table
         check_exceptions(table, text, report)
         check_rules(table, text, report)
+        if seed % 8 == 0:  # Running them all again would take this script over a minute.
+            check_list(report, text, *options)
     except AssertionError as error:
         error.add_note(f"seed {seed}: {table}\n\n{text}\n{report}")
         raise

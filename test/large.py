@@ -63,7 +63,7 @@ def check(grade_gap, errors, is_drifted=False, agreed=RAISES, options=()):
     pathlib.Path("wages.csv").write_text(table)
 
     started = time.monotonic()
-    report = run(os.environ["PROGRAM"], *options, "wages.csv", "wages.scale")
+    report = run(os.environ["PROGRAM"], *options, "--exceptions", "list.csv", "wages.csv", "wages.scale")
     assert time.monotonic() - started < 30
     assert run(sys.executable, "-B", OLD_TOOL, "expand", "wages.scale") == table
 
@@ -75,6 +75,7 @@ def check(grade_gap, errors, is_drifted=False, agreed=RAISES, options=()):
     exceptions = [line for line in lines if line.startswith("except ")]
     highlighted = [row.split()[:4] for row in report.split("EXCEPTION")[1].splitlines()[1:]]
     assert highlighted == [line.split()[1:] for line in exceptions]
+    assert highlighted == [row.split(",")[:4] for row in pathlib.Path("list.csv").read_text().splitlines()[1:]]
 
     planted = {f"except G{g} {s} {y} {dollars(wages[g, s, y])}" for g, s, y in mistakes}
     assert planted <= set(exceptions), planted - set(exceptions)

@@ -25,7 +25,40 @@ for arguments in 'wages.csv symbolic.csv' 'symbolic.csv wages.csv' 'wages.csv ha
   cmp before.csv wages.csv
 done
 
-# The example in README.md.
-"$PROGRAM" "$project/examples/wages.csv" example.scale > report
-diff "$project/examples/report.txt" report
-diff "$project/examples/wages.scale" example.scale
+# Nor does the list replace the table, or a scale file that isn't there yet.
+ln -s new.scale dangling.csv
+for list in symbolic.csv hard.csv dangling.csv; do
+  code=0
+  "$PROGRAM" --exceptions "$list" wages.csv new.scale > report 2> err || code=$?
+  test "$code" = 2
+  grep -q "exceptions $list is the .* itself" err
+  test ! -s report
+  cmp before.csv wages.csv
+done
+cmp wages.scale new.scale
+
+mkdir folder
+for list in missing/list.csv folder; do
+  code=0
+  "$PROGRAM" --exceptions "$list" wages.csv wages.scale > report 2> err || code=$?
+  test "$code" = 2
+  grep -q "\"$list\"" err
+  test ! -s report
+done
+
+# The examples in README.md.
+for options in '' '--exceptions list.csv'; do
+  "$PROGRAM" $options "$project/examples/wages.csv" example.scale > report
+  diff "$project/examples/report.txt" report
+  diff "$project/examples/wages.scale" example.scale
+done
+diff "$project/examples/exceptions.csv" list.csv
+
+# A list can't be mistaken for a table, whether it has rows or not.
+head -n 1 list.csv > empty.csv
+for list in list.csv empty.csv; do
+  code=0
+  "$PROGRAM" "$list" other.scale > report 2> err || code=$?
+  test "$code" = 1
+  test ! -s report
+done
