@@ -34,9 +34,9 @@ table Cause    | exit_code: u8 {
 
 data Failure { cause: Cause, message: Text }
 
-// The only file that's written is one that the old reader expanded to the table that was read.
+// The first file that's written is one that the old reader expanded to the table that was read.
 claim before io.save(_, bytes, _) {
-  any read_table(_) returned proposed {
+  io.save returned _ or any read_table(_) returned proposed {
     any OldReader.expand(text) returned :ok(expanded) {
       text.bytes == bytes and expanded == proposed
     }
@@ -45,7 +45,7 @@ claim before io.save(_, bytes, _) {
 
 // That expansion has each wage that the CSV file's text has, in its place, and no others.
 claim before io.save(_, bytes, _) {
-  any io.read_text(_, _) returned csv {
+  io.save returned _ or any io.read_text(_, _) returned csv {
     any OldReader.expand(text) returned :ok(expanded) {
       text.bytes == bytes
         and proposal.trimmed_rows(csv) returns rows
@@ -54,7 +54,16 @@ claim before io.save(_, bytes, _) {
   }
 }
 
-// And it isn't written over that table.
+// The only other file is the list, which is written once that one is saved, and not over it.
+claim before io.save(path, bytes, _) {
+  if io.save called {
+    io.save.calls.size == 1
+      and (any io.save(out, _, _) returned _ { last io.is_same_file(out, path) returned false })
+      and any exception_list.text(_, _) returned list { list.bytes == bytes }
+  }
+}
+
+// Neither is written over the table.
 claim before io.save(out, _, _) {
   any read_table(input) returned _ { io.is_same_file(input, out) returned false }
 }
@@ -110,6 +119,39 @@ fn run(options: Options) {
           }
       }
     }
+  }
+
+  // Nothing but OUT is written until OUT has been saved.
+  claim before io.save(path, _, _) {
+    path == options.out.path() or io.save(options.out.path()) returned _
+  }
+
+  // A list is saved just if it's asked for, and it's of the same exceptions.
+  claim if options.exceptions is none { io.save.calls.size <= 1 }
+  claim if succeeds and options.exceptions is some(file) {
+    any read_table(_) returned proposed {
+      any search.infer(_, _) returned finding {
+        spec exceptions = cells.exceptions(cells.trace_all(finding.best, proposed))
+        any io.save(path, bytes, _) returned _ {
+          path == file.path() and bytes == exception_list.text(proposed, exceptions).bytes
+        }
+      }
+    }
+  }
+
+  // Its rows are the report's, in the same order.
+  claim if succeeds and options.exceptions is not none {
+    any exception_list.rows(_, _) returned listed {
+      any report.of(_, _, _) returned reported {
+        listed.size == reported.exceptions.size
+          and every at, row in listed { exception_list.says_the_same(row, reported.exceptions[at]) }
+      }
+    }
+  }
+
+  // Asking for a list doesn't change what's searched for.
+  claim before search.infer(proposed, allows_two_parts) {
+    allows_two_parts == options.two_part and last read_table(_) returned read and read == proposed
   }
 
   proposed = read_table(options.wages.path())

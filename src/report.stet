@@ -25,6 +25,9 @@ pub fn of(proposal: Proposal, finding: Finding, grades: [List<Cell>]) -> Report 
   claim result.exceptions.size
     == grades.sum(grade => grade.count(cell => cell.exception is not none))
 
+  // They're in the order of the scale file's, and of the list's.
+  claim result.exceptions == cells.exceptions(grades).map(cell => exception_row(proposal, cell))
+
   // If any increase of the other form gives all the wages that a rule sets, then a row shows the
   // rule beside one that does. The row has the note just if that one would change a wage.
   claim every number, rule in finding.best.rules {
@@ -224,7 +227,7 @@ spec fn shows_wage(text: Str, wage: Wage?) -> Bool {
   if wage is some(cents) { money.spells(text, cents) } else { text == "none" }
 }
 
-fn exception_row(proposal: Proposal, cell: Cell) -> List<Text> {
+pub fn exception_row(proposal: Proposal, cell: Cell) -> List<Text> {
   claim highlights(result, cell, proposal)
 
   var row = cell.slot.place.names(proposal)
