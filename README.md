@@ -29,6 +29,27 @@ The table is a UTF-8 CSV file with the columns `grade` and `step`, and then one 
 and each grade's steps go in order, earliest first, and can have any names. A wage is written as
 `20.5` or `"$41,600.00"`, is under ten billion, and may be blank.
 
+## The exceptions, for a spreadsheet
+`--exceptions FILE` also saves the exceptions as a UTF-8 CSV file, replacing any earlier one. The report
+and the scale file are the same as without it.
+
+    tmp/main --exceptions tmp/exceptions.csv examples/wages.csv tmp/wages.scale
+
+That saves [this list](examples/exceptions.csv):
+
+    grade,step,year,proposed,by rule,difference,note
+    Clerk II,3,2028,24.41,24.14,0.27,
+    Mechanic,5,2029,36.00,34.72,1.28,later wages build on this
+
+There's a row for each exception, in the report's order, or just the header if there are none. Amounts
+have two decimal places, and no plus sign. Where the report says `none`, that field and the difference
+are empty. A field is quoted only if it has a comma, a quote or a line break, and its quotes are doubled.
+Each line ends with a line feed. Names are written as the table has them, so **a spreadsheet may take one
+that begins with `=`, `+`, `-` or `@` for a formula.** Importing those columns as text prevents that.
+
+A run that saves no scale file leaves FILE as it was. If FILE can't be written, or is the table or the
+scale file, the exit code is 2 and no report is printed. The scale file may have been saved by then.
+
 ## Raises that have two parts
 With `--two-part`, a year's raise for all grades may also take one of these forms. Both parts are above
 zero, the percentage has up to two decimal places, and the wage is rounded once, after both.
@@ -96,6 +117,9 @@ and thousands of them fit no rule, and more if they span hundreds.
 - **The report** of a run that succeeds is printed whole, includes the sections made from those rows,
   and is about the table that was read and the file that was saved. The proofs stop before rows are
   laid out in columns, and before a rule's name, grades and increase are put into words.
+- **The list.** With `--exceptions`, a run that succeeds has saved FILE, from rows that are the report's
+  exceptions, in its order and with the same names, wages, differences and notes. The proofs stop before
+  those rows are quoted and joined into lines. FILE isn't written until the scale file has been saved.
 - **Arithmetic.** An increase adds its amount, to a millionth of a cent, and a two-part raise adds what
   the table above says. Rounding goes to the nearest cent or dollar, or down or up, as the method says.
 
@@ -103,23 +127,26 @@ None of this proves that a run finishes without a crash.
 
 ## What's checked on every run
 - The old reader expands the file to just the wages in the CSV, or else nothing is saved.
-- The output isn't the table itself.
+- Neither the scale file nor the list is the table itself, and the list isn't the scale file.
 - Each two-part raise gives at least three more of its wages than any single percentage or flat amount.
 
 It's proved that no file is saved without passing the first two checks, and that no run succeeds without
 passing the third, which misses no flat amount in cents and no percentage of up to four decimal places.
 
 ## What's only tested
-- The Python module, the wording and version of the file, and that any table gets a file that passes the
+- The Python module, the wording and version of the scale file, and that any table gets a file that passes the
   checks.
 - The report's wording and layout. On random contracts, its printed rules, alternatives, notes and
   exceptions are compared with what the old reader gives when a line of the file is changed or removed.
+- The list's header, quoting, line endings and number format, and that two runs, with and without
+  `--exceptions`, print the same report and save the same scale file.
 - Which version of the earlier wage a rule builds on: rounded or not, and an exception's or its rule's.
   The proofs about exceptions, both forms, notes, drift and two-part raises take that as given.
 - The alternatives that need other exceptions or another method. They're tested on just a few
   examples, and some are missed. One that needs another method may also need other rules or exceptions.
 - That a drifted first year is taken as given, how many misses that takes, and what's saved then.
-- That a crash or a failing disk leaves the old file or the new one.
+- That a crash or a failing disk leaves the old scale file or the new one, and the same for the list.
+  It can leave a new scale file beside an old list.
 - That the rules are the ones that were bargained. The search doesn't try everything, so a file can
   be longer than it had to be. That's likeliest if wages were carried unrounded, and the table is small
   or has only a step or two in each grade. It shows as extra exceptions of a cent, a percentage that's
