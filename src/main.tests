@@ -324,3 +324,13 @@ test "the list quotes a name, and leaves a missing wage empty" with scenarios {
 
   expect_list(csv, rows, printed, "--two-part ")
 }
+
+test "a list with a negative difference is refused as a table" with scenarios {
+  with_table(list_header + "Clerk,3,2028,28.51,28.78,-0.27,\n", () => {
+    expect_refusal("in out", 1, `line 2: "-0.27" isn't a wage to the cent, from 0 to 9999999999.99`)
+  })
+}
+
+test "so is one with only its header" with scenarios {
+  with_table(list_header, () => expect_refusal("in out", 1, "line 1: the table has no wages"))
+}

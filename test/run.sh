@@ -53,12 +53,3 @@ for options in '' '--exceptions list.csv'; do
   diff "$project/examples/wages.scale" example.scale
 done
 diff "$project/examples/exceptions.csv" list.csv
-
-# A list can't be mistaken for a table, whether it has rows or not.
-head -n 1 list.csv > empty.csv
-for list in list.csv empty.csv; do
-  code=0
-  "$PROGRAM" "$list" other.scale > report 2> err || code=$?
-  test "$code" = 1
-  test ! -s report
-done
