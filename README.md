@@ -100,30 +100,34 @@ and thousands of them fit no rule, and more if they span hundreds.
   wage in its own year and at just the amount that its cell spells. Nothing is added. A table is
   accepted exactly when it's [valid](src/proposal_spec.stet), so one with an unreadable wage never is.
   The proof starts from the cells as Stet's libraries split and trim them, less any byte-order mark.
-- **Exceptions.** Each cell of the table is judged once, with its own place and proposed wage, by its
-  base rate or by the last rule that covers it, from the year or the step before. It's an exception
-  exactly when that doesn't give its wage. Each exception gets one row of the report, with its grade,
-  step, year, proposed wage and rule's wage, and no other cell does.
-- **Both forms.** If any flat amount in cents gives all the wages that follow a saved percentage, or any
-  percentage of up to four decimal places gives all that follow a saved flat amount, then a row of the
-  report has the rule beside one that does. The same goes for a `then` raise and its other order. NOTES.md
-  says what it takes to fit.
-- **Notes.** That row has the note exactly if some wage changes when the table is worked out again with
-  the alternative in its rule's place, and the same exceptions.
-- **Drift.** The scale with step rules is only given up if each first-year wage is within 0.08 (or 8.00)
-  of its rule's wage there, and if the saved scale has fewer exceptions.
-- **No two-part raise.** Unless the saved scale has one, it and its rivals are those that the search
-  for single raises found. That two runs, with and without the option, then match is only tested.
-- **The report** of a run that succeeds is printed whole, includes the sections made from those rows,
-  and is about the table that was read and the file that was saved. The proofs stop before rows are
-  laid out in columns, and before a rule's name, grades and increase are put into words.
-- **The list.** With `--exceptions`, a run that succeeds has saved FILE, from rows that are the report's
-  exceptions, in its order and with the same names, wages, differences and notes. The proofs stop before
-  those rows are quoted and joined into lines. FILE isn't written until the scale file has been saved.
+- **Exceptions.** A cell is an exception exactly when its rule doesn't give its wage. Its rule is its base
+  rate, or else the last rule that covers it, applied to the year or the step before. Each exception gets
+  one row of the report, with its grade, step, year, proposed wage and rule's wage, and no other cell does.
+- **Both forms.** If a flat amount in cents gives all the wages that follow a saved percentage, the report
+  has a row with both. So it does if a percentage of up to four decimal places fits in place of a saved
+  flat amount, or a `then` raise fits in the other order. NOTES.md says what it takes to fit.
+- **Notes.** That row says `would change a later wage` exactly if the alternative would change one. It's
+  proved that the table is worked out again with just that rule replaced, and that the note follows the
+  comparison of the old wages with the new. The comparison itself is only tested.
+- **Drift.** The first year is only taken as given if that leaves fewer exceptions, and if each of its wages
+  is within 0.08 (or 8.00) of what the scale with step rules gives it.
+- **No two-part raise.** If the saved scale has none, it's the one that the search for single raises found,
+  and so are the methods that do just as well.
+- **The report** of a run that succeeds is printed whole, has the rows above, and is about the table that
+  was read and the file that was saved.
+- **The list.** With `--exceptions`, a run that succeeds has saved FILE, and not before the scale file. Its
+  rows are the report's exceptions, in the same order, with the same names, wages, differences and notes.
 - **Arithmetic.** An increase adds its amount, to a millionth of a cent, and a two-part raise adds what
   the table above says. Rounding goes to the nearest cent or dollar, or down or up, as the method says.
 
-None of this proves that a run finishes without a crash.
+The proofs have three limits:
+- They judge wages by the rules that the search found, so **they don't show that every mistake is listed.**
+  A step that the search finds no rule for gets its own wage as a base rate, which always fits. So a
+  first-year mistake of any size can go unlisted there, and doesn't stop the first year from being taken
+  as given. REVIEWS.md has examples.
+- They stop at the rows of the report and the list. Putting a rule into words, laying out columns, and
+  quoting and joining the list's fields are only tested.
+- They don't show that a run finishes without a crash.
 
 ## What's checked on every run
 - The old reader expands the file to just the wages in the CSV, or else nothing is saved.
@@ -138,8 +142,11 @@ passing the third, which misses no flat amount in cents and no percentage of up 
   checks.
 - The report's wording and layout. On random contracts, its printed rules, alternatives, notes and
   exceptions are compared with what the old reader gives when a line of the file is changed or removed.
-- The list's header, quoting, line endings and number format, and that two runs, with and without
-  `--exceptions`, print the same report and save the same scale file.
+- The list's header, quoting, line endings and number format.
+- That an exception's difference is right, and its note `later wages build on this`. The proofs only show
+  that the report and the list agree on them.
+- That `--exceptions` changes neither the report nor the scale file, and nor does `--two-part` if no such
+  raise is saved.
 - Which version of the earlier wage a rule builds on: rounded or not, and an exception's or its rule's.
   The proofs about exceptions, both forms, notes, drift and two-part raises take that as given.
 - The alternatives that need other exceptions or another method. They're tested on just a few
