@@ -118,3 +118,78 @@ These follow from gaps that README.md or NOTES.md names. Each was seen, and coul
 - **A second header in other words,** such as `Class,Level,2029,2030`, is saved as a grade's wages, and
   the rows under it get the first header's years.
 - **`--exceptions x ... > x`** exits with 0, and the report is lost. So does sending the report to OUT.
+
+## 2027-01-09, second review, at 842893f
+Looked where the first review didn't. Ran the built program on about 18,000 random tables from known
+contracts, correct or with one mistake: whole-dollar wages, raises with three decimal places, steps set by
+hand or by grade, one year, one step, and grades that begin late. Also tried a million wages, blank years,
+other encodings and line endings, a file cut short, misplaced arguments, eight runs at once, closed
+standard streams, and stray Python modules and settings.
+
+No run panicked or failed the old reader's check. Two more bugs were found, and neither needs an option.
+Bugs 1 to 4 are still open, since the code hasn't changed.
+
+### Bug 5: where hourly wages are whole dollars, a missed raise goes unlisted
+Each step and each year adds 1.00. The aide on step 1 should get 19.00 in 2029, and gets no raise at all.
+
+    grade,step,2027,2028,2029
+    Aide,1,17.00,18.00,18.00
+    Aide,2,18.00,19.00,20.00
+    Aide,3,19.00,20.00,21.00
+    Cook,1,21.00,22.00,23.00
+    Cook,2,22.00,23.00,24.00
+    Cook,3,23.00,24.00,25.00
+
+- **Right:** Aide 1 2029 is an exception of -1.00. It's the only one of twelve raises that isn't 1.00, and
+  SPEC.md has the command highlight cells that break the pattern. The program does list it if 0.25 is added
+  to every wage, and it finds three rules of `1.00 flat` if the wage is corrected.
+- **Got:** `No cell breaks the pattern.` The report says that wages round to the nearest dollar, and that
+  2029's raise is `3.5%`, fits `6 of 6`, and could also be `0.60 flat`. Nobody got either.
+
+Of 1,000 such tables, each with one wage that's 1.00 off, 50 got no exception. The largest had 80 wages.
+
+### Bug 6: a raise such as 2.826% isn't found if wages are carried unrounded
+Make a correct table from this file, with `python3 legacy/wage_scale.py expand FILE`:
+
+    wage-scale 1
+    years 2027 2028
+    build steps on unrounded
+    build raises on unrounded
+    steps 1 2 3 4 5 6 7 8 9 10
+    grade A base 2027 18.40
+    grade B base 2027 22.15
+    grade C base 2027 28.73
+    grade D base 2027 37.90
+    step 3%
+    raise 2.826% at 2028
+
+- **Right:** no exception, as in that file. NOTES.md asks such a percentage to explain one more cell than a
+  plain one, and this explains five more. A raise that follows a price index can look like this.
+- **Got:** `raise 2028  2.82%  35 of 40`, and five correct wages listed as a cent too high, such as A 10 2028.
+
+README.md warns of extra exceptions mostly in small tables, but this happens to nearly every large one. Of
+200 correct tables of 1,000 wages, with four such raises, 198 got exceptions: typically 28, and up to 72.
+With raises of two decimal places none did, and with rounded wages one did.
+
+### More for the owner to decide
+These follow from rules or gaps that README.md or NOTES.md names. Each was seen, and could hurt a user.
+- **Steps that were set by hand often get large false exceptions,** since two that agree by chance make a
+  rule. The steps 38.47, 39.71, 40.40, 41.33 and 42.66, with a raise of 3.5%, get `each step  3.22%  2 of 4`,
+  and two wages are listed as 0.59 and 0.37 short. Of 300 correct tables with random steps, 84 got exceptions.
+- **A mistake in a grade's first wage can be blamed on the next wage,** with no hint that it may be either.
+  With steps 21.15, 22.81 and 23.49, beside a grade with 3% steps, 22.81 is listed as 1.03 too high, when
+  21.15 is 1.00 short. That happens if the table has one year, if the grade has one step, or if the later
+  years were worked out from the mistake.
+- **The note `later wages build on this` can be on the wrong year.** If a middle step's first-year wage is
+  mistyped, and its raises are worked out from that, then it gets no note, and the second year's wage does.
+- **A grade's own step rule can be missed.** The steps 25.16, 25.91 and 26.66 are each 0.75 apart. Beside
+  grades with 2% and 3% steps, and with raises of 2.75% and 2.5%, the last was listed as 0.03 short of 3%.
+- **A year that's blank for everyone gives false exceptions in other years.** With an empty column after
+  2027 in examples/wages.csv, 2030's raise becomes 3.245%, and four correct wages of 2029 and 2030 are listed.
+- **Hourly wages and salaries can't share a table,** if the salaries round to the dollar. Of 40 correct
+  salaries beside 40 hourly wages, 37 were exceptions, and nothing says why.
+- **A grade's name mistyped in one row** makes a new grade, and the real grade's next step is listed as too high.
+- **OUT replaces any file but the table.** `tmp/main first.csv second.csv`, as `tmp/main *.csv` may give,
+  overwrites the second table, and exits with 0.
+- **A million wages can take more than README.md says:** 24 to 39 seconds here, and 1,160 MB as 200,000
+  grades. With `--two-part`, they took 54 seconds.
