@@ -334,3 +334,33 @@ test "a list with a negative difference is refused as a table" with scenarios {
 test "so is one with only its header" with scenarios {
   with_table(list_header, () => expect_refusal("in out", 1, "line 1: the table has no wages"))
 }
+
+const first_table = """
+  grade,step,2027,2028,2029
+  Aide,1,15.00,16.00,17.00
+  Aide,2,16.00,17.00,17.00
+  Aide,3,17.00,18.00,19.00
+  Cook,1,21.00,22.00,23.00
+  Cook,2,22.00,23.00,24.00
+  Cook,3,23.00,24.00,25.00
+
+  """
+
+const second_table = """
+  grade,step,2027,2028,2029,2030,2031
+  Clerk,1,23.45,24.15,24.93,25.68,26.39
+  Clerk,2,24.39,25.12,25.94,26.72,27.45
+  Clerk,3,24.37,26.13,26.98,27.79,28.55
+  Clerk,4,26.38,27.17,28.05,28.89,29.68
+
+  """
+
+test "a second table isn't replaced by the scale file or the list" with scenarios {
+  arguments = each("first.csv second.csv", "--exceptions second.csv first.csv first.scale")
+  files = [("first.csv", first_table), ("second.csv", second_table)]
+  scenarios.run(main, autostart: false, files: files.map(x => (x.0, x.1.bytes)), () => {
+    ran = run_command(arguments)
+    expect read_file("second.csv") == second_table and read_file("first.scale") is none
+    expect ran.exit_code == 2 and ran.stdout == "" and ran.stderr.contains("second.csv")
+  })
+}
