@@ -68,6 +68,30 @@ claim before io.save(out, _, _) {
   any read_table(input) returned _ { io.is_same_file(input, out) returned false }
 }
 
+// A file that has anything in it is only replaced by one of the same kind. Standard output and
+// error are added to, and never replaced.
+claim before io.save(path, bytes, _) {
+  is_standard_stream(path)
+    or (last io.stat(path) returned found and not has_contents(found))
+    or (last io.File.read_exact(file, 0, _) returned some(start)
+      and file.name == path.display()
+      and are_same_kind(start, bytes))
+}
+
+spec fn has_contents(found: io.Stat?) -> Bool {
+  found is some(stat) and stat.kind == :file and stat.size > 0
+}
+
+spec fn are_same_kind(first: [u8], second: [u8]) -> Bool {
+  header = "grade,step,year,proposed,by rule,difference,note"
+  (first.starts_with("wage-scale") and second.starts_with("wage-scale"))
+    or (first.starts_with(header) and second.starts_with(header))
+}
+
+fn is_standard_stream(path: Path) -> Bool {
+  path.display() is "/dev/stdout" | "/dev/stderr" | "/dev/fd/1" | "/dev/fd/2"
+}
+
 claim never uses files except [files.read, io.save]
 
 fn read_table(path: Path) -> Proposal {

@@ -364,3 +364,36 @@ test "a second table isn't replaced by the scale file or the list" with scenario
     expect ran.exit_code == 2 and ran.stdout == "" and ran.stderr.contains("second.csv")
   })
 }
+
+// What a file may hold, and whether a scale file or a list may then replace it.
+table Earlier      | text: Str                          | kind: Str {
+  empty            | ""                                 | "either"
+  scale            | "wage-scale 2\nyears 2026\n"       | "scale"
+  first_word       | "wage-scale"                       | "scale"
+  part_of_word     | "wage-scal"                        | "other"
+  after_blank_line | "\nwage-scale 1\n"                 | "other"
+  list             | "grade,step,year,proposed,by rule,difference,note\nA" | "list"
+  resaved_list     | "grade,step,year,proposed,by rule,difference,note\r\n" | "list"
+  part_of_header   | "grade,step,year,proposed,by rule,difference\n" | "other"
+  wage_table       | "grade,step,2027\nClerk,1,20.00\n" | "other"
+  blank_line       | "\n"                               | "other"
+}
+
+test "a run saves both files if each is empty or of its kind, and otherwise neither"
+    with scenarios {
+  (out, list) = (each(Earlier.all), each(Earlier.all))
+  files = [("in", wages), ("old.scale", out.text), ("old.csv", list.text)]
+  scenarios.run(main, autostart: false, files: files.map(y => (y.0, y.1.bytes)), () => {
+    ran = run_command("--exceptions old.csv in old.scale")
+    if out.kind is "either" | "scale" and list.kind is "either" | "list" {
+      expect ran.exit_code == 0 and read_file("old.csv") == list_header
+      expect read_file("old.scale") is some(text) and text.starts_with("wage-scale 1\nyears 2027")
+    } else {
+      expect read_file("old.scale") == out.text and read_file("old.csv") == list.text
+      expect ran.exit_code == 2 and ran.stdout == ""
+      expect ran.stderr.contains(
+        if out.kind is "either" | "scale" { "old.csv" } else { "old.scale" }
+      )
+    }
+  })
+}
