@@ -1,9 +1,7 @@
 # Notes
 
 ## Open questions
-- Should the list of exceptions guard names against a spreadsheet? One may run a name that begins with `=`,
-  `+`, `-` or `@` as a formula, and the table comes from the employer. For now names are written as the
-  table has them, since the ticket gives each field's exact form and a guard would change it.
+None.
 
 ## What must always hold
 1. Expanding the file gives every proposed wage to the cent, and no wage that wasn't proposed.
@@ -23,6 +21,7 @@
 13. A run that succeeds prints the same report, and saves the same scale file, as it would without
     `--exceptions`.
 14. A run that saves no scale file leaves the list's file as it was.
+15. A run never replaces a file unless it's empty, or of the kind that's being saved there.
 
 ## Other rules
 - The table's layout is as README.md gives it, and the file's as legacy/FORMAT.md does.
@@ -73,7 +72,11 @@
   A grade's rows needn't be together.
 - Rounding to the dollar is only tried if most wages are whole dollars.
 - In a rule's list of grades, the report quotes a name that has a comma or a quote, or is `all`.
-- The list's file can't be the table or the scale file, under any name. The table is refused before
-  anything is saved, and the scale file once it has been saved.
-- The list keeps the control characters in a name, which the report replaces. A line break is a line feed
-  or a carriage return. The file doesn't begin with a byte-order mark.
+- The list's file can't be the table or the scale file, under any name. That's refused before anything
+  is saved, unless the scale file was new or empty.
+- A file that can't be read isn't replaced, since its kind is unknown. The list's header may be followed by
+  anything, such as a carriage return, but a byte-order mark before it makes the file another kind.
+- `/dev/stdout`, `/dev/stderr`, `/dev/fd/1` and `/dev/fd/2` aren't ordinary files, even if they lead to one.
+- The list keeps names as the table has them, so that its rows can be matched. That includes control
+  characters, which the report replaces. A line break is a line feed or a carriage return.
+  The file doesn't begin with a byte-order mark.

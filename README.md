@@ -29,8 +29,12 @@ The table is a UTF-8 CSV file with the columns `grade` and `step`, and then one 
 and each grade's steps go in order, earliest first, and can have any names. A wage is written as
 `20.5` or `"$41,600.00"`, is under ten billion, and may be blank.
 
+The scale file only replaces an ordinary file that's empty or begins with `wage-scale`, and the list below
+only one that's empty or begins with its header. If either would replace another, nothing is saved or
+reported, the exit code is 2, and the message names that file.
+
 ## The exceptions, for a spreadsheet
-`--exceptions FILE` also saves the exceptions as a UTF-8 CSV file, replacing any earlier one. The report
+`--exceptions FILE` also saves the exceptions as a UTF-8 CSV file, replacing any earlier list. The report
 and the scale file are the same as without it.
 
     tmp/main --exceptions tmp/exceptions.csv examples/wages.csv tmp/wages.scale
@@ -132,10 +136,12 @@ The proofs have three limits:
 ## What's checked on every run
 - The old reader expands the file to just the wages in the CSV, or else nothing is saved.
 - Neither the scale file nor the list is the table itself, and the list isn't the scale file.
+- Just before it's replaced, an ordinary file is empty or begins as the new one's kind does. Another program
+  could still write to it between that check and the save.
 - Each two-part raise gives at least three more of its wages than any single percentage or flat amount.
 
-It's proved that no file is saved without passing the first two checks, and that no run succeeds without
-passing the third, which misses no flat amount in cents and no percentage of up to four decimal places.
+It's proved that no file is saved without passing the first three checks, and that no run succeeds without
+passing the fourth, which misses no flat amount in cents and no percentage of up to four decimal places.
 
 ## What's only tested
 - The Python module, the wording and version of the scale file, and that any table gets a file that passes the

@@ -4,9 +4,13 @@ import ./money
 import ./proposal { Proposal }
 import ./report
 
-const header = "grade,step,year,proposed,by rule,difference,note\n"
+// This leaves out the line's ending, which a spreadsheet may change.
+pub const beginning = "grade,step,year,proposed,by rule,difference,note"
+const header = beginning + "\n"
 
 pub fn text(proposal: Proposal, exceptions: [Cell]) -> Text {
+  claim result.starts_with(beginning)
+
   header + rows(proposal, exceptions).map(fields => line(fields)).join("")
 }
 

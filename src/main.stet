@@ -88,10 +88,6 @@ spec fn are_same_kind(first: [u8], second: [u8]) -> Bool {
     or (first.starts_with(header) and second.starts_with(header))
 }
 
-fn is_standard_stream(path: Path) -> Bool {
-  path.display() is "/dev/stdout" | "/dev/stderr" | "/dev/fd/1" | "/dev/fd/2"
-}
-
 claim never uses files except [files.read, io.save]
 
 fn read_table(path: Path) -> Proposal {
@@ -107,10 +103,41 @@ fn is_same_file(first: Path, second: Path) -> Bool {
   io.is_same_file(first, second) catch e { fail Failure { cause: :file, message: "{e}" } }
 }
 
+table Output | beginning: Str           | noun: Str {
+  scale      | scale_file.beginning     | "a scale file"
+  list       | exception_list.beginning | "a list of exceptions"
+}
+
+fn is_standard_stream(path: Path) -> Bool {
+  path.display() is "/dev/stdout" | "/dev/stderr" | "/dev/fd/1" | "/dev/fd/2"
+}
+
+fn may_replace(path: Path, output: Output) -> Bool {
+  if is_standard_stream(path) { return true }
+  stat = io.stat(path) else return true
+  if stat.kind != :file or stat.size == 0 { return true }
+  start = io.open(path).read_exact(0, output.beginning.size) else return false
+  start == output.beginning.bytes
+}
+
+fn check_replaceable(path: Path, output: Output) {
+  is_allowed = may_replace(path, output) catch e { fail Failure { cause: :file, message: "{e}" } }
+  if not is_allowed {
+    message = "{path} isn't empty or {output.noun}, so it won't be replaced"
+    fail Failure { cause: :file, message }
+  }
+}
+
+// The search can take a while, so the file may have changed since the run first looked at it.
+fn save(path: Path, text: Str, output: Output) {
+  check_replaceable(path, output)
+  io.save(path, text) catch e { fail Failure { cause: :file, message: "{e}" } }
+}
+
 fn save_checked(path: Path, text: Str, proposed: Proposal) {
   problem = match OldReader.expand(text) {
     :ok(expanded) if expanded == proposed => {
-      io.save(path, text) catch e { fail Failure { cause: :file, message: "{e}" } }
+      save(path, text, :scale)
       return
     }
     :ok(_) => "expanded the file to other wages"
@@ -127,7 +154,7 @@ fn save_list(path: Path, text: Str, scale_path: Path) {
     fail Failure { cause: :file, message: "--exceptions {path} is the scale file itself" }
   }
 
-  io.save(path, text) catch e { fail Failure { cause: :file, message: "{e}" } }
+  save(path, text, :list)
 }
 
 fn run(options: Options) {
@@ -143,6 +170,11 @@ fn run(options: Options) {
           }
       }
     }
+  }
+
+  // Nothing is saved if either file has to be kept.
+  claim before io.save(_, _, _) {
+    if options.exceptions is some(file) { check_replaceable(file.path(), :list) returned _ }
   }
 
   // Nothing but OUT is written until OUT has been saved.
@@ -186,6 +218,9 @@ fn run(options: Options) {
   if options.exceptions is some(file) and is_same_file(options.wages.path(), file.path()) {
     fail Failure { cause: :file, message: "--exceptions {file} is the table itself" }
   }
+
+  check_replaceable(options.out.path(), :scale)
+  if options.exceptions is some(file) { check_replaceable(file.path(), :list) }
 
   finding = search.infer(proposed, allows_two_parts: options.two_part)
   grades = cells.trace_all(finding.best, proposed)

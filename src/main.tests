@@ -3,12 +3,15 @@ import glue
 import server/scenarios { CommandResult, check_all_or_nothing, read_file, run_command }
 
 const wages = "grade,step,2027,2028\nClerk,1,20.00,20.60\n"
+const list_header = "grade,step,year,proposed,by rule,difference,note\n"
+const earlier_scale = "wage-scale 1\nyears 2026\n"
+const earlier_list = list_header + "Clerk,1,2026,19.00,19.10,-0.10,\n"
 
 fn with_table(text: Str, scene: fn()) {
   scenarios.run(
     main,
     autostart: false,
-    files: [("in", text), ("out", "earlier"), ("list", "earlier list")],
+    files: [("in", text), ("out", earlier_scale), ("list", earlier_list)],
     scene,
   )
 }
@@ -16,8 +19,8 @@ fn with_table(text: Str, scene: fn()) {
 fn expect_refusal(arguments: Str, exit_code: u8, message: Str) {
   table_before = read_file("in")
   expect run_command(arguments) == CommandResult { exit_code, stderr: "wagescale: {message}\n" }
-  expect read_file("in") == table_before and read_file("out") == "earlier"
-  expect read_file("list") == "earlier list"
+  expect read_file("in") == table_before and read_file("out") == earlier_scale
+  expect read_file("list") == earlier_list
 }
 
 test "a table is saved as a scale file" with scenarios {
@@ -134,11 +137,13 @@ test "the list is never written over the table" with scenarios {
 }
 
 test "the list is never written over the scale file, even if that's new" with scenarios {
-  out = each("out", "new")
   with_table(wages, () => {
-    stderr = "wagescale: --exceptions ./{out} is the scale file itself\n"
-    expect run_command("--exceptions ./{out} in {out}") == CommandResult { exit_code: 2, stderr }
-    expect read_file(out) is some(text) and text.starts_with("wage-scale 1\n")
+    message = "./out isn't empty or a list of exceptions, so it won't be replaced"
+    expect_refusal("--exceptions ./out in out", 2, message)
+
+    stderr = "wagescale: --exceptions ./new is the scale file itself\n"
+    expect run_command("--exceptions ./new in new") == CommandResult { exit_code: 2, stderr }
+    expect read_file("new") is some(text) and text.starts_with("wage-scale 1\n")
   })
 }
 
@@ -156,14 +161,12 @@ test "an empty name for the list is refused" with scenarios {
   })
 }
 
-const list_header = "grade,step,year,proposed,by rule,difference,note\n"
-
 test "whatever fails, the list is the old one, or the new one beside the new scale file"
     with scenarios {
   with_table(wages, () => {
     expect run_command("in plain").exit_code == 0
     ran = simulate(() => run_command("--exceptions list in out"))
-    if ran.exit_code == 0 or read_file("list") != "earlier list" {
+    if ran.exit_code == 0 or read_file("list") != earlier_list {
       expect read_file("list") == list_header and read_file("out") == read_file("plain")
     }
   })

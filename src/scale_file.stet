@@ -6,10 +6,14 @@ import ./money
 import ./proposal { Proposal }
 import ./scale { Base, Method, Rule, Scale }
 
+pub const beginning = "wage-scale"
+
 pub fn text(proposal: Proposal, scale: Scale, exceptions: [Cell]) -> Text {
+  claim result.starts_with(beginning)
+
   // An older copy of the comparison tool refuses version 2, so it's only used where it's needed.
   version = if scale.has_two_part_raise() { 2 } else { 1 }
-  var lines: List<Text> = ["wage-scale {version}", "years {words(proposal.years)}"]
+  var lines: List<Text> = ["years {words(proposal.years)}"]
   lines.append(method_lines(scale.method))
 
   var steps_in_force = ""
@@ -23,7 +27,7 @@ pub fn text(proposal: Proposal, scale: Scale, exceptions: [Cell]) -> Text {
   for rule in scale.rules { lines.push(rule_line(proposal, rule)) }
   for cell in exceptions { lines.push(exception_line(proposal, cell)) }
 
-  lines.join("\n") + "\n"
+  beginning + " {version}\n" + lines.join("\n") + "\n"
 }
 
 fn method_lines(method: Method) -> List<Text> {

@@ -46,6 +46,34 @@ for list in missing/list.csv folder; do
   test ! -s report
 done
 
+# Another table is kept, even behind a link, and so is a file that isn't text.
+cp wages.csv second.csv
+ln -s second.csv linked.csv
+printf '\377\376\0wage-scale' > binary
+for kept in second.csv linked.csv binary; do
+  cp "$kept" copy
+  for arguments in "wages.csv $kept" "--exceptions $kept wages.csv unsaved.scale"; do
+    code=0
+    "$PROGRAM" $arguments > report 2> err || code=$?
+    test "$code" = 2
+    grep -q "$kept isn't empty or a" err
+    test ! -s report
+    test ! -e unsaved.scale
+    cmp copy "$kept"
+  done
+done
+
+# Devices are written to, and standard output is added to even if it's a file. A pipe is refused
+# without being read.
+echo earlier > log
+"$PROGRAM" --exceptions /dev/null wages.csv /dev/stdout >> log
+test "$(head -n 2 log)" = "$(printf 'earlier\nwage-scale 1')"
+mkfifo pipe
+code=0
+"$PROGRAM" wages.csv pipe 2> err || code=$?
+test "$code" = 2
+grep -q "it's a pipe" err
+
 # The examples in README.md.
 for options in '' '--exceptions list.csv'; do
   "$PROGRAM" $options "$project/examples/wages.csv" example.scale > report
