@@ -400,3 +400,26 @@ test "a run saves both files if each is empty or of its kind, and otherwise neit
     }
   })
 }
+
+test "a missed raise is listed where hourly wages are whole dollars" with scenarios {
+  printed = """
+    Saved 18 wages as 2 base rates, 3 rules and 1 exception.
+
+    METHOD                           OR JUST AS WELL
+    wages round to the nearest cent  wages round down to the cent; wages round up to the cent
+    raises go to every step          raises go to base rates only
+    steps build on rounded wages     steps build on unrounded wages
+    raises build on rounded wages    raises build on unrounded wages
+
+    RULE         INCREASE  CELLS THAT FIT  GRADES
+    each step   1.00 flat          4 of 4  all
+    raise 2028  1.00 flat          6 of 6  all
+    raise 2029  1.00 flat          5 of 6  all
+
+    EXCEPTION  STEP  YEAR  PROPOSED  BY RULE  DIFFERENCE
+    Aide       2     2029     17.00    18.00       -1.00
+
+    """
+
+  expect_list(first_table, "Aide,2,2029,17.00,18.00,-1.00,\n", printed)
+}
