@@ -4,6 +4,7 @@ import ./increases { Increase }
 import ./money { Wage }
 import ./old_reader { OldReader }
 import ./proposal { Grade, Step }
+import ./scale { Place }
 import ./scale_file
 
 fn expand(text: Str) -> Proposal {
@@ -380,4 +381,54 @@ test "a two-part raise that printed wages leave in doubt is settled by what's ca
 test "a wage that follows a typing mistake still shows the second part" {
   capped = two_part_contract("3% max 1.13")
   expect_rediscovered_with_option(capped + each("", "except \"D 2\" 3 2029 93.44\n"))
+}
+
+// Returns a table of whole dollars, in which each step and each year adds a flat amount.
+fn whole_dollar_table(edit rng: random.Rng, lowest: Int) -> Proposal {
+  (step_count, by_step, by_year) = (3 + rng.below(2), 1 + rng.below(2), 1 + rng.below(2))
+  grades = List.filled_by(2 + rng.below(2), grade => {
+    base = lowest + rng.below(15)
+    steps = List.filled_by(step_count, step => {
+      wages: List<Wage?> = List.filled_by(3, year => (base + step * by_step + year * by_year) * 100)
+      Step { name: "{step}", wages }
+    })
+
+    Grade { name: "{grade}", steps }
+  })
+
+  Proposal { years: ["a", "b", "c"], grades }
+}
+
+fn mistype(edit proposed: Proposal, place: Place, cents: Int) {
+  edit wage = proposed.grades[place.grade].steps[place.step].wages[place.year]
+  wage = (wage else panic("no cell is blank")) + cents
+}
+
+fn drawn_place(edit rng: random.Rng, proposed: Proposal) -> Place {
+  grade = rng.below(proposed.grades.size)
+  step = rng.below(proposed.grades[grade].steps.size)
+  Place { grade, step, year: rng.below(proposed.years.size) }
+}
+
+fn listed_places(proposed: Proposal) -> List<Place> {
+  exceptions_in(proposed).map(cell => cell.slot.place)
+}
+
+test "any hourly wage that's a dollar off is the one exception, though all are whole dollars" {
+  var rng = random.new(each(0..200))
+  var proposed = whole_dollar_table(edit rng, lowest: each(15, 70))
+  place = drawn_place(edit rng, proposed)
+  mistype(edit proposed, place, if rng.below(2) == 0 { 100 } else { -100 })
+  expect listed_places(proposed) == [place]
+}
+
+fn tries_dollars(wages: Str) -> Bool {
+  proposed = proposal.parse("grade,step,a,b,c,d\nA,1,{wages}")
+  methods(proposed, is_first_year_given: each(false, true))
+    .any(method => method.rounding.unit == :dollar)
+}
+
+test "rounding to the dollar is tried just if most wages are whole dollars of 100.00 or more" {
+  expect tries_dollars("100,100,100,99.50") and tries_dollars("100,,,")
+  expect not tries_dollars("99,99,100,100") and not tries_dollars("100.01,100.01,100,100")
 }
