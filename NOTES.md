@@ -70,7 +70,6 @@ None.
   second cell has to be `step` too.
 - Cells are trimmed of spaces and of a leading byte-order mark. Names are otherwise compared exactly.
   A grade's rows needn't be together.
-- Rounding to the dollar is only tried if most wages are whole dollars.
 - In a rule's list of grades, the report quotes a name that has a comma or a quote, or is `all`.
 - The list's file can't be the table or the scale file, under any name. That's refused before anything
   is saved, unless the scale file was new or empty.

@@ -27,7 +27,8 @@ exceptions" or "if ...") can replace its rule. That holds for one alternative at
 
 The table is a UTF-8 CSV file with the columns `grade` and `step`, and then one for each year. Years
 and each grade's steps go in order, earliest first, and can have any names. A wage is written as
-`20.5` or `"$41,600.00"`, is under ten billion, and may be blank.
+`20.5` or `"$41,600.00"`, is under ten billion, and may be blank. Rounding to the dollar is for salaries,
+so it's only tried if most wages are whole dollars of 100.00 or more.
 
 The scale file only replaces an ordinary file that's empty or begins with `wage-scale`, and the list below
 only one that's empty or begins with its header. If either would replace another, nothing is saved or

@@ -110,10 +110,13 @@ fn methods(proposal: Proposal, is_first_year_given: Bool) -> List<Method> {
   all
 }
 
-// Rounding to the dollar is only worth trying if most wages are whole dollars.
+// Rounding to the dollar is for salaries. In an hourly wage, it could hide a whole raise.
+const least_salary = 10_000
+
 fn units(proposal: Proposal) -> List<Unit> {
   wages = proposal.grades
     .flat_map(grade => grade.steps)
     .flat_map(step => step.wages.filter_map(wage => wage))
-  if wages.count(wage => wage % 100 == 0) * 2 > wages.size { [:cent, :dollar] } else { [:cent] }
+  salaries = wages.count(wage => wage % 100 == 0 and wage >= least_salary)
+  if salaries * 2 > wages.size { [:cent, :dollar] } else { [:cent] }
 }
