@@ -432,3 +432,65 @@ test "rounding to the dollar is tried just if most wages are whole dollars of 10
   expect tries_dollars("100,100,100,99.50") and tries_dollars("100,,,")
   expect not tries_dollars("99,99,100,100") and not tries_dollars("100.01,100.01,100,100")
 }
+
+// Returns a contract's first lines, as far as its base rates.
+fn drawn_grades(
+  edit rng: random.Rng,
+  grade_count: Size,
+  step_count: Size,
+  year_count: Size,
+) -> Text {
+  var text = "wage-scale 1\nyears {List.filled_by(year_count, at => "{2027 + at}").join(" ")}\n"
+  text.add("steps {List.filled_by(step_count, step => "{step + 1}").join(" ")}\n")
+  for grade in 0..grade_count {
+    text.add("grade G{grade} base 2027 {money.dollars(1500 + rng.below(3500))}\n")
+  }
+
+  text
+}
+
+// As a price index might give.
+fn drawn_fine_percent(edit rng: random.Rng) -> Text {
+  Increase { form: :percent, amount: 15_000 + 10 * rng.below(3000) }.text()
+}
+
+// A plain percentage may stand in for a fine one that explains only one more cell, at that length.
+test "a correct table with percentages of three places gets a scale as short as its contract" {
+  var rng = random.new(each(0..80))
+  (grade_count, year_count) = (4 + rng.below(3), 2 + rng.below(4))
+  var text = drawn_grades(edit rng, grade_count, 6 + rng.below(5), year_count)
+  text.add("round {["nearest", "down", "up"][rng.below(3)]} 0.01\n")
+  text.add("apply raises to {["every-step", "base-rates"][rng.below(2)]}\n")
+  text.add("build steps on {["rounded", "unrounded"][rng.below(2)]}\nbuild raises on unrounded\n")
+
+  has_fine_steps = rng.below(2) == 0
+  text.add("step {if has_fine_steps { drawn_fine_percent(edit rng) } else { "3%" }}\n")
+  for year in 1..year_count {
+    text.add("raise {drawn_fine_percent(edit rng)} at {2027 + year}\n")
+  }
+
+  proposed = expand(text)
+  best = infer(proposed).best
+  length = best.base_rate_count()
+    + best.fraction_count()
+    + best.rules.sum(rule => rule.length())
+    + exception_count(best, proposed)
+  expect length <= grade_count + (if has_fine_steps { 2 } else { 1 }) + 2 * (year_count - 1)
+}
+
+test "a large spreadsheet's raises of three places are found, though its base rates hide fractions" {
+  seed = each(0..6)
+  var rng = random.new(seed), rules: List<Text> = ["step {drawn_percent(edit rng)}"]
+  for year in 2028..=2031 { rules.push("raise {drawn_fine_percent(edit rng)} at {year}") }
+  expect rules_found(seed, 40, 10, rules) == rules
+}
+
+test "a percentage of three places isn't believed for the sake of one cell" {
+  plain = contract.replace("raises on rounded", "raises on unrounded")
+  var proposed = expand(plain)
+  var rng = random.new(each(0..60))
+  place = Place { ..drawn_place(edit rng, proposed), year: 1 + rng.below(4) }
+  mistype(edit proposed, place, each(-1, 1))
+  expect infer(proposed).best.rules == infer(expand(plain)).best.rules
+  expect listed_places(proposed) == [place]
+}
