@@ -50,7 +50,10 @@ None.
   couldn't have it alone.
 - A percentage with more than two decimal places (other than eighths), or a base rate with a hidden
   fraction, has to explain one more cell than a plain number would, since it may be hiding a mistake.
-  So a hidden fraction that explains just one cell isn't believed, and that cell is an exception.
+  So a hidden fraction that explains just one cell isn't believed, and that cell is an exception. The
+  same goes for a percentage that gives just one more wage than a plain one would in its place.
+- Where wages are carried unrounded, three decimal places are tried for raises and `each step` rules. A
+  fourth is only found where pairs of printed wages show it.
 - A form fits when it gives the wages that the rule itself sets, by the saved method, from the earlier
   wages that the saved file gives. One that needs another method is shown only if it's found.
 - If all of a rule's own cells are exceptions, the other form fits when it gives those cells the same

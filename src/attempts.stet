@@ -2,6 +2,7 @@
 import cores
 import ./cells
 import ./draft
+import ./fine_percents
 import ./fits
 import ./leads
 import ./polish
@@ -11,8 +12,49 @@ import ./scale { Method, Scale }
 // `full` is the scale before its idle rules were dropped.
 pub data Attempt { scale: Scale, full: Scale, length: Int, roughness: Int }
 
-pub fn with_single_raises(proposal: Proposal, method: Method) -> Attempt {
-  measured(polish.polished(draft.scale_for(proposal, method), proposal), proposal)
+// Returns an attempt for each method.
+pub fn with_single_raises(proposal: Proposal, methods: [Method]) -> List<Attempt> {
+  first = cores.map(methods, method => finished(draft.scale_for(proposal, method), proposal))
+  with_fine_percents(first, proposal)
+}
+
+fn finished(take drafted: Scale, proposal: Proposal) -> Attempt {
+  measured(polish.polished(drafted, proposal), proposal)
+}
+
+// A percentage that's slightly off shows as stray cents, or as fractions that make up for them.
+fn with_fine_percents(take all: List<Attempt>, proposal: Proposal) -> List<Attempt> {
+  shortest = all.min_by(tried => tried.length) else return all
+  unit = shortest.scale.method.rounding.unit
+  listed = cells.exceptions(cells.trace_all(shortest.scale, proposal))
+  if shortest.scale.fraction_count() == 0 and listed.all(cell => cell.is_far_off(unit)) {
+    return all
+  }
+
+  cores.map(all, tried => {
+    exact = refined(tried, proposal, hides_fractions: false, shortest.length) else tried
+    refined(exact, proposal, hides_fractions: true, min(shortest.length, exact.length)) else exact
+  })
+}
+
+// Returns a better attempt with percentages of three places, if one is found that's at most
+// `to_match` long.
+fn refined(first: Attempt, proposal: Proposal, hides_fractions: Bool, to_match: Int) -> Attempt? {
+  method = first.full.method
+  if method.step_basis == :rounded and method.raise_basis == :rounded { return none }
+  if hides_fractions and method.is_first_year_given { return none }
+
+  most_lines = to_match - first.full.base_rate_count() - first.full.rules.size
+  rules = try fine_percents.rules_for(first.full, proposal, hides_fractions, most_lines)
+  if rules == first.full.rules { return none }
+  mended = polish.with_mended_bases(draft.with_rules(proposal, method, rules), proposal)
+  if measured(mended, proposal).length > to_match { return none }
+
+  // Polishing puts back a plain percentage wherever a finer one explains only one more cell.
+  tried = finished(mended, proposal)
+  is_better = (tried.length, exception_count(tried.scale, proposal))
+    < (first.length, exception_count(first.scale, proposal))
+  if is_better and leads.weak_raises(tried.scale, proposal).is_empty() { tried } else { none }
 }
 
 // A scale's length is how many base rates, rules and exceptions it has, with the finer
@@ -46,7 +88,8 @@ pub fn shorter_with_two_parts(proposal: Proposal, singles: [Attempt]) -> List<At
   })
 
   revised = cores.map(to_revise, progress => progress.revised(proposal))
-  revised.filter(tried => singles.all(single => tried.length < single.length))
+  with_fine_percents(revised.filter(tried => tried.scale.has_two_part_raise()), proposal)
+    .filter(tried => singles.all(single => tried.length < single.length))
 }
 
 // A scale with this many exceptions is very slow to polish, so it's only revised if it's the
@@ -118,7 +161,7 @@ fn Progress.improvement(self, best: Attempt, drafted: Scale, proposal: Proposal)
 // back. Returns none if no two-part raise is left.
 fn Progress.believed(self, take scale: Scale, proposal: Proposal) -> Attempt? {
   while scale.has_two_part_raise() {
-    tried = measured(polish.polished(copy scale, proposal), proposal)
+    tried = finished(copy scale, proposal)
     weak = leads.weak_raises(tried.scale, proposal)
     if weak.is_empty() {
       return if tried.scale.has_two_part_raise() { tried } else { none }

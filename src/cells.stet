@@ -1,5 +1,5 @@
 // Works out what a scale's rules give for each cell, and makes an exception where that's wrong.
-import ./increases { Formula, Unrounded, unrounded }
+import ./increases { Formula, Unit, Unrounded, unrounded }
 import ./money { Wage }
 import ./proposal { Proposal }
 import ./scale { Link, Place, Rule, Scale, Slot, Source }
@@ -17,6 +17,15 @@ pub fn Cell.carried(self) -> Unrounded? {
 
 // Returns how many cents the proposed wage is above the rules', if there are both.
 pub fn Cell.difference(self) -> Int? { (try @slot.proposed) - (try @ruled) }
+
+// In cents or dollars, whichever wages round to. Swapping two digits makes at least nine.
+const max_drift = 8
+
+// Whether it's an exception that rounding, now or in the past, couldn't account for.
+pub fn Cell.is_far_off(self, unit: Unit) -> Bool {
+  @exception is not none
+    and not (@difference() is some(cents) and cents.abs() <= max_drift * unit.cents)
+}
 
 fn round(scale: Scale, exact: Unrounded?) -> Wage? { scale.method.rounding.round(try exact) }
 

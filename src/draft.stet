@@ -14,6 +14,11 @@ pub fn scale_for(proposal: Proposal, method: Method) -> Scale {
     rules.append(patterns.raise_rules(proposal.years[year], raise_samples(proposal, method, year)))
   }
 
+  with_rules(proposal, method, rules)
+}
+
+// Gives these rules the base rates that the table prints.
+pub fn with_rules(proposal: Proposal, method: Method, take rules: List<Rule>) -> Scale {
   index = RuleIndex(rules)
   bases =
     List.filled_by(proposal.grades.size, grade => base_for(proposal.grades[grade], grade, index))

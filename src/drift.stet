@@ -9,9 +9,6 @@ import ./scale { Scale }
 const min_misses = 5
 const wages_per_miss = 20
 
-// In cents or dollars, whichever wages round to. Swapping two digits makes at least nine.
-const max_drift = 8
-
 // Whether many of the first-year wages are exceptions to this scale, and all by very little.
 pub fn is_suspected(scale: Scale, proposal: Proposal) -> Bool {
   claim if result {
@@ -22,7 +19,7 @@ pub fn is_suspected(scale: Scale, proposal: Proposal) -> Bool {
   misses = wages.filter(cell => cell.exception is not none)
   misses.size >= min_misses
     and misses.size * wages_per_miss > wages.size
-    and misses.all(cell => is_near_rule(cell, scale.method.rounding.unit))
+    and not misses.any(cell => cell.is_far_off(scale.method.rounding.unit))
 }
 
 fn first_year_wages(grades: [List<Cell>], proposal: Proposal) -> List<Cell> {
@@ -49,11 +46,6 @@ spec fn is_first_year_wage(cell: Cell, grade: Grade) -> Bool {
   cell.slot.proposed is not none
     and grade.has_no_wage_before(year)
     and not grade.has_no_wage_before(year + 1)
-}
-
-fn is_near_rule(cell: Cell, unit: Unit) -> Bool {
-  (some(proposed), some(ruled)) = (cell.slot.proposed, cell.ruled) else return false
-  (proposed - ruled).abs() <= max_drift * unit.cents
 }
 
 // Whether each first-year wage has a wage by rule, and is within 0.08 of it, or 8.00 by the dollar.

@@ -23,10 +23,14 @@ pub fn LoosePair.allows(self, raise: TwoPart) -> Bool {
 // A range of amounts, which is empty if `low` is above `high`.
 pub data Span { low: Amount, high: Amount }
 
-const no_amounts = Span { low: 1, high: 0 }
+pub const no_amounts = Span { low: 1, high: 0 }
 
 pub fn Span.has(self, amount: Amount) -> Bool { @low <= amount <= @high }
 pub fn Span.is_empty(self) -> Bool { @low > @high }
+
+pub fn Span.overlap(self, other: Span) -> Span {
+  Span { low: max(@low, other.low), high: min(@high, other.high) }
+}
 
 // Returns the amounts that give the wage `to`, from a wage that's only known to be between two.
 pub fn fitting_between(
@@ -281,6 +285,23 @@ pub fn neighbors(increase: Increase) -> List<Increase> {
       amount = Amount.of(multiple * grid.size) else continue
       if increase.form == :percent and amount < -million { continue }  // No cut is over 100%.
       if amount != increase.amount { found.push_unique(Increase { ..increase, amount }) }
+    }
+  }
+
+  found
+}
+
+// Returns this formula, and if it's a percentage, those of three places that are close to it.
+pub fn thousandths_near(formula: Formula) -> List<Formula> {
+  var found: List<Formula> = [formula]
+  :single(Increase { form: :percent, amount }) = formula else return found
+  size = Grid.three_places.size
+  for distance in 0..=2 * reach {
+    for multiple in [amount / size - distance, amount / size + distance] {
+      near = Amount.of(multiple * size) else continue
+      if near >= -million {
+        found.push_unique(:single(Increase { form: :percent, amount: near }))
+      }
     }
   }
 

@@ -1,12 +1,15 @@
 // A spreadsheet's base rate is often the unrounded result of an earlier contract. The table doesn't
 // print its fraction of a cent, but the wages that are built on it give the fraction away.
 import ./fits { Span }
-import ./increases { Unrounded }
+import ./increases { Rounding, Unrounded }
+import ./money { Wage }
 import ./scale { Scale, Slot }
 import ./votes
 
 // The fraction is found to one part in this many of the rounding unit.
 const parts = 10_000
+
+pub const all = Span { low: 0, high: parts }
 
 // Returns the unrounded rate that suits the most cells, for the base rate that's in slot `first`.
 pub fn estimate(scale: Scale, slots: [Slot], first: Size, rate: Unrounded) -> Unrounded? {
@@ -19,17 +22,26 @@ pub fn estimate(scale: Scale, slots: [Slot], first: Size, rate: Unrounded) -> Un
   for at, slot in slots {
     ends[at] = if at == first { (least, most) } else { carry(scale, slot, ends) }
     (low, high) = ends[at] else continue
-    (least_to, most_to) = rounding.undo(slot.proposed else continue) else continue
-    if low == high or most_to < low or least_to > high { continue }
-
-    spans.push(Span {
-      low: share(max(least_to, low) - low, high - low, :up),
-      high: share(min(most_to, high) - low, high - low, :down),
-    })
+    if low != high {
+      spans.push(giving(slot.proposed else continue, low, high, rounding))
+    }
   }
 
   fraction = (try votes.most_covered(:flat, spans)).increase.amount
   min(least + fraction * (increases.unrounded(rounding.unit.cents) / parts), most)
+}
+
+// Returns the fractions that give a wage, which the least fraction takes to `low` and the most to
+// `high`.
+pub fn giving(wage: Wage, low: Unrounded, high: Unrounded, rounding: Rounding) -> Span {
+  (least_to, most_to) = rounding.undo(wage) else return fits.no_amounts
+  if most_to < low or least_to > high { return fits.no_amounts }
+  if low == high { return all }
+
+  Span {
+    low: share(max(least_to, low) - low, high - low, :up),
+    high: share(min(most_to, high) - low, high - low, :down),
+  }
 }
 
 fn carry(scale: Scale, slot: Slot, ends: [(Unrounded, Unrounded)?]) -> (Unrounded, Unrounded)? {

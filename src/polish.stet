@@ -15,17 +15,31 @@ import ./votes { Vote }
 // `misses` has each grade's number of exceptions.
 type Workbench { scale: Scale, slots: List<List<Slot>>, year_count: Size, misses: List<Int> }
 
-pub fn polished(take scale: Scale, proposal: Proposal) -> Scale {
+fn Workbench.new(take scale: Scale, proposal: Proposal) -> Workbench {
   slots = scale.slots(proposal)
   var bench = Workbench { scale, slots, year_count: proposal.years.size, misses: [] }
   bench.misses = List.filled_by(bench.slots.size, grade => bench.count_misses(grade))
-  trials = bench.trials()
+  bench
+}
 
+pub fn polished(take scale: Scale, proposal: Proposal) -> Scale {
+  var bench = Workbench(scale, proposal)
+  bench.settle(bench.trials())
+  bench.scale
+}
+
+// Polishes the base rates, and leaves the rules as they are.
+pub fn with_mended_bases(take scale: Scale, proposal: Proposal) -> Scale {
+  var bench = Workbench(scale, proposal)
+  bench.settle([])
+  bench.scale
+}
+
+fn Workbench.settle(edit self, trials: [Trial]) {
   // Fractions come last, since they could make up for a wrong rule, which would then stay wrong.
   // Each change makes the scale shorter or rounder, so the loops end.
-  while bench.improve(trials, with_fractions: false) {}
-  while bench.improve(trials, with_fractions: true) {}
-  bench.scale
+  while @improve(trials, with_fractions: false) {}
+  while @improve(trials, with_fractions: true) {}
 }
 
 // A rule that was drafted from a mistaken wage may end up setting none. Dropping it changes the

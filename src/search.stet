@@ -1,5 +1,4 @@
 // Tries each way that the table may have been worked out, and keeps the one with the shortest file.
-import cores
 import ./attempts { Attempt, exception_count }
 import ./cells
 import ./drift
@@ -68,10 +67,8 @@ fn shortest(
   edit singles: Singles,
 ) -> Finding {
   if not singles.has(is_first_year_given) {
-    singles[is_first_year_given] = cores.map(
-      methods(proposal, is_first_year_given),
-      method => attempts.with_single_raises(proposal, method),
-    )
+    singles[is_first_year_given] =
+      attempts.with_single_raises(proposal, methods(proposal, is_first_year_given))
   }
 
   plain = singles[is_first_year_given]

@@ -494,3 +494,8 @@ test "a percentage of three places isn't believed for the sake of one cell" {
   expect infer(proposed).best.rules == infer(expand(plain)).best.rules
   expect listed_places(proposed) == [place]
 }
+
+test "a raise of three places is found beside a two-part raise" {
+  fine = two_part_contract("3% min 0.90").replace("2.75%", "2.846%")
+  expect_rediscovered_with_option(fine.replace("raises on rounded", "raises on unrounded"))
+}
