@@ -423,3 +423,76 @@ test "a missed raise is listed where hourly wages are whole dollars" with scenar
 
   expect_list(first_table, "Aide,2,2029,17.00,18.00,-1.00,\n", printed)
 }
+
+test "a mistyped step is listed, and not the correct wage after it" with scenarios {
+  printed = """
+    Saved 20 wages as 1 base rate, 5 rules and 1 exception.
+
+    METHOD                           OR JUST AS WELL
+    wages round to the nearest cent
+    raises go to every step
+    steps build on rounded wages
+    raises build on rounded wages
+
+    RULE        INCREASE  CELLS THAT FIT  GRADES
+    each step         4%          2 of 3  all
+    raise 2028        3%          4 of 4  all
+    raise 2029     3.25%          4 of 4  all
+    raise 2030        3%          4 of 4  all
+    raise 2031     2.75%          4 of 4  all
+
+    EXCEPTION  STEP  YEAR  PROPOSED  BY RULE  DIFFERENCE
+    Clerk      3     2027     24.37    25.37       -1.00
+
+    """
+
+  expect_list(second_table, "Clerk,3,2027,24.37,25.37,-1.00,\n", printed)
+}
+
+test "a mistyped raise is listed, and not two correct wages before it" with scenarios {
+  csv = """
+    grade,step,2027,2028
+    Custodian,1,20.50,20.91
+    Custodian,2,21.12,21.54
+    Custodian,3,21.75,22.19
+    Custodian,4,22.40,22.85
+    Clerk,1,27.28,27.83
+    Clerk,2,28.10,28.66
+    Clerk,3,28.94,29.52
+    Clerk,4,29.81,30.41
+    Mechanic,1,33.42,33.82
+    Mechanic,2,34.42,35.11
+    Mechanic,3,35.45,36.16
+    Mechanic,4,36.52,37.25
+    Engineer,1,44.58,45.47
+    Engineer,2,45.92,46.84
+    Engineer,3,47.29,48.24
+    Engineer,4,48.71,49.68
+    Nurse,1,46.89,47.83
+    Nurse,2,48.30,49.27
+    Nurse,3,49.75,50.75
+    Nurse,4,51.24,52.26
+
+    """
+
+  printed = """
+    Saved 40 wages as 5 base rates, 2 rules and 1 exception.
+    1 base rate has a fraction of a cent that the table doesn't print.
+
+    METHOD                           OR JUST AS WELL
+    wages round to the nearest cent
+    raises go to every step
+    steps build on unrounded wages
+    raises build on rounded wages
+
+    RULE        INCREASE  CELLS THAT FIT  GRADES
+    each step         3%        15 of 15  all
+    raise 2028        2%        19 of 20  all
+
+    EXCEPTION  STEP  YEAR  PROPOSED  BY RULE  DIFFERENCE
+    Mechanic   1     2028     33.82    34.09       -0.27
+
+    """
+
+  expect_list(csv, "Mechanic,1,2028,33.82,34.09,-0.27,\n", printed)
+}
