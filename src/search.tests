@@ -499,3 +499,59 @@ test "a raise of three places is found beside a two-part raise" {
   fine = two_part_contract("3% min 0.90").replace("2.75%", "2.846%")
   expect_rediscovered_with_option(fine.replace("raises on rounded", "raises on unrounded"))
 }
+
+fn drawn_mistake(edit rng: random.Rng) -> Int {
+  [18, 27, 45, 100, 900][rng.below(5)] * if rng.below(2) == 0 { 1 } else { -1 }
+}
+
+// With three steps and two years, the wages around any cell say what it should be.
+test "a mistyped wage is the one exception, even if no other grade has its step rule" {
+  var rng = random.new(each(0..300))
+  (grade_count, year_count) = (1 + rng.below(3), 2 + rng.below(4))
+  var text = drawn_grades(edit rng, grade_count, 3 + rng.below(3), year_count)
+  for kind in ["steps", "raises"] {
+    text.add("build {kind} on {["rounded", "unrounded"][rng.below(2)]}\n")
+  }
+
+  for grade in 0..grade_count { text.add("step {drawn_percent(edit rng)} for G{grade}\n") }
+  for year in 1..year_count {
+    text.add("raise {drawn_percent(edit rng)} at {2027 + year}\n")
+  }
+
+  var proposed = expand(text)
+  place = Place { ..drawn_place(edit rng, proposed), year: rng.below(2) }
+  mistype(edit proposed, place, drawn_mistake(edit rng))
+  expect listed_places(proposed) == [place]
+}
+
+fn far_off_places(proposed: Proposal) -> List<Place> {
+  exceptions_in(proposed).filter(cell => cell.is_far_off(:cent)).map(cell => cell.slot.place)
+}
+
+test "stray cents in a grade don't move the blame for a mistake in its first step" {
+  var rng = random.new(each(0..150))
+  var text = drawn_grades(edit rng, 5, 4, 2) + "step 3%\nraise {drawn_percent(edit rng)} at 2028\n"
+  for step in 1..4 {
+    wage = expand(text).grades[0].steps[step].wages[0] else panic("no cell is blank")
+    text.add("except G0 {step + 1} 2027 {money.dollars(wage + rng.below(3) - 1)} onward\n")
+  }
+
+  var proposed = expand(text)
+  place = Place { grade: 0, step: 0, year: rng.below(2) }
+  mistype(edit proposed, place, drawn_mistake(edit rng))
+  expect far_off_places(proposed) == [place]
+}
+
+test "nor do they move it to the next step, where later years build on the mistake" {
+  var rng = random.new(each(0..60))
+  plain = drawn_grades(edit rng, 5, 5, 3) + "step 3%\nraise 2% at 2028\nraise 2.5% at 2029\n"
+  var text = copy plain
+  for step, cents in [0, 0, drawn_mistake(edit rng), rng.below(5) - 2, 0] {
+    wage = expand(plain).grades[0].steps[step].wages[0] else panic("no cell is blank")
+    text.add("except G0 {step + 1} 2027 {money.dollars(wage + cents)} onward\n")
+  }
+
+  places = far_off_places(expand(text))
+  expect places.has(Place { grade: 0, step: 2, year: 0 })
+  expect places.all(place => place.grade == 0 and place.step == 2)
+}
