@@ -28,6 +28,11 @@ None.
 - Of the scales that are found, the shortest is saved, then the one with the roundest numbers, and
   then the one with the commonest method. Between equally round increases, the percentage is saved.
   Scales that take the first year as given are only compared in this way with each other.
+- A large exception is one that's more than 0.08 (or 8.00) from its rule, or has only one of its two wages. The
+  scale that would be saved gives way to one that's as short and has as many large exceptions, if later wages
+  build on fewer of them.
+- A grade's first wage isn't blamed if the next step or the next year follows from it, unless it has cents
+  where wages round to the dollar.
 - When drift is judged, a blank isn't a first-year wage, so it counts neither for nor against. The limit
   is 8.00 if the scale with step rules rounds to the dollar.
 - Where the first year is given, a step that's blank in it has no base rate, so its first wage is an
@@ -45,7 +50,8 @@ None.
   raises. If the scale that's then chosen has none, the answer is the one without the option.
 - A `then` raise's only alternative is the other order with the same percentage, and the roundest flat
   amount that fits. A `min` or `max` raise has none, and a single raise never has a two-part one.
-- A new rule has to fit at least half of the cells that it covers. A year's raise for all grades can
+- A new rule has to fit at least half of the cells that it covers. For a step rule, a first-year wage may count
+  as what the next year implies, if the steps on both sides then fit. A year's raise for all grades can
   rest on one cell. Any other rule has to explain two more cells, or three for a group of grades that
   couldn't have it alone.
 - A percentage with more than two decimal places (other than eighths), or a base rate with a hidden

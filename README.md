@@ -25,6 +25,11 @@ An alternative's row ends with `would change a later wage` if putting it in its 
 rest of the file as it is, would change any wage. One with no note and no condition ("with other
 exceptions" or "if ...") can replace its rule. That holds for one alternative at a time.
 
+A mistyped wage is told from the correct ones by the steps and years around it. **Where a table can't tell which
+of two wages is wrong, either may be listed.** That's so of a grade's first wage if the table has one year, if
+the grade has one step, or if later years were worked out from the mistake. It's also so of a first-year wage
+whose step has no rule, and of any wage that a raise rests on alone.
+
 The table is a UTF-8 CSV file with the columns `grade` and `step`, and then one for each year. Years
 and each grade's steps go in order, earliest first, and can have any names. A wage is written as
 `20.5` or `"$41,600.00"`, is under ten billion, and may be blank. Rounding to the dollar is for salaries,
@@ -158,6 +163,7 @@ passing the fourth, which misses no flat amount in cents and no percentage of up
   The proofs about exceptions, both forms, notes, drift and two-part raises take that as given.
 - The alternatives that need other exceptions or another method. They're tested on just a few
   examples, and some are missed. One that needs another method may also need other rules or exceptions.
+- That a mistyped wage is the one that's listed, and that a percentage of three decimal places is found.
 - That a drifted first year is taken as given, how many misses that takes, and what's saved then.
 - That a crash or a failing disk leaves the old scale file or the new one, and the same for the list.
   It can leave a new scale file beside an old list.

@@ -23,8 +23,12 @@ const max_drift = 8
 
 // Whether it's an exception that rounding, now or in the past, couldn't account for.
 pub fn Cell.is_far_off(self, unit: Unit) -> Bool {
-  @exception is not none
-    and not (@difference() is some(cents) and cents.abs() <= max_drift * unit.cents)
+  @exception is not none and not is_near(@slot.proposed, @ruled, unit)
+}
+
+pub fn is_near(wage: Wage?, other: Wage?, unit: Unit) -> Bool {
+  (some(first), some(second)) = (wage, other) else return false
+  (first - second).abs() <= max_drift * unit.cents
 }
 
 fn round(scale: Scale, exact: Unrounded?) -> Wage? { scale.method.rounding.round(try exact) }
@@ -96,14 +100,23 @@ fn choose_exception(
   exact: Unrounded?,
 ) -> Exception {
   proposed = slots[at].proposed else return :once
+  unit = scale.method.rounding.unit
   var lead = 0
   for next in [at + 1, at + year_count] {
     child = slots.get(next) else continue
     :built(link) = child.source else continue
     if link.parent != at { continue }
     if exact is none { return :onward }
-    if round(scale, build(scale, link, unrounded(proposed))) == child.proposed { lead += 1 }
-    if round(scale, build(scale, link, exact)) == child.proposed { lead -= 1 }
+    moved = round(scale, build(scale, link, unrounded(proposed)))
+    unmoved = round(scale, build(scale, link, exact))
+    if moved == child.proposed or unmoved == child.proposed {
+      if moved == child.proposed { lead += 1 }
+      if unmoved == child.proposed { lead -= 1 }
+    } else if not is_near(proposed, round(scale, exact), unit) {
+      // After a large miss, a stray cent doesn't hide which wage the next one follows.
+      if is_near(moved, child.proposed, unit) { lead += 1 }
+      if is_near(unmoved, child.proposed, unit) { lead -= 1 }
+    }
   }
 
   if lead > 0 { :onward } else { :once }

@@ -1,19 +1,20 @@
 // Drafts a scale for a table, supposing that it was worked out by a given method.
 import ./cells
-import ./increases { unrounded }
+import ./fits
+import ./increases { Formula, unrounded }
 import ./money { Wage }
 import ./patterns { Sample }
 import ./proposal { Grade, Proposal }
-import ./scale { Base, Kind, Method, Rule, RuleIndex, Scale }
+import ./scale { Base, Kind, Method, Place, Rule, RuleIndex, Scale }
 import ./votes { Vote }
 
 pub fn scale_for(proposal: Proposal, method: Method) -> Scale {
   var rules = List<Rule>()
-  if not method.is_first_year_given { rules = patterns.step_rules(step_samples(proposal, method)) }
   for year in 1..proposal.years.size {
     rules.append(patterns.raise_rules(proposal.years[year], raise_samples(proposal, method, year)))
   }
 
+  if not method.is_first_year_given { rules = step_rules(proposal, method, rules) + rules }
   with_rules(proposal, method, rules)
 }
 
@@ -83,15 +84,82 @@ pub fn vote(method: Method, kind: Kind, from: Wage?, to: Wage?) -> Vote? {
   Vote(printed, hidden else (printed, printed), try to, method.rounding)
 }
 
-fn step_samples(proposal: Proposal, method: Method) -> List<Sample> {
+// By grade and step, the first-year wages that the year after disagrees with, and what it would
+// have them be.
+type Suspects = Map<(Size, Size), List<Wage>>
+
+// A mistyped wage spoils the votes on both sides of it, which may be most of its grade's. So a
+// suspect votes as the year after would have it, so long as the rules then give it that wage.
+fn step_rules(proposal: Proposal, method: Method, raises: [Rule]) -> List<Rule> {
+  var suspects = suspects_in(proposal, method, raises)
+  rules = patterns.step_rules(step_samples(proposal, method, suspects))
+  index = RuleIndex(rules)
+  cleared = suspects.keys().filter(((number, step)) => {
+    grade = proposal.grades[number]
+    any later in max(step, 1)..min(step + 2, grade.steps.size) {
+      place = Place { grade: number, step: later, year: grade.first_year() }
+      rule = index.find(:step, grade.steps[later].name, number)
+      step_vote(proposal, method, suspects, place) is some(cast)
+        and not (rule is some(found) and cast.is_for(rules[found].formula))
+    }
+  })
+
+  if cleared.is_empty() { return rules }
+  for place in cleared { _ = suspects.swap_remove(place) }
+  patterns.step_rules(step_samples(proposal, method, suspects))
+}
+
+fn suspects_in(proposal: Proposal, method: Method, raises: [Rule]) -> Suspects {
+  // If the steps are built again each year, then every year votes on them anyway.
+  var suspects = Suspects()
+  if method.raised == :base_rates { return suspects }
+
+  index = RuleIndex(raises)
+  for number, grade in proposal.grades {
+    year = grade.first_year()
+    raise = index.find(:raise, proposal.years.get(year + 1) else continue, number) else continue
+    formula = raises[raise].formula
+    for step, row in grade.steps {
+      (some(wage), some(next)) = (row.wages[year], row.wages[year + 1]) else continue
+      if leads_to(method, formula, wage, next) { continue }
+      origins = fits.origins(formula, next, method.rounding)
+        .filter(origin => leads_to(method, formula, origin, next))
+      if not origins.is_empty() { suspects[(number, step)] = origins }
+    }
+  }
+
+  // Mistakes are few, so this many mean that the method is wrong.
+  if suspects.size > 1 + proposal.grades.sum(grade => grade.steps.size) / 8 { suspects.clear() }
+  suspects
+}
+
+fn leads_to(method: Method, raise: Formula, from: Wage, to: Wage) -> Bool {
+  vote(method, :raise, from, to) is some(cast) and cast.is_for(raise)
+}
+
+// Returns a cell's vote on its increase over the step before.
+fn step_vote(proposal: Proposal, method: Method, suspects: Suspects, place: Place) -> Vote? {
+  Place { grade, step, year } = place
+  steps = proposal.grades[grade].steps
+  (from, to) = (try steps[step - 1].wages[year], try steps[step].wages[year])
+  if not suspects.has((grade, step - 1)) and not suspects.has((grade, step)) {
+    return vote(method, :step, from, to)
+  }
+
+  froms: List<Wage> = suspects.get((grade, step - 1)) else [from]
+  tos: List<Wage> = suspects.get((grade, step)) else [to]
+  votes.either(froms.flat_map(low => tos.filter_map(high => vote(method, :step, low, high))))
+}
+
+fn step_samples(proposal: Proposal, method: Method, suspects: Suspects) -> List<Sample> {
   var samples = List<Sample>()
   for number, grade in proposal.grades {
     first = grade.first_year()
     end = if method.raised == :every_step { first + 1 } else { proposal.years.size }
     for step in 1..grade.steps.size {
       for year in first..end {
-        (from, to) = (grade.steps[step - 1].wages[year], grade.steps[step].wages[year])
-        cast = vote(method, :step, from, to) else continue
+        cast =
+          step_vote(proposal, method, suspects, Place { grade: number, step, year }) else continue
         samples.push(Sample { grade: number, at: grade.steps[step].name, vote: cast })
       }
     }

@@ -12,7 +12,8 @@ import ./scale { Scale, Slot }
 import ./two_parts
 import ./votes { Vote }
 
-// `misses` has each grade's number of exceptions.
+// `misses` has each grade's number of exceptions. One that's far off counts twice, so that two
+// correct wages aren't blamed to save a stray cent.
 type Workbench { scale: Scale, slots: List<List<Slot>>, year_count: Size, misses: List<Int> }
 
 fn Workbench.new(take scale: Scale, proposal: Proposal) -> Workbench {
@@ -87,7 +88,15 @@ fn Workbench.improve(edit self, trials: [Trial], with_fractions: Bool) -> Bool {
 }
 
 fn Workbench.count_misses(self, grade: Size) -> Int {
-  cells.trace_grade(@scale, @slots[grade], @year_count).count(cell => cell.exception is not none)
+  cells.trace_grade(@scale, @slots[grade], @year_count).sum(cell => {
+    if cell.exception is none {
+      0
+    } else if cell.is_far_off(@scale.method.rounding.unit) {
+      2
+    } else {
+      1
+    }
+  })
 }
 
 // The other formulas that a rule might have, and the grades that a change would affect.
@@ -164,10 +173,11 @@ fn Workbench.mend_base(edit self, grade: Size, with_fractions: Bool) -> Bool {
     @slots[grade].find_where(slot => slot.source is :base(_)) else panic("a grade has a base rate")
   :base(was) = @slots[grade][first].source else panic("it was just found")
 
-  var rates: List<Unrounded> = @implied_rates(grade, first).map(wage => unrounded(wage)), best = was
+  printed = @slots[grade][first].proposed else panic("a base rate is given to a cell with a wage")
+  var rates: List<Unrounded> = @implied_rates(grade, first, printed).map(wage => unrounded(wage))
+  var best = was
   if with_fractions {
     // Before fractions were allowed, one may have been mistaken for a wrong first cell.
-    printed = @slots[grade][first].proposed else panic("a base rate is given to a cell with a wage")
     for near in Set.of([unrounded(printed), was]) {
       rates.push(fractions.estimate(@scale, @slots[grade], first, near) else continue)
     }
@@ -193,13 +203,24 @@ fn Workbench.penalty(self, rate: Unrounded) -> Int {
   if @scale.method.rounding.hides_part_of(rate) { 1 } else { 0 }
 }
 
-fn Workbench.implied_rates(self, grade: Size, parent: Size) -> List<Wage> {
+// Returns no other rate if the next step or the next year bears the printed one out. A salary with
+// cents is wrong even so.
+fn Workbench.implied_rates(self, grade: Size, parent: Size, printed: Wage) -> List<Wage> {
+  rounding = @scale.method.rounding
+  is_whole = not rounding.hides_part_of(unrounded(printed))
   var rates = List<Wage>()
   for slot in @slots[grade] {
     :built(link) = slot.source else continue
     if link.parent != parent { continue }
     formula = @scale.rules[link.rule].formula
-    rates.append(fits.origins(formula, slot.proposed else continue, @scale.method.rounding))
+    wage = slot.proposed else continue
+    if is_whole
+        and formula.apply(unrounded(printed)) is some(exact)
+        and rounding.round(exact) == wage {
+      return [printed]
+    }
+
+    rates.append(fits.origins(formula, wage, rounding))
   }
 
   rates

@@ -49,9 +49,18 @@ test "an exception doesn't hide that both fit" {
 }
 
 test "both are shown for a raise to a blank base rate that the other steps build on" {
-  rows = "A,1,21.54,21.61,\nA,2,21.64,22.24,22.60\nA,3,22.27,22.89,23.26"
+  rows = "A,1,21.54,21.61,\nA,2,22.17,22.24,22.60\nA,3,22.22,22.89,23.26\nA,4,22.87,23.56,23.94"
   expect both_fit(rows, years: "a,b,c")
     == ["raise b 0.3% 0.07 flat all", "raise c 1.6% 0.35 flat all"]
+}
+
+test "a raise that rests on one wage doesn't pass its mistake on to the next step" {
+  rows = "A,1,21.54,21.61,\nA,2,21.64,22.24,22.60\nA,3,22.27,22.89,23.26"
+  expect report_for("grade,step,a,b,c\n{rows}").ends_with("""
+    A          1     a        21.54    21.03       +0.51
+    A          1     c         none    21.96
+
+    """)
 }
 
 test "both are shown if they fit as many cells, but different ones" {

@@ -77,9 +77,23 @@ fn shortest(
     tried => (tried.length, tried.roughness)
   )
 
-  best = ranked[0]
-  rivals = ranked[1..].filter(tried => tried.length == best.length).map(tried => tried.scale)
-  Finding { best: best.scale, rivals }
+  var rivals = ranked.filter(tried => tried.length == ranked[0].length).map(tried => tried.scale)
+  best = rivals.remove(plainest(rivals, proposal))
+  Finding { best, rivals }
+}
+
+// A raise that rests on one cell can take in a mistake there, and then the next step seems to have
+// been moved for good. So the first scale gives way to one that has as many large exceptions, but
+// fewer that later wages build on.
+fn plainest(scales: [Scale], proposal: Proposal) -> Size {
+  counts = scales.map(scale => {
+    large = cells.exceptions(cells.trace_all(scale, proposal))
+      .filter(cell => cell.is_far_off(scale.method.rounding.unit))
+    (large.size, large.count(cell => cell.exception == :onward))
+  })
+
+  counts.find_min_by(((large, onward)) => (large != counts[0].0, onward))
+    else panic("there's a scale")
 }
 
 // The commonest methods come first, so that they win a tie.

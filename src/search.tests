@@ -71,13 +71,19 @@ test "a contract is found again from its table, whichever way it was rounded" {
   )
 }
 
-test "salaries can be rounded to the dollar" {
-  salaries = contract
-    .replace("18.43", "38412.00")
-    .replace("22.17", "46133.00")
-    .replace("27.91", "58007.00")
-    .replace("35.06", "72951.00")
-  expect_rediscovered(salaries.replace("0.01", "1.00").replace("0.85", "1750.00"))
+const salaries = contract
+  .replace("18.43", "38412.00")
+  .replace("22.17", "46133.00")
+  .replace("27.91", "58007.00")
+  .replace("35.06", "72951.00")
+  .replace("0.01", "1.00")
+  .replace("0.85", "1750.00")
+
+test "salaries can be rounded to the dollar" { expect_rediscovered(salaries) }
+
+test "a first salary with cents is the exception, even if the next step could be built on it" {
+  proposed = expand(salaries + "except B 1 2027 46133.{each("27", "54", "81")}\n")
+  expect listed_places(proposed) == [Place { grade: 1, step: 0, year: 0 }]
 }
 
 test "rules for one grade and exceptions are found again" {

@@ -23,6 +23,23 @@ pub fn Vote.new(
   }
 }
 
+// Returns a vote for the single increases that any of these is for. Their wages have to be a cent
+// or a dollar apart, so that there's no gap between them.
+pub fn either(cast: [Vote]) -> Vote? {
+  Vote {
+    ..try cast.first(),
+    percent: hull(cast.map(vote => vote.percent)),
+    flat: hull(cast.map(vote => vote.flat)),
+  }
+}
+
+fn hull(all: [Span]) -> Span {
+  spans = all.filter(span => not span.is_empty())
+  (some(low), some(high)) = (spans.map(span => span.low).min(), spans.map(span => span.high).max())
+    else return fits.no_amounts
+  Span { low, high }
+}
+
 fn Vote.span(self, form: Form) -> Span {
   match form {
     :percent => @percent
