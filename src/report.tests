@@ -480,3 +480,57 @@ test "a raise with three decimal places is found on unrounded wages" {
 
     """
 }
+
+// Steps are about 3% apart, and B's are too uneven to get a rule of their own.
+const uneven = """
+  grade,step,2027,2028
+  A,1,22.66,23.23
+  A,2,23.35,23.93
+  A,3,24.07,24.67
+  A,4,24.79,25.41
+  A,5,25.51,26.15
+  A,6,26.28,26.94
+  A,7,27.07,27.75
+  A,8,27.88,28.58
+  B,1,26.67,27.34
+  B,2,27.49,28.18
+  B,3,28.29,29.00
+  B,4,29.13,29.86
+  B,5,30.03,30.78
+  B,6,30.92,31.69
+  B,7,31.84,32.64
+  B,8,32.80,33.62
+  C,1,31.77,32.56
+  C,2,32.71,33.53
+  C,3,33.70,34.54
+  C,4,34.71,35.58
+  C,5,35.76,36.65
+  C,6,36.83,37.75
+  C,7,37.93,38.88
+  C,8,39.06,40.04
+
+  """
+
+test "a correct table is taken as given, though one grade's steps have no rule" {
+  expect report_for(uneven) == """
+    Saved 48 wages as 24 base rates, 1 rule and 0 exceptions.
+    The first year's steps follow no rule to the cent, so its wages are taken as given.
+
+    METHOD                           OR JUST AS WELL
+    wages round to the nearest cent
+    raises build on rounded wages    raises build on unrounded wages
+
+    RULE        INCREASE  CELLS THAT FIT  GRADES
+    raise 2028      2.5%        24 of 24  all
+
+    No cell breaks the pattern.
+
+    """
+}
+
+test "a large mistake in that grade doesn't pass for drift" {
+  (wage, next) = each(("29.92", "30.67"), ("20.92", "21.44"))
+  csv = uneven.replace("30.92,31.69", "{wage},{next}")
+  expect not is_given(csv)
+  expect report_for(csv).contains("\nB          6     2027     {wage}    30.93  ")
+}
