@@ -561,3 +561,50 @@ test "nor do they move it to the next step, where later years build on the mista
   expect places.has(Place { grade: 0, step: 2, year: 0 })
   expect places.all(place => place.grade == 0 and place.step == 2)
 }
+
+// Returns a table whose steps are up to two cents or dollars off this percentage, with one wage
+// that's further off. The second year builds on them all.
+fn drifted_table(
+  edit rng: random.Rng,
+  percent: Int,
+  unit: Wage,
+  place: Place,
+  mistake: Int,
+) -> Proposal {
+  grades = List.filled_by(4, grade => {
+    var exact = (if unit == 1 { 1500 + rng.below(2500) } else { 30_000 + rng.below(50_000) }) * 1000
+    var steps = List<Step>()
+    for step in 0..8 {
+      var first = exact / 1000 + rng.below(5) - 2
+      if grade == place.grade and step == place.step { first += mistake }
+      steps.push(Step { name: "{step}", wages: [first * unit, (first * 1025 + 500) / 1000 * unit] })
+      exact = exact * (100 + percent) / 100
+    }
+
+    Grade { name: "{grade}", steps }
+  })
+
+  Proposal { years: ["a", "b"], grades }
+}
+
+test "a large mistake is only taken as given if no grade has about the right step rule" {
+  var rng = random.new(each(0..120))
+  (percent, unit) = (2 + rng.below(3), if rng.below(3) == 0 { 100 } else { 1 })
+  place = Place { grade: rng.below(4), step: 1 + rng.below(7), year: 0 }
+  proposed = drifted_table(edit rng, percent, unit, place, drawn_mistake(edit rng))
+
+  var singles = Singles()
+  stepped =
+    shortest(proposed, is_first_year_given: false, allows_two_parts: false, edit singles).best
+  has_right_rule = stepped.rules.any(rule => {
+    rule.at is none
+      and rule.formula is :single(Increase { form: :percent, amount })
+      and (amount - percent * 10_000).abs() <= 500
+  })
+
+  // It's listed wherever it would otherwise have passed for drift.
+  if has_right_rule and drift.is_suspected(stepped, proposed) {
+    expect not infer(proposed).best.method.is_first_year_given
+    expect listed_places(proposed).has(place)
+  }
+}
