@@ -1,7 +1,9 @@
 # Notes
 
 ## Open questions
-None.
+- Should a grade be judged by another's `each step` increase even if the first year wouldn't be taken as given?
+  For now it isn't, since the ticket asks for that only before it's taken as given. So where fewer than five
+  wages miss their rules, a large mistake in a step that has no rule can still go unlisted.
 
 ## What must always hold
 1. Expanding the file gives every proposed wage to the cent, and no wage that wasn't proposed.
@@ -10,8 +12,8 @@ None.
 4. When a flat raise and a percentage both fit, the report shows both.
 5. A wage that can't be read to the cent is refused, and never rounded or skipped.
 6. The proposed table is never overwritten.
-7. Taking the first year as given never hides a first-year wage that was more than 0.08 (or 8.00) from
-   its rule.
+7. Taking the first year as given never hides a wage that's more than 0.08 (or 8.00) from the increase that
+   it's judged by.
 8. An alternative with no note and no condition can replace its rule, and every wage stays the same.
 9. One or two wrong wages never become the second part of a raise: each saved two-part raise gives at
    least three more of the wages that it covers than any single percentage or flat amount would.
@@ -35,10 +37,14 @@ None.
   where wages round to the dollar.
 - When drift is judged, a blank isn't a first-year wage, so it counts neither for nor against. The limit
   is 8.00 if the scale with step rules rounds to the dollar.
+- A grade is judged by the `each step` increase that the most of its steps are near, if that's over half of
+  those after its first. After a wage that isn't near, the next step may follow either it or the rule's wage.
+  A step that has a rule of its own is still judged by that. The lent rule needn't fit half of its cells.
 - Where the first year is given, a step that's blank in it has no base rate, so its first wage is an
   exception. So is a given wage with cents, if wages round to the dollar.
 - When scales are compared, a rule counts once for each grade that it names, and a two-part raise counts
-  twice. If a scale with no two-part raise is as short, that one is saved.
+  twice. A small exception isn't counted in the step after a large one that's listed in the next year too.
+  If a scale with no two-part raise is as short, that one is saved.
 - A two-part raise is a year's raise for all grades. It doesn't cover a grade that has a single raise of
   its own. Its lead over single raises is judged by the saved method, from the earlier wages that the
   saved file gives, and against percentages of up to four decimal places.
@@ -68,7 +74,7 @@ None.
 - 0.00 is a wage and not a blank. It's never taken to hide a fraction that a percentage could raise.
 - Where raises go to base rates only, one grade's own raise appears as an onward exception, and neither
   of its forms is shown.
-- A step that no rule is found for gets its own base rate, and isn't an exception.
+- A step that no rule is found for or lent to gets its own base rate.
 - A rule that sets no wage is dropped, and its cells don't get base rates in its place. It still
   counts when scales are compared.
 - A blank cell is an exception if the rules would give it a wage. A row with no wages is left out.

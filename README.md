@@ -90,7 +90,12 @@ command first finds the shortest scale with step rules, and then takes the first
 - each of them has a wage by rule, and is within 0.08 of it, or 8.00 where wages round to the dollar, and
 - taking it as given leaves fewer exceptions in the whole table.
 
-Then every first-year wage is saved as a base rate, there's no step rule, and the report's second line
+Before that, a grade that has steps with no rule is judged by another grade's `each step` increase, if most of
+its steps are within 0.08 (or 8.00) of that. A wage that's further off is then an exception, and the first year
+isn't taken as given. **Steps that follow no rule even roughly stay unchecked,** and so do steps with no rule
+if no grade has an `each step` increase, or if the three conditions aren't met.
+
+Where it's taken as given, every first-year wage is saved as a base rate, there's no step rule, and the report's second line
 says so. A table can't tell drift from small mistakes, so **small first-year mistakes can pass for
 drift, and one larger mistake brings the long list of exceptions back until it's corrected.** A correct
 table can also keep its list, mostly where raises build on unrounded wages. The search may then settle
@@ -120,7 +125,8 @@ and thousands of them fit no rule, and more if they span hundreds.
   proved that the table is worked out again with just that rule replaced, and that the note follows the
   comparison of the old wages with the new. The comparison itself is only tested.
 - **Drift.** The first year is only taken as given if that leaves fewer exceptions, and if each of its wages
-  is within 0.08 (or 8.00) of what the scale with step rules gives it.
+  is within 0.08 (or 8.00) of what the scale with step rules gives it, both before and after grades are lent
+  another's increase. Choosing which grades are lent one, and which one, is only tested.
 - **No two-part raise.** If the saved scale has none, it's the one that the search for single raises found,
   and so are the methods that do just as well.
 - **The report** of a run that succeeds is printed whole, has the rows above, and is about the table that
@@ -132,9 +138,9 @@ and thousands of them fit no rule, and more if they span hundreds.
 
 The proofs have three limits:
 - They judge wages by the rules that the search found, so **they don't show that every mistake is listed.**
-  A step that the search finds no rule for gets its own wage as a base rate, which always fits. So a
+  A step that has no rule, and is lent none, gets its own wage as a base rate, which always fits. So a
   first-year mistake of any size can go unlisted there, and doesn't stop the first year from being taken
-  as given. REVIEWS.md has examples.
+  as given.
 - They stop at the rows of the report and the list. Putting a rule into words, laying out columns, and
   quoting and joining the list's fields are only tested.
 - They don't show that a run finishes without a crash.

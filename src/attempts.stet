@@ -22,6 +22,13 @@ fn finished(take drafted: Scale, proposal: Proposal) -> Attempt {
   measured(polish.polished(drafted, proposal), proposal)
 }
 
+// Finishes a scale whose rules are settled.
+pub fn with_mended_bases(take scale: Scale, proposal: Proposal) -> Attempt {
+  claim result.scale.method == (old scale).method
+
+  measured(polish.with_mended_bases(scale, proposal), proposal)
+}
+
 // A percentage that's slightly off shows as stray cents, or as fractions that make up for them.
 fn with_fine_percents(take all: List<Attempt>, proposal: Proposal) -> List<Attempt> {
   shortest = all.min_by(tried => tried.length) else return all
@@ -47,11 +54,11 @@ fn refined(first: Attempt, proposal: Proposal, hides_fractions: Bool, to_match: 
   most_lines = to_match - first.full.base_rate_count() - first.full.rules.size
   rules = try fine_percents.rules_for(first.full, proposal, hides_fractions, most_lines)
   if rules == first.full.rules { return none }
-  mended = polish.with_mended_bases(draft.with_rules(proposal, method, rules), proposal)
-  if measured(mended, proposal).length > to_match { return none }
+  mended = with_mended_bases(draft.with_rules(proposal, method, rules), proposal)
+  if mended.length > to_match { return none }
 
   // Polishing puts back a plain percentage wherever a finer one explains only one more cell.
-  tried = finished(mended, proposal)
+  tried = finished(mended.full, proposal)
   is_better = (tried.length, exception_count(tried.scale, proposal))
     < (first.length, exception_count(first.scale, proposal))
   if is_better and leads.weak_raises(tried.scale, proposal).is_empty() { tried } else { none }
@@ -63,7 +70,7 @@ fn measured(take found: Scale, proposal: Proposal) -> Attempt {
   length = found.base_rate_count()
     + found.fraction_count()
     + found.rules.sum(rule => rule.length())
-    + exception_count(found, proposal)
+    + counted_exceptions(found, proposal)
 
   // Idle rules are counted before they're dropped, or a method could gain by missing a raise.
   Attempt {
@@ -72,6 +79,21 @@ fn measured(take found: Scale, proposal: Proposal) -> Attempt {
     length,
     roughness: found.rules.sum(rule => fits.roughness(rule.formula)),
   }
+}
+
+// A mistake that's carried into the next year is listed in both. A stray cent in the next step then
+// isn't counted too, or a scale that takes the mistake for a base rate would win too easily.
+fn counted_exceptions(scale: Scale, proposal: Proposal) -> Int {
+  unit = scale.method.rounding.unit
+  cells.trace_all(scale, proposal).sum(grade => grade.count(cell => {
+    if cell.exception is none { return false }
+    :built(link) = cell.slot.source else return true
+    (mistake, next) = (grade[link.parent], grade[link.parent + 1])
+    is_carried = mistake.is_mistyped(unit)
+      and next.is_far_off(unit)
+      and next.slot.place.step == mistake.slot.place.step
+    cell.is_far_off(unit) or not is_carried
+  }))
 }
 
 pub fn exception_count(scale: Scale, proposal: Proposal) -> Size {

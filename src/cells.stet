@@ -26,6 +26,8 @@ pub fn Cell.is_far_off(self, unit: Unit) -> Bool {
   @exception is not none and not is_near(@slot.proposed, @ruled, unit)
 }
 
+pub fn Cell.is_mistyped(self, unit: Unit) -> Bool { @exception == :once and @is_far_off(unit) }
+
 pub fn is_near(wage: Wage?, other: Wage?, unit: Unit) -> Bool {
   (some(first), some(second)) = (wage, other) else return false
   (first - second).abs() <= max_drift * unit.cents

@@ -177,6 +177,5 @@ fn Sheet.by_rule(self, track: Track, grade: [Cell], cell: Cell, formulas: [Formu
 
 // Returns the printed wage, unless it's a typing mistake.
 fn Sheet.believed(self, cell: Cell) -> Wage? {
-  is_mistyped = cell.exception == :once and cell.is_far_off(@scale.method.rounding.unit)
-  if is_mistyped { cell.ruled } else { cell.slot.proposed }
+  if cell.is_mistyped(@scale.method.rounding.unit) { cell.ruled } else { cell.slot.proposed }
 }

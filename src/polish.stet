@@ -31,6 +31,8 @@ pub fn polished(take scale: Scale, proposal: Proposal) -> Scale {
 
 // Polishes the base rates, and leaves the rules as they are.
 pub fn with_mended_bases(take scale: Scale, proposal: Proposal) -> Scale {
+  claim result.method == (old scale).method
+
   var bench = Workbench(scale, proposal)
   bench.settle([])
   bench.scale

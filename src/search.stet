@@ -29,14 +29,14 @@ pub fn infer(proposal: Proposal, allows_two_parts: Bool = false) -> Finding {
 
   var singles = Singles()
   var finding = stepped_or_given(proposal, allows_two_parts: false, edit singles)
+  if finding.best.has_two_part_raise() { panic("only single raises were searched for") }
   if allows_two_parts {
     other = stepped_or_given(proposal, allows_two_parts: true, edit singles)
-    if other.best.has_two_part_raise() { finding = other }
-  }
 
-  if finding.best.has_two_part_raise()
-      and not leads.weak_raises(finding.best, proposal).is_empty() {
-    panic("an attempt keeps no weak two-part raise")
+    // Lending a step rule changes the wages that a raise starts from, which may leave it weak.
+    if other.best.has_two_part_raise() and leads.weak_raises(other.best, proposal).is_empty() {
+      finding = other
+    }
   }
 
   finding
@@ -44,12 +44,17 @@ pub fn infer(proposal: Proposal, allows_two_parts: Bool = false) -> Finding {
 
 fn stepped_or_given(proposal: Proposal, allows_two_parts: Bool, edit singles: Singles) -> Finding {
   // The scale with step rules is only given up for one with fewer exceptions, and never if that
-  // would hide a first-year wage that's more than a few cents from its rule.
+  // would hide a first-year wage that's more than a few cents from its rule, or from the one
+  // that its grade is lent.
   claim any shortest(_, is_given, _, _) returned stepped {
     spec has_fewer =
       exception_count(result.best, proposal) < exception_count(stepped.best, proposal)
+    spec has_only_drift = drift.is_suspected(stepped.best, proposal)
+      and not drift.has_large_miss(drift.with_lent_rules(stepped.best, proposal), proposal)
     not is_given
-      and (result == stepped or (has_fewer and drift.is_suspected(stepped.best, proposal)))
+      and (result == stepped
+        or result == judged(stepped, proposal)
+        or (has_fewer and has_only_drift))
   }
 
   stepped = shortest(proposal, is_first_year_given: false, allows_two_parts, edit singles)
@@ -57,7 +62,21 @@ fn stepped_or_given(proposal: Proposal, allows_two_parts: Bool, edit singles: Si
 
   given = shortest(proposal, is_first_year_given: true, allows_two_parts, edit singles)
   is_better = exception_count(given.best, proposal) < exception_count(stepped.best, proposal)
-  if is_better { given } else { stepped }
+  if not is_better { return stepped }
+
+  is_mistaken = drift.has_large_miss(drift.with_lent_rules(stepped.best, proposal), proposal)
+  if is_mistaken { judged(stepped, proposal) } else { given }
+}
+
+// Returns the finding with its rules lent to the grades that have none, to list their mistakes.
+fn judged(stepped: Finding, proposal: Proposal) -> Finding {
+  claim result.best.method == stepped.best.method
+
+  all = ([stepped.best] + stepped.rivals).map(
+    scale => attempts.with_mended_bases(drift.with_lent_rules(scale, proposal), proposal)
+  )
+  rivals = all[1..].filter(tried => tried.length == all[0].length).map(tried => tried.scale)
+  Finding { best: all[0].scale, rivals }
 }
 
 fn shortest(
