@@ -89,6 +89,9 @@ assert check("13", [-1, 1, 27, -100]) == []
 # which isn't enough to believe in it.
 assert check("13.37", [-2, 2, 27, -100]) == ["except G154 3 2032 41.26"]
 
+# Here the raises have three decimal places.
+assert check("13", [-1, 1, 27, -100], agreed=["2.826%", "3.174%", *RAISES[2:7], "1.903%", "2%"]) == []
+
 # Here first-year wages are up to a cent off their pattern, and raises build on rounded wages.
 assert check("13", [-1, 1, 27, -100], is_drifted=True) == []
 
