@@ -1,9 +1,9 @@
 # Notes
 
 ## Open questions
-- Should a grade be judged by another's `each step` increase even if the first year wouldn't be taken as given?
-  For now it isn't, since the ticket asks for that only before it's taken as given. So where fewer than five
-  wages miss their rules, a large mistake in a step that has no rule can still go unlisted.
+- Should a grade be judged by another's `each step` increase even if the first year wouldn't be taken as
+  given? For now it isn't, since the ticket asks for that only before it's taken as given. So where fewer
+  than five wages miss their rules, a large mistake in a step that has no rule can still go unlisted.
 
 ## What must always hold
 1. Expanding the file gives every proposed wage to the cent, and no wage that wasn't proposed.
@@ -30,16 +30,17 @@
 - Of the scales that are found, the shortest is saved, then the one with the roundest numbers, and
   then the one with the commonest method. Between equally round increases, the percentage is saved.
   Scales that take the first year as given are only compared in this way with each other.
-- A large exception is one that's more than 0.08 (or 8.00) from its rule, or has only one of its two wages. The
-  scale that would be saved gives way to one that's as short and has as many large exceptions, if later wages
-  build on fewer of them.
+- A large exception is one that's more than 0.08 (or 8.00) from its rule, or has only one of its two
+  wages. The scale that would be saved gives way to one that's as short and has as many large exceptions,
+  if later wages build on fewer of them.
 - A grade's first wage isn't blamed if the next step or the next year follows from it, unless it has cents
   where wages round to the dollar.
 - When drift is judged, a blank isn't a first-year wage, so it counts neither for nor against. The limit
   is 8.00 if the scale with step rules rounds to the dollar.
-- A grade is judged by the `each step` increase that the most of its steps are near, if that's over half of
-  those after its first. After a wage that isn't near, the next step may follow either it or the rule's wage.
-  A step that has a rule of its own is still judged by that. The lent rule needn't fit half of its cells.
+- A grade is judged by the `each step` increase that the most of its steps are near, if that's over half
+  of those after its first. After a wage that isn't near, the next step may follow either it or the
+  rule's wage. A step that has a rule of its own is still judged by that. The lent rule needn't fit half
+  of its cells.
 - Where the first year is given, a step that's blank in it has no base rate, so its first wage is an
   exception. So is a given wage with cents, if wages round to the dollar.
 - When scales are compared, a rule counts once for each grade that it names, and a two-part raise counts
@@ -56,9 +57,9 @@
   raises. If the scale that's then chosen has none, the answer is the one without the option.
 - A `then` raise's only alternative is the other order with the same percentage, and the roundest flat
   amount that fits. A `min` or `max` raise has none, and a single raise never has a two-part one.
-- A new rule has to fit at least half of the cells that it covers. For a step rule, a first-year wage may count
-  as what the next year implies, if the steps on both sides then fit. A year's raise for all grades can
-  rest on one cell. Any other rule has to explain two more cells, or three for a group of grades that
+- A new rule has to fit at least half of the cells that it covers. For a step rule, a first-year wage may
+  count as what the next year implies, if the steps on both sides then fit. A year's raise for all grades
+  can rest on one cell. Any other rule has to explain two more cells, or three for a group of grades that
   couldn't have it alone.
 - A percentage with more than two decimal places (other than eighths), or a base rate with a hidden
   fraction, has to explain one more cell than a plain number would, since it may be hiding a mistake.

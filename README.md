@@ -25,10 +25,10 @@ An alternative's row ends with `would change a later wage` if putting it in its 
 rest of the file as it is, would change any wage. One with no note and no condition ("with other
 exceptions" or "if ...") can replace its rule. That holds for one alternative at a time.
 
-A mistyped wage is told from the correct ones by the steps and years around it. **Where a table can't tell which
-of two wages is wrong, either may be listed.** That's so of a grade's first wage if the table has one year, if
-the grade has one step, or if later years were worked out from the mistake. It's also so of a first-year wage
-whose step has no rule, and of any wage that a raise rests on alone.
+A mistyped wage is told from the correct ones by the steps and years around it. **Where a table can't
+tell which of two wages is wrong, either may be listed.** That's so of a grade's first wage if the table
+has one year, if the grade has one step, or if later years were worked out from the mistake. It's also so
+of a first-year wage whose step has no rule, and of any wage that a raise rests on alone.
 
 The table is a UTF-8 CSV file with the columns `grade` and `step`, and then one for each year. Years
 and each grade's steps go in order, earliest first, and can have any names. A wage is written as
@@ -90,16 +90,17 @@ command first finds the shortest scale with step rules, and then takes the first
 - each of them has a wage by rule, and is within 0.08 of it, or 8.00 where wages round to the dollar, and
 - taking it as given leaves fewer exceptions in the whole table.
 
-Before that, a grade that has steps with no rule is judged by another grade's `each step` increase, if most of
-its steps are within 0.08 (or 8.00) of that. A wage that's further off is then an exception, and the first year
-isn't taken as given. **Steps that follow no rule even roughly stay unchecked,** and so do steps with no rule
-if no grade has an `each step` increase, or if the three conditions aren't met.
+Before that, a grade that has steps with no rule is judged by another grade's `each step` increase, if
+most of its steps are within 0.08 (or 8.00) of that. A wage that's further off is then an exception, and
+the first year isn't taken as given. **Steps that follow no rule even roughly stay unchecked,** and so do
+steps with no rule if no grade has an `each step` increase, or if the three conditions aren't met.
 
-Where it's taken as given, every first-year wage is saved as a base rate, there's no step rule, and the report's second line
-says so. A table can't tell drift from small mistakes, so **small first-year mistakes can pass for
-drift, and one larger mistake brings the long list of exceptions back until it's corrected.** A correct
-table can also keep its list, mostly where raises build on unrounded wages. The search may then settle
-on a step rule that's far from some wages, or on so many rules or base rates that too few wages miss.
+Where it's taken as given, every first-year wage is saved as a base rate, there's no step rule, and the
+report's second line says so. A table can't tell drift from small mistakes, so **small first-year
+mistakes can pass for drift, and one larger mistake brings the long list of exceptions back until it's
+corrected.** A correct table can also keep its list, mostly where raises build on unrounded wages. The
+search may then settle on a step rule that's far from some wages, or on so many rules or base rates that
+too few wages miss.
 
 ## Exit codes and speed
 The exit code is 1 for a bad table, 2 for a bad argument or a file that can't be read or written, and
@@ -156,8 +157,8 @@ It's proved that no file is saved without passing the first three checks, and th
 passing the fourth, which misses no flat amount in cents and no percentage of up to four decimal places.
 
 ## What's only tested
-- The Python module, the wording and version of the scale file, and that any table gets a file that passes the
-  checks.
+- The Python module, the wording and version of the scale file, and that any table gets a file that
+  passes the checks.
 - The report's wording and layout. On random contracts, its printed rules, alternatives, notes and
   exceptions are compared with what the old reader gives when a line of the file is changed or removed.
 - The list's header, quoting, line endings and number format.
