@@ -534,3 +534,36 @@ test "a large mistake in that grade doesn't pass for drift" {
   expect not is_given(csv)
   expect report_for(csv).contains("\nB          6     2027     {wage}    30.93  ")
 }
+
+test "a stray cent in the step after a mistake doesn't let a scale that hides the mistake win" {
+  csv = """
+    grade,step,2027,2028
+    A,1,41.12,42.15
+    A,2,42.15,43.20
+    A,3,43.19,44.27
+    A,4,44.27,45.38
+    A,5,45.38,46.51
+    A,6,46.52,47.68
+    A,7,47.68,48.87
+    A,8,48.87,50.09
+    B,1,39.82,40.82
+    B,2,40.82,41.84
+    B,3,41.84,42.89
+    B,4,42.89,43.96
+    B,5,43.95,45.05
+    B,6,45.05,46.18
+    B,7,46.18,47.33
+    B,8,47.35,48.53
+    C,1,27.89,28.59
+    C,2,28.57,29.28
+    C,3,19.28,19.76
+    C,4,30.03,30.78
+    C,5,30.78,31.55
+    C,6,31.55,32.34
+    C,7,32.34,33.15
+    C,8,33.15,33.98
+
+    """
+
+  expect report_for(csv).contains("\nC          3     2027     19.28    29.28      -10.00\n")
+}
