@@ -332,3 +332,46 @@ test "a cap is found on salaries' base rates" {
 
     """
 }
+
+const typed_in = """
+  grade,step,2027,2028,2029,2030
+  Custodian,1,22.32,22.88,23.78,24.43
+  Custodian,2,22.99,23.56,24.46,25.14
+  Custodian,3,23.68,24.27,25.17,25.86
+  Custodian,4,24.39,25.00,25.90,26.61
+  Custodian,5,25.12,25.75,26.65,27.38
+  Clerk,1,27.97,28.67,29.57,30.38
+  Clerk,2,28.81,29.53,30.43,31.27
+  Clerk,3,29.67,30.41,31.32,32.19
+  Clerk,4,30.56,31.32,32.26,33.15
+  Clerk,5,31.48,32.27,33.24,34.15
+  Mechanic,1,37.88,38.83,39.99,41.09
+  Mechanic,2,39.02,40.00,41.20,42.33
+  Mechanic,3,40.19,41.19,42.43,43.60
+  Mechanic,4,41.40,42.44,43.71,44.91
+  Mechanic,5,42.64,43.71,45.02,46.26
+  Engineer,1,46.55,47.71,49.15,50.50
+  Engineer,2,47.95,49.15,50.62,52.02
+  Engineer,3,49.39,50.62,52.14,53.58
+  Engineer,4,50.87,52.14,53.71,55.18
+  Engineer,5,52.40,53.71,55.32,56.84
+  """
+
+test "a floor is found where raises start from the first year's printed wages" {
+  expect report_for(typed_in, version: 2) == """
+    Saved 80 wages as 20 base rates, 3 rules and 0 exceptions.
+    Raises start from the first year's printed wages, so those are taken as given.
+
+    METHOD                           OR JUST AS WELL
+    wages round to the nearest cent
+    raises build on unrounded wages
+
+    RULE           INCREASE  CELLS THAT FIT  GRADES
+    raise 2028         2.5%        20 of 20  all
+    raise 2029  3% min 0.90        20 of 20  all
+    raise 2030        2.75%        20 of 20  all
+
+    No cell breaks the pattern.
+
+    """
+}
