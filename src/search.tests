@@ -608,3 +608,82 @@ test "a large mistake is only taken as given if no grade has about the right ste
     expect listed_places(proposed).has(place)
   }
 }
+
+// Returns a table whose steps are these percentages apart, one for each grade.
+fn first_year_table(
+  edit rng: random.Rng,
+  percents: [Int],
+  step_count: Size,
+  unit: Wage,
+) -> Proposal {
+  grades = List.filled_by(percents.size, grade => {
+    var wage = if unit == 1 { 1500 + rng.below(3500) } else { 30_000 + rng.below(50_000) }
+    var steps = List<Step>()
+    for step in 0..step_count {
+      steps.push(Step { name: "{step + 1}", wages: [wage * unit] })
+      wage = (wage * (100 + percents[grade]) + 50) / 100
+    }
+
+    Grade { name: "G{grade}", steps }
+  })
+
+  Proposal { years: ["2027"], grades }
+}
+
+// Returns the file for a spreadsheet that has this year typed in, and carries three more unrounded.
+fn typed_in_contract(edit rng: random.Rng, first_year: Proposal, unit: Wage) -> Text {
+  var lines: List<Text> = [
+    "wage-scale 1",
+    "years 2027 2028 2029 2030",
+    "round {["nearest", "down", "up"][rng.below(3)]} {money.dollars(unit)}",
+    "apply raises to every-step",
+    "build steps on rounded",
+    "build raises on unrounded",
+    "steps {first_year.grades[0].steps.map(step => step.name).join(" ")}",
+  ]
+
+  for grade in first_year.grades {
+    rates = grade.steps.map(step => money.dollars(step.wages[0] else panic("no cell is blank")))
+    lines.push("grade {grade.name} base 2027 {rates.join(" ")}")
+  }
+
+  for year in 2028..=2030 { lines.push("raise {drawn_percent(edit rng)} at {year}") }
+  lines.join("\n") + "\n"
+}
+
+test "a spreadsheet whose first year is typed in is found again, or keeps one stray cent at most" {
+  var rng = random.new(each(0..60))
+  unit: Wage = each(1, 100)
+  percents = List.filled(4 + rng.below(3), 2 + rng.below(3))
+  first_year = first_year_table(edit rng, percents, 4 + rng.below(4), unit)
+  text = typed_in_contract(edit rng, first_year, unit)
+  proposed = expand(text)
+  expect file_for(proposed) == text or listed_places(proposed).count(place => place.year > 0) < 2
+}
+
+// It can stay unlisted only where the scale with step rules leaves too few stray cents to doubt it.
+test "a large mistake in a typed-in first year is never taken as given, and is listed" {
+  var rng = random.new(each(0..80))
+  unit: Wage = each(1, 100)
+
+  // The mistaken grade shares its percentage with one other, or with them all.
+  percents = if rng.below(2) == 0 { [3, 3, 3, 3, 3] } else { [3, 3, 2, 4, 5] }
+  var first_year = first_year_table(edit rng, percents, 5, unit)
+  place = Place { grade: 0, step: 1 + rng.below(4), year: 0 }
+  mistype(edit first_year, place, drawn_mistake(edit rng) * unit)
+  proposed = expand(typed_in_contract(edit rng, first_year, unit))
+
+  best = infer(proposed).best
+  listed = cells.exceptions(cells.trace_all(best, proposed)).map(cell => cell.slot.place)
+  expect not best.method.is_first_year_given
+  expect listed.has(place) or listed.count(other => other.year > 0) < 2
+}
+
+test "a few stray cents are explained in a large spreadsheet too" {
+  var rng = random.new(each(0..3))
+
+  // Equal steps hide no fractions, so only the last two grades get stray cents.
+  first_year = first_year_table(edit rng, List.filled(100, 0) + [3, 3], 6, unit: 1)
+  text = typed_in_contract(edit rng, first_year, unit: 1)
+  expect file_for(expand(text)) == text
+}

@@ -35,13 +35,15 @@ def run(*command):
     return subprocess.run(command, check=True, stdout=subprocess.PIPE, text=True).stdout
 
 
-def check(grade_gap, errors, is_drifted=False, agreed=RAISES, options=()):
+def check(grade_gap, errors, is_drifted=False, agreed=RAISES, options=(), is_typed_in=False):
     """Plants mistakes in a table, checks that all are found, and returns any other exceptions."""
     wages, drift = {}, random.Random(2)
     for grade in range(GRADES):
         first_year = 1500 + Fraction(grade_gap) * grade
         for step in range(STEPS):
             exact = round(first_year) + drift.randint(-1, 1) if is_drifted else first_year
+            if is_typed_in:
+                exact = first_year = math.floor(first_year + Fraction(1, 2))
             for year, increase in zip(YEARS, ["0", *agreed]):
                 exact = increased(exact, increase)
                 wages[grade, step, year] = math.floor(exact + Fraction(1, 2))
@@ -51,7 +53,8 @@ def check(grade_gap, errors, is_drifted=False, agreed=RAISES, options=()):
 
     rng = random.Random(1)
     mistakes = sorted({(0, 0, 2027), *rng.sample(sorted(wages), 100)})
-    if is_drifted:
+    is_given = is_drifted or is_typed_in
+    if is_given:
         mistakes = [cell for cell in mistakes if cell[2] > 2027]
     for cell in mistakes:
         wages[cell] += rng.choice(errors)
@@ -70,7 +73,7 @@ def check(grade_gap, errors, is_drifted=False, agreed=RAISES, options=()):
     lines = pathlib.Path("wages.scale").read_text().splitlines()
     rules = [line for line in lines if line.startswith(("step ", "raise "))]
     raises = [f"raise {by} at {year}" for by, year in zip(agreed, YEARS[1:])]
-    assert rules == (raises if is_drifted else ["step 1.8%", *raises]), rules
+    assert rules == (raises if is_given else ["step 1.8%", *raises]), rules
 
     exceptions = [line for line in lines if line.startswith("except ")]
     highlighted = [row.split()[:4] for row in report.split("EXCEPTION")[1].splitlines()[1:]]
@@ -94,6 +97,9 @@ assert check("13", [-1, 1, 27, -100], agreed=["2.826%", "3.174%", *RAISES[2:7], 
 
 # Here first-year wages are up to a cent off their pattern, and raises build on rounded wages.
 assert check("13", [-1, 1, 27, -100], is_drifted=True) == []
+
+# Here the first year is typed in as printed, and the later ones are carried unrounded.
+assert check("13", [-1, 1, 27, -100], is_typed_in=True) == []
 
 # The option invents no second part, and finds each kind that there is.
 assert check("13", [-1, 1, 27, -100], options=["--two-part"]) == []
