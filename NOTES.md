@@ -1,9 +1,9 @@
 # Notes
 
 ## Open questions
-- Should a grade be judged by another's `each step` increase even if the first year wouldn't be taken as
-  given? For now it isn't, since the ticket asks for that only before it's taken as given. So where fewer
-  than five wages miss their rules, a large mistake in a step that has no rule can still go unlisted.
+- Should a first year be taken as given if that takes many more rules? For now only exceptions are counted,
+  as the ticket says. So where raises go to base rates only, and some grades have raises of their own, a
+  few exceptions can give way to a raise for each grade. That was so in 2 of 2,500 random tables.
 
 ## What must always hold
 1. Expanding the file gives every proposed wage to the cent, and no wage that wasn't proposed.
@@ -12,8 +12,8 @@
 4. When a flat raise and a percentage both fit, the report shows both.
 5. A wage that can't be read to the cent is refused, and never rounded or skipped.
 6. The proposed table is never overwritten.
-7. Taking the first year as given never hides a wage that's more than 0.08 (or 8.00) from the increase that
-   it's judged by.
+7. Taking the first year as given, for either reason, never hides a wage that's more than 0.08 (or 8.00)
+   from the increase that it's judged by.
 8. An alternative with no note and no condition can replace its rule, and every wage stays the same.
 9. One or two wrong wages never become the second part of a raise: each saved two-part raise gives at
    least three more of the wages that it covers than any single percentage or flat amount would.
@@ -41,6 +41,12 @@
   of those after its first. After a wage that isn't near, the next step may follow either it or the
   rule's wage. A step that has a rule of its own is still judged by that. The lent rule needn't fit half
   of its cells.
+- "Raises then build on unrounded wages" is asked of the shortest scale that takes the first year as given.
+  If one on rounded wages is as short and as round, that's the one, and the step rules stay.
+- In a table of 500 rows or more, if no later year has more than one exception in twenty wages, the
+  first year is only tried as typed in when the raises that were already found gain two exceptions by it.
+- If a scale lists a first-year wage that's over the limit, and would list none once grades are lent an
+  increase, it's saved without the lending.
 - Where the first year is given, a step that's blank in it has no base rate, so its first wage is an
   exception. So is a given wage with cents, if wages round to the dollar.
 - When scales are compared, a rule counts once for each grade that it names, and a two-part raise counts
@@ -53,8 +59,8 @@
   and then one whose flat amount comes first. Where all else is as round, whole dollars beat cents, and
   more zeros beat fewer, so `3% then 1000.00` beats `971.00 then 3%`.
 - A two-part raise has to fit at least half of the cells that are left once grades have their own raises.
-- With `--two-part`, drift is judged on the shortest scale with step rules, which may have two-part
-  raises. If the scale that's then chosen has none, the answer is the one without the option.
+- With `--two-part`, the scales that judge the first year may have two-part raises. If the scale that's
+  then chosen has none, the answer is the one without the option.
 - A `then` raise's only alternative is the other order with the same percentage, and the roundest flat
   amount that fits. A `min` or `max` raise has none, and a single raise never has a two-part one.
 - A new rule has to fit at least half of the cells that it covers. For a step rule, a first-year wage may

@@ -93,14 +93,31 @@ command first finds the shortest scale with step rules, and then takes the first
 Before that, a grade that has steps with no rule is judged by another grade's `each step` increase, if
 most of its steps are within 0.08 (or 8.00) of that. A wage that's further off is then an exception, and
 the first year isn't taken as given. **Steps that follow no rule even roughly stay unchecked,** and so do
-steps with no rule if no grade has an `each step` increase, or if the three conditions aren't met.
+steps with no rule if no grade has an `each step` increase, or if the first year wouldn't otherwise be
+taken as given, for this reason or the next.
 
 Where it's taken as given, every first-year wage is saved as a base rate, there's no step rule, and the
 report's second line says so. A table can't tell drift from small mistakes, so **small first-year
 mistakes can pass for drift, and one larger mistake brings the long list of exceptions back until it's
-corrected.** A correct table can also keep its list, mostly where raises build on unrounded wages. The
-search may then settle on a step rule that's far from some wages, or on so many rules or base rates that
-too few wages miss.
+corrected.** A correct table can also keep its list, if the search settles on a step rule that's far from
+some wages, or on so many rules or base rates that too few wages miss.
+
+## A first year that's typed in
+A spreadsheet often has today's pay typed in as printed, and each later year as a formula that's only
+rounded for show. So where those three conditions aren't met, the first year is also taken as given if:
+- raises then build on unrounded wages, and
+- that leaves fewer exceptions in the whole table, and at least two fewer after each grade's first year,
+  counted over all grades.
+
+It's saved in the same way, and the report's second line says that raises start from the printed wages.
+
+Before that, the first year is judged as for drift, with the same limit and the same lending of increases,
+by the shortest scale with step rules, and then by the shortest whose raises go to every step. The first
+of them that has a wage over the limit is saved instead, and lists that wage.
+
+So **one stray cent can stay** in the later years of a correct table, **a small first-year mistake can pass
+unlisted, and a large one brings the stray cents back until it's corrected.** Where the conditions aren't
+met, a mistake that every year builds on can still be saved as its grade's own step rules.
 
 ## Exit codes and speed
 The exit code is 1 for a bad table, 2 for a bad argument or a file that can't be read or written, and
@@ -125,9 +142,10 @@ and thousands of them fit no rule, and more if they span hundreds.
 - **Notes.** That row says `would change a later wage` exactly if the alternative would change one. It's
   proved that the table is worked out again with just that rule replaced, and that the note follows the
   comparison of the old wages with the new. The comparison itself is only tested.
-- **Drift.** The first year is only taken as given if that leaves fewer exceptions, and if each of its wages
-  is within 0.08 (or 8.00) of what the scale with step rules gives it, both before and after grades are lent
-  another's increase. Choosing which grades are lent one, and which one, is only tested.
+- **A given first year.** For either reason, it's only taken as given if that leaves fewer exceptions, and if
+  each of its wages is within 0.08 (or 8.00) of what the scale with step rules gives it, both before and
+  after grades are lent another's increase. Unless it's for drift, the same holds of the scale whose raises
+  go to every step. Finding those scales, and choosing which grade is lent which increase, is only tested.
 - **No two-part raise.** If the saved scale has none, it's the one that the search for single raises found,
   and so are the methods that do just as well.
 - **The report** of a run that succeeds is printed whole, has the rows above, and is about the table that
@@ -167,11 +185,12 @@ passing the fourth, which misses no flat amount in cents and no percentage of up
 - That `--exceptions` changes neither the report nor the scale file, and nor does `--two-part` if no such
   raise is saved.
 - Which version of the earlier wage a rule builds on: rounded or not, and an exception's or its rule's.
-  The proofs about exceptions, both forms, notes, drift and two-part raises take that as given.
+  The proofs about exceptions, both forms, notes, the first year and two-part raises take that as given.
 - The alternatives that need other exceptions or another method. They're tested on just a few
   examples, and some are missed. One that needs another method may also need other rules or exceptions.
 - That a mistyped wage is the one that's listed, and that a percentage of three decimal places is found.
-- That a drifted first year is taken as given, how many misses that takes, and what's saved then.
+- That a drifted or typed-in first year is taken as given, how many misses that takes, and what's saved
+  then, or in its place if a wage is over the limit.
 - That a crash or a failing disk leaves the old scale file or the new one, and the same for the list.
   It can leave a new scale file beside an old list.
 - That the rules are the ones that were bargained. The search doesn't try everything, so a file can

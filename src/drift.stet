@@ -33,6 +33,12 @@ pub fn has_large_miss(scale: Scale, proposal: Proposal) -> Bool {
     .any(cell => cell.is_far_off(scale.method.rounding.unit))
 }
 
+// Whether no first-year wage is that far from its rule, either before or after rules are lent.
+pub spec fn hides_no_mistake(scale: Scale, proposal: Proposal) -> Bool {
+  not has_large_miss(scale, proposal)
+    and not has_large_miss(with_lent_rules(scale, proposal), proposal)
+}
+
 // A step with no rule is its own base rate, and so never misses. This gives such steps another
 // grade's rule for each step, if most of their grade's steps are near it.
 pub fn with_lent_rules(scale: Scale, proposal: Proposal) -> Scale {

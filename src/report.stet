@@ -7,7 +7,7 @@ import ./money { Wage }
 import ./proposal { Proposal }
 import ./readings { Reading, Twin }
 import ./scale { Method, Rule, Scale }
-import ./search { Finding }
+import ./search { Finding, Reason }
 
 // `twins` and `exceptions` are the rows of the last two sections, without their headings.
 pub data Report { overview: Text, twins: List<List<Text>>, exceptions: List<List<Text>> }
@@ -46,7 +46,7 @@ pub fn of(proposal: Proposal, finding: Finding, grades: [List<Cell>]) -> Report 
   exceptions = cells.exceptions(grades)
   rules = readings.of(proposal, finding, grades)
   sections: List<Text> = [
-    summary(finding.best, grades, exceptions),
+    summary(finding, grades, exceptions),
     method_section(finding),
     rules_section(proposal, rules),
   ]
@@ -72,21 +72,23 @@ pub fn Report.text(self) -> Text {
   "{@overview}\n{twins}{ending}"
 }
 
-fn summary(scale: Scale, grades: [List<Cell>], exceptions: [Cell]) -> Text {
+fn summary(finding: Finding, grades: [List<Cell>], exceptions: [Cell]) -> Text {
+  scale = finding.best
   wages = grades.sum(grade => grade.count(cell => cell.slot.proposed is not none))
   rates = scale.base_rate_count().with_noun("base rate", "base rates")
   rules = scale.rules.size.with_noun("rule", "rules")
   others = exceptions.size.with_noun("exception", "exceptions")
   saved = "Saved {wages.with_noun("wage", "wages")} as {rates}, {rules} and {others}.\n"
-  if scale.method.is_first_year_given {
-    return saved
-      + "The first year's steps follow no rule to the cent, so its wages are taken as given.\n"
-  }
-
+  if finding.given_for is some(reason) { return "{saved}{explanation(reason)}\n" }
   if scale.fraction_count() == 0 { return saved }
 
   finer = scale.fraction_count().with_noun("base rate has", "base rates have")
   "{saved}{finer} a fraction of a {scale.method.rounding.unit.name} that the table doesn't print.\n"
+}
+
+table explanation(reason: Reason) -> Str {
+  :drift         => "The first year's steps follow no rule to the cent, so its wages are taken as given."
+  :printed_wages => "Raises start from the first year's printed wages, so those are taken as given."
 }
 
 // Returns a phrase for each of the choices that make up a method.

@@ -6,9 +6,18 @@ import ./increases { Direction, Rounding, Unit }
 import ./leads
 import ./proposal { Proposal }
 import ./scale { Basis, Method, Raised, Scale }
+import ./typed_in
 
 // `rivals` are the scales by other methods that are just as short.
-pub data Finding { best: Scale, rivals: List<Scale> }
+pub data Finding { best: Scale, rivals: List<Scale>, given_for: Reason? = none }
+
+// Why the first year is taken as given: its steps have drifted, or raises start from its printed
+// wages and go on unrounded.
+pub type Reason = drift | printed_wages
+
+// The scales with step rules, those of them whose raises go to every step, and the scales that take
+// the first year as given.
+type Family = stepped | raised_at_every_step | given
 
 // Each method's attempt with single raises, by whether the first year is given. The search for
 // two-part raises starts from these, and they can take long to make.
@@ -20,7 +29,7 @@ pub fn infer(proposal: Proposal, allows_two_parts: Bool = false) -> Finding {
     not allows and (result == plain or (allows_two_parts and result.best.has_two_part_raise()))
   }
 
-  // Either way, it has been through the rule on drift.
+  // Either way, it has been through the rules on taking the first year as given.
   claim any stepped_or_given(searched, _, _) returned found {
     searched == proposal and result == found
   }
@@ -43,54 +52,108 @@ pub fn infer(proposal: Proposal, allows_two_parts: Bool = false) -> Finding {
 }
 
 fn stepped_or_given(proposal: Proposal, allows_two_parts: Bool, edit singles: Singles) -> Finding {
-  // The scale with step rules is only given up for one with fewer exceptions, and never if that
-  // would hide a first-year wage that's more than a few cents from its rule, or from the one
-  // that its grade is lent.
-  claim any shortest(_, is_given, _, _) returned stepped {
-    spec has_fewer =
-      exception_count(result.best, proposal) < exception_count(stepped.best, proposal)
-    spec has_only_drift = drift.is_suspected(stepped.best, proposal)
-      and not drift.has_large_miss(drift.with_lent_rules(stepped.best, proposal), proposal)
-    not is_given
-      and (result == stepped
-        or result == judged(stepped, proposal)
-        or (has_fewer and has_only_drift))
+  // The scale with step rules is only given up for one with fewer exceptions, or for one that lists
+  // a first-year mistake. The first year is never taken as given if that would hide a wage that's
+  // more than a few cents from its rule, or from the one that its grade is lent.
+  claim any shortest(_, family, _, _) returned stepped {
+    family == :stepped
+      and if result.given_for is some(reason) {
+        exception_count(result.best, proposal) < exception_count(stepped.best, proposal)
+          and drift.hides_no_mistake(stepped.best, proposal)
+          and (reason == :drift) == drift.is_suspected(stepped.best, proposal)
+          and (reason == :drift
+            or typed_in.explains_stray_cents(result.best, stepped.best, proposal))
+      } else {
+        result == stepped
+          or result == listing_mistake(stepped, proposal)
+          or any shortest(_, other, _, _) returned raised {
+            other == :raised_at_every_step and result == listing_mistake(raised, proposal)
+          }
+      }
   }
 
-  stepped = shortest(proposal, is_first_year_given: false, allows_two_parts, edit singles)
-  if not drift.is_suspected(stepped.best, proposal) { return stepped }
+  // Unless it's for drift, that also holds of a scale whose raises go to every step.
+  claim if result.given_for == :printed_wages {
+    any shortest(_, family, _, _) returned raised {
+      (family == :raised_at_every_step
+          or (family == :stepped and raised.best.method.raised == :every_step))
+        and drift.hides_no_mistake(raised.best, proposal)
+    }
+  }
 
-  given = shortest(proposal, is_first_year_given: true, allows_two_parts, edit singles)
+  stepped = shortest(proposal, :stepped, allows_two_parts, edit singles)
+  is_drifted = drift.is_suspected(stepped.best, proposal)
+  if not is_drifted and not typed_in.is_suspected(stepped.best, proposal) { return stepped }
+
+  given = shortest(proposal, :given, allows_two_parts, edit singles)
   is_better = exception_count(given.best, proposal) < exception_count(stepped.best, proposal)
+    and (is_drifted or typed_in.explains_stray_cents(given.best, stepped.best, proposal))
   if not is_better { return stepped }
 
-  is_mistaken = drift.has_large_miss(drift.with_lent_rules(stepped.best, proposal), proposal)
-  if is_mistaken { judged(stepped, proposal) } else { given }
+  if listing_mistake(stepped, proposal) is some(listing) { return listing }
+  if is_drifted { return Finding { ..given, given_for: :drift } }
+
+  // Where steps are built again each year, a mistake that's in every year passes for a step rule.
+  if stepped.best.method.raised == :base_rates {
+    raised = shortest(proposal, :raised_at_every_step, allows_two_parts, edit singles)
+    if listing_mistake(raised, proposal) is some(listing) { return listing }
+  }
+
+  Finding { ..given, given_for: :printed_wages }
+}
+
+// Returns the finding that lists a large first-year mistake, if this one shows any.
+fn listing_mistake(stepped: Finding, proposal: Proposal) -> Finding? {
+  claim (result is none) == drift.hides_no_mistake(stepped.best, proposal)
+  claim if result is some(listing) {
+    listing.best.method == stepped.best.method and listing.given_for == stepped.given_for
+  }
+
+  // A mistake that was already listed never gives way to a scale that lists none.
+  claim if drift.has_large_miss(stepped.best, proposal) {
+    result is some(listing) and drift.has_large_miss(listing.best, proposal)
+  }
+
+  is_listed = drift.has_large_miss(stepped.best, proposal)
+  if not is_listed
+      and not drift.has_large_miss(drift.with_lent_rules(stepped.best, proposal), proposal) {
+    return none
+  }
+
+  // Lending can leave the rule that the wage misses with nothing else to set, and then it's
+  // dropped.
+  lent = judged(stepped, proposal)
+  if is_listed and not drift.has_large_miss(lent.best, proposal) { stepped } else { lent }
 }
 
 // Returns the finding with its rules lent to the grades that have none, to list their mistakes.
 fn judged(stepped: Finding, proposal: Proposal) -> Finding {
-  claim result.best.method == stepped.best.method
+  claim result.best.method == stepped.best.method and result.given_for == stepped.given_for
 
   all = ([stepped.best] + stepped.rivals).map(
     scale => attempts.with_mended_bases(drift.with_lent_rules(scale, proposal), proposal)
   )
   rivals = all[1..].filter(tried => tried.length == all[0].length).map(tried => tried.scale)
-  Finding { best: all[0].scale, rivals }
+  Finding { ..stepped, best: all[0].scale, rivals }
 }
 
 fn shortest(
   proposal: Proposal,
-  is_first_year_given: Bool,
+  family: Family,
   allows_two_parts: Bool,
   edit singles: Singles,
 ) -> Finding {
+  claim result.given_for is none
+
+  is_first_year_given = family == :given
   if not singles.has(is_first_year_given) {
     singles[is_first_year_given] =
       attempts.with_single_raises(proposal, methods(proposal, is_first_year_given))
   }
 
-  plain = singles[is_first_year_given]
+  plain = singles[is_first_year_given].filter(
+    tried => family == :stepped or tried.scale.method.raised == :every_step
+  )
   shorter = if allows_two_parts { attempts.shorter_with_two_parts(proposal, plain) } else { [] }
   ranked = (if shorter.is_empty() { plain } else { shorter }).sorted_by(
     tried => (tried.length, tried.roughness)

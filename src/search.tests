@@ -13,7 +13,8 @@ fn expand(text: Str) -> Proposal {
 }
 
 fn file_for(proposed: Proposal, allows_two_parts: Bool = false) -> Text {
-  best = infer(proposed, allows_two_parts).best
+  Finding { best, given_for, .. } = infer(proposed, allows_two_parts)
+  expect (given_for is not none) == best.method.is_first_year_given
   listed = cells.exceptions(cells.trace_all(best, proposed))
   text = scale_file.text(proposed, best, listed)
   expect expand(text) == proposed
@@ -594,8 +595,7 @@ test "a large mistake is only taken as given if no grade has about the right ste
   proposed = drifted_table(edit rng, percent, unit, place, drawn_mistake(edit rng))
 
   var singles = Singles()
-  stepped =
-    shortest(proposed, is_first_year_given: false, allows_two_parts: false, edit singles).best
+  stepped = shortest(proposed, :stepped, allows_two_parts: false, edit singles).best
   has_right_rule = stepped.rules.any(rule => {
     rule.at is none
       and rule.formula is :single(Increase { form: :percent, amount })
