@@ -375,3 +375,137 @@ test "a floor is found where raises start from the first year's printed wages" {
 
     """
 }
+
+const shared_steps = """
+  grade,step,2027,2028,2029,2030,2031
+  G0,1,50.57,52.27,53.27,55.01,56.01
+  G0,2,51.97,53.67,54.67,56.45,57.45
+  G0,3,53.39,55.13,56.13,57.96,58.96
+  G0,4,54.89,56.68,57.68,59.56,60.56
+  G1,1,54.83,56.62,57.62,59.50,60.50
+  G1,2,56.34,58.18,59.18,61.11,62.11
+  G1,3,57.89,59.78,60.78,62.76,63.76
+  G1,4,59.40,61.33,62.33,64.36,65.36
+  G2,1,52.02,53.72,54.72,56.50,57.50
+  G2,2,53.46,55.20,56.20,58.03,59.03
+  G2,3,54.93,56.72,57.72,59.60,60.60
+  G2,4,56.43,58.27,59.27,61.20,62.20
+  G3,1,53.92,55.68,56.68,58.53,59.53
+  G3,2,55.41,57.22,58.22,60.12,61.12
+  G3,3,56.93,58.79,59.79,61.74,62.74
+  G3,4,58.43,60.33,61.33,63.33,64.33
+  G4,1,47.53,49.23,50.23,51.87,52.87
+  G4,2,48.84,50.54,51.54,53.22,54.22
+  G4,3,50.19,51.89,52.89,54.61,55.61
+  G4,4,51.69,53.39,54.39,56.16,57.16
+  """
+
+test "a step rule for all grades isn't given again for one of them" {
+  expect report_for(shared_steps, version: 2) == """
+    Saved 100 wages as 5 base rates, 6 rules and 1 exception.
+
+    METHOD                          OR JUST AS WELL
+    wages round up to the cent
+    raises go to every step
+    steps build on unrounded wages
+    raises build on rounded wages
+
+    RULE              INCREASE  CELLS THAT FIT  GRADES
+    each step            2.75%        10 of 10  all
+    step 4           1.50 flat          4 of 5  all
+    raise 2028  3.25% min 1.70        20 of 20  all
+    raise 2029       1.00 flat        20 of 20  all
+    raise 2030           3.25%        20 of 20  all
+    raise 2031       1.00 flat        20 of 20  all
+
+    EXCEPTION  STEP  YEAR  PROPOSED  BY RULE  DIFFERENCE
+    G1         4     2027     59.40    59.39       +0.01
+
+    """
+}
+
+const short_top_step = """
+  grade,step,2027,2028
+  G0,1,39.27,40.97
+  G0,2,40.45,42.18
+  G0,3,41.67,43.43
+  G0,4,42.72,44.51
+  G1,1,25.01,26.36
+  G1,2,25.77,27.14
+  G1,3,26.55,27.94
+  G1,4,27.22,28.62
+  G2,1,21.61,22.87
+  G2,2,22.26,23.54
+  G2,3,22.93,24.23
+  G2,4,23.51,24.82
+  G3,1,15.53,16.64
+  G3,2,16.00,17.12
+  G3,3,16.48,17.61
+  G3,4,16.90,18.04
+  G4,1,35.40,37.01
+  G4,2,36.47,38.10
+  G4,3,37.57,39.23
+  G4,4,38.51,40.20
+  G5,1,44.39,46.22
+  G5,2,45.73,47.60
+  G5,3,47.11,49.01
+  G5,4,48.29,50.22
+  G6,1,38.93,40.63
+  G6,2,40.10,41.82
+  G6,3,41.31,43.07
+  G6,4,42.35,44.13
+  G7,1,36.15,37.78
+  G7,2,37.24,38.89
+  G7,3,38.36,40.04
+  G7,4,39.41,41.03
+  G8,1,18.52,19.71
+  G8,2,19.08,20.28
+  G8,3,19.66,20.87
+  G8,4,20.15,21.39
+  G9,1,41.15,42.90
+  G9,2,42.39,44.17
+  G9,3,43.67,45.48
+  G9,4,44.77,46.61
+  G10,1,30.37,31.85
+  G10,2,31.29,32.79
+  G10,3,32.23,33.76
+  G10,4,33.04,34.59
+  G11,1,24.10,25.42
+  G11,2,24.83,26.17
+  G11,3,25.58,26.94
+  G11,4,26.22,27.60
+  G12,1,24.02,25.34
+  G12,2,24.75,26.09
+  G12,3,25.50,26.86
+  G12,4,26.14,27.52
+  G13,1,31.09,32.59
+  G13,2,32.03,33.55
+  G13,3,33.00,34.55
+  G13,4,33.83,35.40
+  G14,1,36.61,38.25
+  G14,2,37.71,39.38
+  G14,3,38.85,40.54
+  G14,4,39.83,41.55
+  """
+
+test "a step that's a cent short doesn't get its grade a step rule of its own" {
+  expect report_for(short_top_step, version: 2) == """
+    Saved 120 wages as 15 base rates, 3 rules and 2 exceptions.
+
+    METHOD                         OR JUST AS WELL
+    wages round up to the cent
+    raises go to every step
+    steps build on rounded wages
+    raises build on rounded wages
+
+    RULE              INCREASE  CELLS THAT FIT  GRADES
+    each step               3%        30 of 30  all
+    step 4                2.5%        13 of 15  all
+    raise 2028  0.70 then 2.5%        60 of 60  all
+
+    EXCEPTION  STEP  YEAR  PROPOSED  BY RULE  DIFFERENCE
+    G7         4     2027     39.41    39.32       +0.09
+    G8         4     2027     20.15    20.16       -0.01
+
+    """
+}
