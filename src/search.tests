@@ -1,10 +1,11 @@
 // The tables here are expanded, and the files checked, by the real Python reader.
 import random
-import ./increases { Increase }
+import ./draft
+import ./increases { Formula, Increase }
 import ./money { Wage }
 import ./old_reader { OldReader }
 import ./proposal { Grade, Step }
-import ./scale { Place }
+import ./scale { Kind, Place, Rule }
 import ./scale_file
 
 fn expand(text: Str) -> Proposal {
@@ -36,7 +37,32 @@ fn file_for(proposed: Proposal, allows_two_parts: Bool = false) -> Text {
     expect expand(scale_file.text(proposed, spoiled, listed)) != proposed
   }
 
+  expect_no_repeats(best, proposed)
   text
+}
+
+// Returns the increase that each cell gets.
+fn increases_in(saved: Scale, proposed: Proposal) -> List<Formula?> {
+  saved.slots(proposed).flat_map(slots => slots).map(slot => {
+    if slot.source is :built(link) { saved.rules[link.rule].formula } else { none }
+  })
+}
+
+// Some cell gets another increase if any rule is left out, or any grade is left out of a rule.
+fn expect_no_repeats(saved: Scale, proposed: Proposal) {
+  before = increases_in(saved, proposed)
+  for number, rule in saved.rules {
+    for at in 0..max(rule.grades.size, 1) {
+      var cut = copy saved
+      if rule.grades.size > 1 {
+        _ = cut.rules[number].grades.remove(at)
+      } else {
+        _ = cut.rules.remove(number)
+      }
+
+      expect increases_in(cut, proposed) != before
+    }
+  }
 }
 
 const contract = """
@@ -686,4 +712,55 @@ test "a few stray cents are explained in a large spreadsheet too" {
   first_year = first_year_table(edit rng, List.filled(100, 0) + [3, 3], 6, unit: 1)
   text = typed_in_contract(edit rng, first_year, unit: 1)
   expect file_for(expand(text)) == text
+}
+
+// Returns a rule of either kind and any scope, with one of just two increases.
+fn drawn_rule(edit rng: random.Rng, proposed: Proposal) -> Rule {
+  kind = Kind.all[rng.below(2)]
+  name = if kind == :step { "{1 + rng.below(3)}" } else { proposed.years[1 + rng.below(2)] }
+  increase = Increase { form: :flat, amount: 100 + 100 * rng.below(2) }
+  var rule = Rule { kind, formula: :single(increase) }
+  if rng.below(2) == 0 { rule.at = name }
+  for grade in 0..proposed.grades.size {
+    if rng.below(3) == 0 { rule.grades.push(grade) }
+  }
+
+  rule
+}
+
+test "whatever rules a scale has, none is saved as a repeat, and no cell's increase is lost" {
+  var rng = random.new(each(0..2000))
+  proposed = whole_dollar_table(edit rng, lowest: 15)
+  rules = List.filled_by(2 + rng.below(10), _ => drawn_rule(edit rng, proposed))
+  drafted = draft.with_rules(proposed, Method { raised: Raised.all[rng.below(2)] }, rules)
+
+  finished = attempts.with_mended_bases(drafted, proposed)
+  expect increases_in(finished.full, proposed) == increases_in(drafted, proposed)
+  expect_no_repeats(finished.scale, proposed)
+}
+
+fn drawn_two_parts(edit rng: random.Rng) -> Text {
+  (percent, flat) = (drawn_percent(edit rng), money.dollars(40 + 5 * rng.below(25)))
+  if rng.below(2) == 0 { return "{flat} then {percent}" }
+  "{percent} {["then", "min", "max"][rng.below(3)]} {flat}"
+}
+
+// No single raise fits the second year, so it casts doubt on first-year wages that are right.
+test "where all grades have the same steps, a two-part raise gets none a step rule of its own" {
+  var rng = random.new(each(0..200))
+  step_count = 4 + rng.below(2)
+  var text = drawn_grades(edit rng, 8 + rng.below(8), step_count, year_count: 2)
+    .replace("wage-scale 1", "wage-scale 2")
+  text.add("round {["nearest", "down", "up"][rng.below(3)]} 0.01\n")
+  text.add("build steps on {["rounded", "unrounded"][rng.below(2)]}\n")
+  text.add("step {drawn_percent(edit rng)}\n")
+  if rng.below(2) == 0 { text.add("step {drawn_percent(edit rng)} at {step_count}\n") }
+  text.add("raise {drawn_two_parts(edit rng)} at 2028\n")
+
+  var proposed = expand(text)
+  place = Place { ..drawn_place(edit rng, proposed), year: 0 }
+  mistype(edit proposed, place, [-1, 1, 3, 27][rng.below(4)])
+
+  best = infer(proposed, allows_two_parts: true).best
+  expect best.rules.filter(rule => rule.kind == :step and not rule.grades.is_empty()) == []
 }
