@@ -24,6 +24,7 @@
     `--exceptions`.
 14. A run that saves no scale file leaves the list's file as it was.
 15. A run never replaces a file unless it's empty, or of the kind that's being saved there.
+16. No saved rule just repeats the increase that all of its cells would get without it.
 
 ## Other rules
 - The table's layout is as README.md gives it, and the file's as legacy/FORMAT.md does.
@@ -64,9 +65,11 @@
 - A `then` raise's only alternative is the other order with the same percentage, and the roundest flat
   amount that fits. A `min` or `max` raise has none, and a single raise never has a two-part one.
 - A new rule has to fit at least half of the cells that it covers. For a step rule, a first-year wage may
-  count as what the next year implies, if the steps on both sides then fit. A year's raise for all grades
-  can rest on one cell. Any other rule has to explain two more cells, or three for a group of grades that
-  couldn't have it alone.
+  count as what the next year implies, if the steps on both sides then fit. It doesn't if they already fit
+  the rules for all grades, and three steps in four do. A year's raise for all grades can rest on one cell.
+  Any other rule has to explain two more cells, or three for a group of grades that couldn't have it alone.
+- A rule doesn't name a grade that would get the same increases without it. Nor does a step rule, unless
+  it's lent, name one that would have no more exceptions without it, with a large one counted twice.
 - A percentage with more than two decimal places (other than eighths), or a base rate with a hidden
   fraction, has to explain one more cell than a plain number would, since it may be hiding a mistake.
   So a hidden fraction that explains just one cell isn't believed, and that cell is an exception. The

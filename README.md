@@ -201,4 +201,4 @@ passing the fourth, which misses no flat amount in cents and no percentage of up
   saved without the option. Of 1,800 small random contracts, most with such raises, 12 got a longer
   file than they had to. All but one of those carried unrounded wages.
 - That an alternative's numbers are the roundest, and that a single raise never gets a two-part one.
-- That each saved rule sets some wage.
+- That each saved rule sets some wage, and doesn't just repeat the increase that its cells would get without it.

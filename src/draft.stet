@@ -91,10 +91,47 @@ type Suspects = Map<(Size, Size), List<Wage>>
 // A mistyped wage spoils the votes on both sides of it, which may be most of its grade's. So a
 // suspect votes as the year after would have it, so long as the rules then give it that wage.
 fn step_rules(proposal: Proposal, method: Method, raises: [Rule]) -> List<Rule> {
+  printed = step_samples(proposal, method, Suspects())
+  as_printed = patterns.step_rules(printed)
   var suspects = suspects_in(proposal, method, raises)
+
+  // If a wage follows the steps that all grades have, then it's the year after that's wrong, or its
+  // raise. But a rule that many steps don't follow may itself rest on a mistake.
+  shared = as_printed.filter(rule => rule.grades.is_empty())
+  if are_mostly_followed(shared, printed) {
+    doubted = Set.of(misfits(suspects.keys(), shared, proposal, method, Suspects()))
+    suspects.retain((wage, _) => doubted.has(wage))
+  }
+
+  if suspects.is_empty() { return as_printed }
   rules = patterns.step_rules(step_samples(proposal, method, suspects))
+  cleared = misfits(suspects.keys(), rules, proposal, method, suspects)
+  if cleared.is_empty() { return rules }
+  for wage in cleared { _ = suspects.swap_remove(wage) }
+  patterns.step_rules(step_samples(proposal, method, suspects))
+}
+
+// Whether at least three steps in four vote for their rules.
+fn are_mostly_followed(rules: [Rule], samples: [Sample]) -> Bool {
   index = RuleIndex(rules)
-  cleared = suspects.keys().filter(((number, step)) => {
+  followed = samples.count(sample => {
+    rule = index.find(:step, sample.at, sample.grade) else return false
+    sample.vote.is_for(rules[rule].formula)
+  })
+
+  followed * 4 >= samples.size * 3
+}
+
+// Returns the first-year wages where the step on either side doesn't vote for its rule.
+fn misfits(
+  wages: [(Size, Size)],
+  rules: [Rule],
+  proposal: Proposal,
+  method: Method,
+  suspects: Suspects,
+) -> List<(Size, Size)> {
+  index = RuleIndex(rules)
+  wages.filter(((number, step)) => {
     grade = proposal.grades[number]
     any later in max(step, 1)..min(step + 2, grade.steps.size) {
       place = Place { grade: number, step: later, year: grade.first_year() }
@@ -103,10 +140,6 @@ fn step_rules(proposal: Proposal, method: Method, raises: [Rule]) -> List<Rule> 
         and not (rule is some(found) and cast.is_for(rules[found].formula))
     }
   })
-
-  if cleared.is_empty() { return rules }
-  for place in cleared { _ = suspects.swap_remove(place) }
-  patterns.step_rules(step_samples(proposal, method, suspects))
 }
 
 fn suspects_in(proposal: Proposal, method: Method, raises: [Rule]) -> Suspects {

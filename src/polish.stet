@@ -8,7 +8,7 @@ import ./fractions
 import ./increases { Formula, Unrounded, unrounded }
 import ./money { Wage }
 import ./proposal { Proposal }
-import ./scale { Scale, Slot }
+import ./scale { Link, Place, Rule, Scale, Slot }
 import ./two_parts
 import ./votes { Vote }
 
@@ -26,16 +26,16 @@ fn Workbench.new(take scale: Scale, proposal: Proposal) -> Workbench {
 pub fn polished(take scale: Scale, proposal: Proposal) -> Scale {
   var bench = Workbench(scale, proposal)
   bench.settle(bench.trials())
-  bench.scale
+  bench.pruned(proposal, may_change_increases: true)
 }
 
-// Polishes the base rates, and leaves the rules as they are.
+// Polishes the base rates, and leaves each cell's increase as it is.
 pub fn with_mended_bases(take scale: Scale, proposal: Proposal) -> Scale {
   claim result.method == (old scale).method
 
   var bench = Workbench(scale, proposal)
   bench.settle([])
-  bench.scale
+  bench.pruned(proposal, may_change_increases: false)
 }
 
 fn Workbench.settle(edit self, trials: [Trial]) {
@@ -46,12 +46,13 @@ fn Workbench.settle(edit self, trials: [Trial]) {
 }
 
 // A rule that was drafted from a mistaken wage may end up setting none. Dropping it changes the
-// exceptions, which may leave another rule idle.
+// exceptions, which may leave another rule idle, or a repeat of the one that it hid.
 pub fn without_idle_rules(take scale: Scale, proposal: Proposal) -> Scale {
   loop {
     working = working_rules(cells.trace_all(scale, proposal))
     if working.size == scale.rules.size { return scale }
     scale.rules = working.sorted().map(number => scale.rules[number])
+    scale = Workbench(scale, proposal).pruned(proposal, may_change_increases: false)
   }
 }
 
@@ -89,8 +90,10 @@ fn Workbench.improve(edit self, trials: [Trial], with_fractions: Bool) -> Bool {
   has_changed
 }
 
-fn Workbench.count_misses(self, grade: Size) -> Int {
-  cells.trace_grade(@scale, @slots[grade], @year_count).sum(cell => {
+fn Workbench.count_misses(self, grade: Size) -> Int { @misses_in(@slots[grade]) }
+
+fn Workbench.misses_in(self, slots: [Slot]) -> Int {
+  cells.trace_grade(@scale, slots, @year_count).sum(cell => {
     if cell.exception is none {
       0
     } else if cell.is_far_off(@scale.method.rounding.unit) {
@@ -232,4 +235,80 @@ fn Workbench.set_base(edit self, grade: Size, at: Size, rate: Unrounded) {
   edit slot = @slots[grade][at]
   slot.source = :base(rate)
   @scale.bases[grade].rates[slot.place.step] = rate
+}
+
+// Takes each rule away from the grades that would get the same increases without it. With
+// `may_change_increases`, a grade also loses a step rule of its own that explains nothing more.
+fn Workbench.pruned(take self, proposal: Proposal, may_change_increases: Bool) -> Scale {
+  // `earlier` has the rules that each grade has kept so far. A rule only hides earlier ones, so one
+  // pass is enough.
+  var kept = List<Rule>(), earlier = List.filled(@slots.size, List<Size>())
+  for number, rule in copy @scale.rules {
+    if rule.grades.is_empty() {
+      if every grade, others in earlier { @is_repeat(proposal, number, grade, others) } { continue }
+      for edit others in earlier { others.push(number) }
+      kept.push(rule)
+      continue
+    }
+
+    var grades = List<Size>()
+    for grade in rule.grades {
+      if @is_repeat(proposal, number, grade, earlier[grade]) { continue }
+      if may_change_increases
+          and rule.kind == :step
+          and @try_without(proposal, number, grade, earlier[grade]) {
+        continue
+      }
+
+      grades.push(grade)
+      earlier[grade].push(number)
+    }
+
+    if not grades.is_empty() { kept.push(Rule { ..rule, grades }) }
+  }
+
+  Scale { ..@scale, rules: kept }
+}
+
+fn Workbench.is_repeat(self, proposal: Proposal, rule: Size, grade: Size, others: [Size]) -> Bool {
+  @slots[grade].all(slot => {
+    :built(link) = slot.source else return true
+    link.rule != rule
+      or (@stand_in(proposal, slot, rule, others) is some(other)
+        and @scale.rules[other].formula == @scale.rules[rule].formula)
+  })
+}
+
+// Gives a rule's cells in one grade to the others, and returns true, if that adds no misses.
+fn Workbench.try_without(
+  edit self,
+  proposal: Proposal,
+  rule: Size,
+  grade: Size,
+  others: [Size],
+) -> Bool {
+  var slots = copy @slots[grade]
+  for edit slot in slots {
+    :built(link) = slot.source else continue
+    if link.rule != rule { continue }
+    other = @stand_in(proposal, slot, rule, others) else return false
+    slot.source = :built(Link { ..link, rule: other })
+  }
+
+  misses = @misses_in(slots)
+  if misses > @misses[grade] { return false }
+  @slots[grade] = slots
+  @misses[grade] = misses
+  true
+}
+
+// Returns the last of a grade's other rules that would cover this cell in place of `rule`.
+fn Workbench.stand_in(self, proposal: Proposal, slot: Slot, rule: Size, others: [Size]) -> Size? {
+  kind = @scale.rules[rule].kind
+  Place { grade, step, year } = slot.place
+  at = if kind == :step { proposal.grades[grade].steps[step].name } else { proposal.years[year] }
+  others.last_where(number => {
+    other = @scale.rules[number]
+    other.kind == kind and (other.at is none or other.at == at)
+  })
 }

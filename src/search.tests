@@ -314,17 +314,8 @@ fn exceptions_in(proposed: Proposal) -> List<cells.Cell> {
   cells.exceptions(cells.trace_all(infer(proposed).best, proposed))
 }
 
-test "a drifted contract is found again, unless its first year misses a few times or by a lot" {
-  unit: Wage = each(1, 100)
-  text = drifted_contract(each(0..60), unit)
-  proposed = expand(text)
-  if file_for(proposed) == text { return }
-
-  misses = exceptions_in(proposed).filter(cell => cell.slot.place.year == 0)
-  expect misses.size < 5 or misses.any(cell => {
-    (some(wage), some(ruled)) = (cell.slot.proposed, cell.ruled) else return true
-    (wage - ruled).abs() > 8 * unit
-  })
+test "a drifted contract is found again" {
+  expect_rediscovered(drifted_contract(each(0..60), each(1, 100)))
 }
 
 // If no rule is found for its step, the mistake is a base rate, and shows in the year after.
