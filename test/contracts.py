@@ -6,12 +6,16 @@ what a rule gives.
 """
 import bisect
 import collections
+import contextlib
+import functools
+import multiprocessing
 import os
 import pathlib
 import random
 import re
 import subprocess
 import sys
+import tempfile
 from unittest import mock
 
 sys.dont_write_bytecode = True
@@ -252,14 +256,25 @@ def check_saved(seed, table, report, text, *options):
         raise
 
 
-for seed in range(250):
-    check(seed)
+def in_own_folder(checker, seed):
+    seen.clear()
+    with tempfile.TemporaryDirectory(dir=".") as folder, contextlib.chdir(folder):
+        checker(seed)
+    return seen.copy()
+
+
+def check_all(checker, count):
+    with multiprocessing.get_context("fork").Pool(4) as pool:
+        for found in pool.map(functools.partial(in_own_folder, checker), range(count)):
+            seen.update(found)
+
+
+check_all(check, 250)
 
 # Steps and raises were each saved in both forms, and no check passed for want of cases.
 assert len(seen) == 9 and min(seen.values()) >= 5, seen
 
-for seed in range(160):
-    check_option(seed)
+check_all(check_option, 160)
 
 # Each form was saved, and each order of `then` was saved both with and without an alternative.
 assert len(seen) == 16 and min(seen.values()) >= 5, seen
