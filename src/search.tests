@@ -755,3 +755,15 @@ test "where all grades have the same steps, a two-part raise gets none a step ru
   best = infer(proposed, allows_two_parts: true).best
   expect best.rules.filter(rule => rule.kind == :step and not rule.grades.is_empty()) == []
 }
+
+test "fewer later exceptions aren't enough, if raises then build on rounded wages" {
+  own_raises = "except B 1 2028 24.00 onward\nexcept C 1 2030 33.00 onward\n"
+  proposed =
+    expand(contract.replace("every-step", "base-rates").replace("3.5%", "0.60") + own_raises)
+
+  var singles = Singles()
+  given = shortest(proposed, :given, allows_two_parts: false, edit singles).best
+  expect given.method.raise_basis == :rounded and exception_count(given, proposed) == 0
+  expect listed_places(proposed)
+    == [Place { grade: 1, step: 0, year: 1 }, Place { grade: 2, step: 0, year: 3 }]
+}
