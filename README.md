@@ -122,8 +122,9 @@ met, a mistake that every year builds on can still be saved as its grade's own s
 ## Exit codes and speed
 The exit code is 1 for a bad table, 2 for a bad argument or a file that can't be read or written, and
 3 if the old reader doesn't confirm the file. 60,000 wages take a few seconds, and a million take
-10 to 30 seconds and 500 to 900 MB. It's slower if one grade has hundreds of raises or step rules:
-60,000 wages over 600 years take 10 seconds, and over thousands of years, more than a minute.
+10 to 30 seconds and 500 to 900 MB, or 45 seconds if the first year is typed in. It's slower if one grade
+has hundreds of raises or step rules: 60,000 wages over 600 years take 10 seconds, and over thousands of
+years, more than a minute.
 
 `--two-part` adds a second or two to 60,000 wages. It can add 20 seconds if they span dozens of years
 and thousands of them fit no rule, and more if they span hundreds.
