@@ -1,10 +1,5 @@
 # Notes
 
-## Open questions
-- Should a first year be taken as given if that takes many more rules? For now only exceptions are counted,
-  as the ticket says. So where raises go to base rates only, and some grades have raises of their own, a
-  few exceptions can give way to a raise for each grade. That was so in 2 of 2,500 random tables.
-
 ## What must always hold
 1. Expanding the file gives every proposed wage to the cent, and no wage that wasn't proposed.
 2. No scale file is saved until the old reader has expanded it to the proposed table.

@@ -119,6 +119,10 @@ So **one stray cent can stay** in the later years of a correct table, **a small 
 unlisted, and a large one brings the stray cents back until it's corrected.** Where the conditions aren't
 met, a mistake that every year builds on can still be saved as its grade's own step rules.
 
+Only exceptions are counted, even if taking the first year as given needs more rules. So where raises go to
+base rates only, and some grades have raises of their own, a few exceptions can give way to a raise for each
+grade.
+
 ## Exit codes and speed
 The exit code is 1 for a bad table, 2 for a bad argument or a file that can't be read or written, and
 3 if the old reader doesn't confirm the file. 60,000 wages take a few seconds, and a million take
