@@ -38,6 +38,12 @@ test "a bad table is refused" with scenarios {
   })
 }
 
+test "a step that's listed twice is refused by its line, and a blank line counts" with scenarios {
+  with_table(wages + "\nClerk,2,21.00,21.63\nClerk,1,22.00,22.66\n", () => {
+    expect_refusal("in out", 1, `line 5: step "1" of "Clerk" is listed twice`)
+  })
+}
+
 test "a wage that can't be read to the cent is refused" with scenarios {
   cell = each("0,500", "20.605", "n/a")
   with_table(wages + "Clerk,2,21.00,\"{cell}\"\n", () => {

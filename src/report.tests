@@ -741,3 +741,221 @@ test "one stray cent isn't" {
 
     """
 }
+
+test "a spreadsheet's export is read with its dollar signs, spacer rows and mixed grades" {
+  csv = """
+    Grade,Step,FY27,FY28,FY29
+    Teacher, A ,"$48,213.00","$49,539.00","$51,339.00"
+    Nurse, A ,"$61,877.00","$63,579.00","$65,379.00"
+    Counselor, A ,"$73,459.00","$75,479.00","$77,279.00"
+    ,,,,
+    Teacher, B ,"$49,900.00","$51,272.00","$53,072.00"
+    Nurse, B ,"$64,043.00","$65,804.00","$67,604.00"
+    Counselor, B ,"$76,030.00","$78,121.00","$79,921.00"
+    ,,,,
+    Teacher, C ,"$51,647.00","$53,067.00","$54,867.00"
+    Nurse, C ,"$66,285.00","$68,017.00","$69,908.00"
+    Counselor, C ,"$78,691.00","$80,855.00","$82,655.00"
+    ,,,,
+    Teacher, D ,"$53,455.00","$54,925.00","$56,725.00"
+    Nurse, D ,"$68,605.00","$70,492.00","$72,292.00"
+    Counselor, D ,"$81,445.00","$83,685.00","$85,485.00"
+
+    """
+
+  expect report_for("\u{feff}" + csv.replace("\n", "\r\n")) == """
+    Saved 36 wages as 3 base rates, 3 rules and 1 exception.
+
+    METHOD                             OR JUST AS WELL
+    wages round to the nearest dollar
+    raises go to every step
+    steps build on rounded wages
+    raises build on rounded wages
+
+    RULE            INCREASE  CELLS THAT FIT  GRADES
+    each step           3.5%          9 of 9  all
+    raise FY28         2.75%        11 of 12  all
+    raise FY29  1800.00 flat        12 of 12  all
+
+    EXCEPTION  STEP  YEAR  PROPOSED   BY RULE  DIFFERENCE
+    Nurse      C     FY28  68017.00  68108.00      -91.00
+
+    """
+}
+
+test "a grade may begin late or have its own raise, and a row with no wages is left out" {
+  csv = """
+    grade,step,2027,2028,2029,2030
+    Custodian,1,18.43,18.90,19.52,19.92
+    Custodian,2,18.99,19.47,20.11,20.52
+    Custodian,3,19.56,20.05,20.71,21.13
+    Custodian,4,20.15,20.66,21.34,21.77
+    Custodian,5,21.16,21.69,22.40,22.85
+    "Clerk, Senior",1,24.17,24.78,25.59,26.62
+    "Clerk, Senior",2,24.90,25.53,26.36,27.42
+    "Clerk, Senior",3,25.65,26.30,27.16,28.25
+    "Clerk, Senior",4,26.42,27.09,27.98,29.10
+    "Clerk, Senior",5,27.75,28.45,29.38,30.56
+    Mechanic,1,31.58,32.37,33.43,34.10
+    Mechanic,2,32.53,33.35,34.44,35.13
+    Mechanic,3,33.51,34.35,35.47,36.18
+    Mechanic,4,34.52,35.39,36.55,37.29
+    Mechanic,5,36.25,37.16,38.37,39.14
+    Dispatcher,1,,,27.91,28.47
+    Dispatcher,2,,,28.75,29.33
+    Dispatcher,3,,,29.62,30.22
+    Dispatcher,4,,,30.51,31.13
+    Dispatcher,5,,,32.04,32.69
+    Intern,1,,,,
+
+    """
+
+  expect report_for(csv) == """
+    Saved 70 wages as 4 base rates, 6 rules and 0 exceptions.
+
+    METHOD                         OR JUST AS WELL
+    wages round up to the cent
+    raises go to every step
+    steps build on rounded wages
+    raises build on rounded wages
+
+    RULE        INCREASE  CELLS THAT FIT  GRADES
+    each step         3%        12 of 12  all
+    step 5            5%          4 of 4  all
+    raise 2028      2.5%        15 of 15  all
+    raise 2029     3.25%        15 of 15  all
+    raise 2030        2%        15 of 15  all
+    raise 2030        4%          5 of 5  "Clerk, Senior"
+
+    No cell breaks the pattern.
+
+    """
+}
+
+test "until a large mistake in a drifted first year is corrected, a raise can be slightly off" {
+  csv = """
+    grade,step,2027,2028
+    Custodian,1,21.89,22.44
+    Custodian,2,22.57,23.13
+    Custodian,3,23.22,23.80
+    Custodian,4,23.94,24.54
+    Custodian,5,23.64,24.23
+    Custodian,6,25.38,26.01
+    Custodian,7,26.16,26.81
+    Custodian,8,26.93,27.60
+    Clerk,1,26.37,27.03
+    Clerk,2,27.16,27.84
+    Clerk,3,28.00,28.70
+    Clerk,4,28.83,29.55
+    Clerk,5,29.69,30.43
+    Clerk,6,30.59,31.35
+    Clerk,7,31.49,32.28
+    Clerk,8,32.44,33.25
+    Mechanic,1,30.24,31.00
+    Mechanic,2,31.14,31.92
+    Mechanic,3,32.08,32.88
+    Mechanic,4,33.04,33.87
+    Mechanic,5,34.05,34.90
+    Mechanic,6,35.05,35.93
+    Mechanic,7,36.10,37.00
+    Mechanic,8,37.18,38.11
+
+    """
+
+  expect report_for(csv) == """
+    Saved 48 wages as 3 base rates, 2 rules and 14 exceptions.
+
+    METHOD                         OR JUST AS WELL
+    wages round down to the cent
+    raises go to every step
+    steps build on rounded wages
+    raises build on rounded wages
+
+    RULE        INCREASE  CELLS THAT FIT  GRADES
+    each step         3%         9 of 21  Custodian, Clerk, Mechanic
+    raise 2028     2.52%        22 of 24  all
+
+    EXCEPTION  STEP  YEAR  PROPOSED  BY RULE  DIFFERENCE
+    Custodian  2     2027     22.57    22.54       +0.03  later wages build on this
+    Custodian  3     2027     23.22    23.24       -0.02  later wages build on this
+    Custodian  4     2027     23.94    23.91       +0.03  later wages build on this
+    Custodian  5     2027     23.64    24.65       -1.01
+    Custodian  5     2028     24.23    25.27       -1.04
+    Custodian  7     2027     26.16    26.14       +0.02  later wages build on this
+    Custodian  8     2027     26.93    26.94       -0.01  later wages build on this
+    Clerk      3     2027     28.00    27.97       +0.03  later wages build on this
+    Clerk      4     2027     28.83    28.84       -0.01  later wages build on this
+    Clerk      6     2027     30.59    30.58       +0.01
+    Clerk      8     2027     32.44    32.43       +0.01  later wages build on this
+    Mechanic   3     2027     32.08    32.07       +0.01  later wages build on this
+    Mechanic   5     2027     34.05    34.03       +0.02
+    Mechanic   5     2028     34.90    34.88       +0.02
+
+    """
+}
+
+test "the note that later wages build on a typed-in mistake can come a year late" {
+  csv = typed_in.replace("39.81,41.00,42.03,43.19", "38.81,39.97,40.97,42.10") + "\n"
+
+  expect report_for(csv) == """
+    Saved 80 wages as 4 base rates, 4 rules and 13 exceptions.
+
+    METHOD                           OR JUST AS WELL
+    wages round to the nearest cent
+    raises go to every step
+    steps build on rounded wages     steps build on unrounded wages
+    raises build on unrounded wages  raises build on rounded wages
+
+    RULE        INCREASE  CELLS THAT FIT  GRADES
+    each step         3%        15 of 16  all
+    raise 2028        3%        14 of 20  all
+    raise 2029      2.5%        17 of 20  all
+    raise 2030     2.75%        17 of 20  all
+
+    EXCEPTION  STEP  YEAR  PROPOSED  BY RULE  DIFFERENCE
+    Custodian  2     2029     23.04    23.03       +0.01  later wages build on this
+    Custodian  3     2028     23.14    23.15       -0.01  later wages build on this
+    Custodian  3     2030     24.38    24.37       +0.01
+    Custodian  4     2028     23.83    23.84       -0.01
+    Custodian  4     2030     25.10    25.11       -0.01
+    Custodian  5     2028     24.54    24.55       -0.01
+    Clerk      4     2029     31.76    31.75       +0.01
+    Mechanic   2     2028     39.81    39.80       +0.01
+    Mechanic   2     2030     41.93    41.92       +0.01
+    Mechanic   3     2027     38.81    39.81       -1.00
+    Mechanic   3     2028     39.97    41.00       -1.03  later wages build on this
+    Engineer   4     2028     49.58    49.59       -0.01  later wages build on this
+    Engineer   5     2029     52.34    52.35       -0.01  later wages build on this
+
+    """
+}
+
+test "an alternative with other exceptions is shown beside the saved rule's exceptions" {
+  csv = """
+    grade,step,2027,2028
+    Aide,1,15.00,15.45
+    Clerk,1,20.00,20.60
+    Mechanic,1,30.00,30.60
+
+    """
+
+  expect report_for(csv) == """
+    Saved 6 wages as 3 base rates, 1 rule and 1 exception.
+
+    METHOD                           OR JUST AS WELL
+    wages round to the nearest cent  wages round down to the cent; wages round up to the cent
+    raises go to every step          raises go to base rates only
+    steps build on rounded wages     steps build on unrounded wages
+    raises build on rounded wages    raises build on unrounded wages
+
+    RULE        INCREASE  CELLS THAT FIT  GRADES
+    raise 2028        3%          2 of 3  all
+
+    BOTH FIT    SAVED AS  COULD ALSO BE                     GRADES
+    raise 2028  3%        0.60 flat, with other exceptions  all
+
+    EXCEPTION  STEP  YEAR  PROPOSED  BY RULE  DIFFERENCE
+    Mechanic   1     2028     30.60    30.90       -0.30
+
+    """
+}

@@ -509,3 +509,33 @@ test "a step that's a cent short doesn't get its grade a step rule of its own" {
 
     """
 }
+
+test "with the option, a single raise is still shown in both forms" {
+  csv = """
+    grade,step,2027,2028
+    Cook,1,21.00,21.50
+    Cook,2,26.00,26.50
+    Cook,3,31.00,31.50
+
+    """
+
+  expect report_for(csv, version: 1) == """
+    Saved 6 wages as 1 base rate, 2 rules and 0 exceptions.
+
+    METHOD                           OR JUST AS WELL
+    wages round to the nearest cent  wages round down to the cent; wages round up to the cent
+    raises go to every step          raises go to base rates only
+    steps build on rounded wages     steps build on unrounded wages
+    raises build on rounded wages    raises build on unrounded wages
+
+    RULE         INCREASE  CELLS THAT FIT  GRADES
+    each step   5.00 flat          2 of 2  all
+    raise 2028  0.50 flat          3 of 3  all
+
+    BOTH FIT    SAVED AS   COULD ALSO BE                          GRADES
+    raise 2028  0.50 flat  2.4%, if raises go to base rates only  all
+
+    No cell breaks the pattern.
+
+    """
+}
