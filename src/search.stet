@@ -1,8 +1,9 @@
 // Tries each way that the table may have been worked out, and keeps the one with the shortest file.
-import ./attempts { Attempt, exception_count }
+import ./attempts { Attempt }
 import ./cells
 import ./drift
 import ./increases { Direction, Rounding, Unit }
+import ./large_misses
 import ./leads
 import ./proposal { Proposal }
 import ./scale { Basis, Method, Raised, Scale }
@@ -58,16 +59,18 @@ fn stepped_or_given(proposal: Proposal, allows_two_parts: Bool, edit singles: Si
   claim any shortest(_, family, _, _) returned stepped {
     family == :stepped
       and if result.given_for is some(reason) {
-        exception_count(result.best, proposal) < exception_count(stepped.best, proposal)
-          and drift.hides_no_mistake(stepped.best, proposal)
-          and (reason == :drift) == drift.is_suspected(stepped.best, proposal)
+        attempts.exception_count(result.best, proposal)
+            < attempts.exception_count(stepped.best, proposal)
+          and large_misses.hides_no_mistake(stepped.best, proposal)
+          and (reason == :drift) == drift.has_drifted(stepped.best, proposal)
           and (reason == :drift
             or typed_in.explains_stray_cents(result.best, stepped.best, proposal))
       } else {
         result == stepped
-          or result == listing_mistake(stepped, proposal)
+          or result == large_misses.listing_mistake(stepped, proposal)
           or any shortest(_, other, _, _) returned raised {
-            other == :raised_at_every_step and result == listing_mistake(raised, proposal)
+            other == :raised_at_every_step
+              and result == large_misses.listing_mistake(raised, proposal)
           }
       }
   }
@@ -77,64 +80,30 @@ fn stepped_or_given(proposal: Proposal, allows_two_parts: Bool, edit singles: Si
     any shortest(_, family, _, _) returned raised {
       (family == :raised_at_every_step
           or (family == :stepped and raised.best.method.raised == :every_step))
-        and drift.hides_no_mistake(raised.best, proposal)
+        and large_misses.hides_no_mistake(raised.best, proposal)
     }
   }
 
   stepped = shortest(proposal, :stepped, allows_two_parts, edit singles)
-  is_drifted = drift.is_suspected(stepped.best, proposal)
-  if not is_drifted and not typed_in.is_suspected(stepped.best, proposal) { return stepped }
+  is_drifted = drift.has_drifted(stepped.best, proposal)
+  if not is_drifted and not typed_in.is_worth_searching(stepped.best, proposal) { return stepped }
 
   given = shortest(proposal, :given, allows_two_parts, edit singles)
-  is_better = exception_count(given.best, proposal) < exception_count(stepped.best, proposal)
+  is_better = attempts.exception_count(given.best, proposal)
+      < attempts.exception_count(stepped.best, proposal)
     and (is_drifted or typed_in.explains_stray_cents(given.best, stepped.best, proposal))
   if not is_better { return stepped }
 
-  if listing_mistake(stepped, proposal) is some(listing) { return listing }
+  if large_misses.listing_mistake(stepped, proposal) is some(listing) { return listing }
   if is_drifted { return Finding { ..given, given_for: :drift } }
 
   // Where steps are built again each year, a mistake that's in every year passes for a step rule.
   if stepped.best.method.raised == :base_rates {
     raised = shortest(proposal, :raised_at_every_step, allows_two_parts, edit singles)
-    if listing_mistake(raised, proposal) is some(listing) { return listing }
+    if large_misses.listing_mistake(raised, proposal) is some(listing) { return listing }
   }
 
   Finding { ..given, given_for: :printed_wages }
-}
-
-// Returns the finding that lists a large first-year mistake, if this one shows any.
-fn listing_mistake(stepped: Finding, proposal: Proposal) -> Finding? {
-  claim (result is none) == drift.hides_no_mistake(stepped.best, proposal)
-  claim if result is some(listing) {
-    listing.best.method == stepped.best.method and listing.given_for == stepped.given_for
-  }
-
-  // A mistake that was already listed never gives way to a scale that lists none.
-  claim if drift.has_large_miss(stepped.best, proposal) {
-    result is some(listing) and drift.has_large_miss(listing.best, proposal)
-  }
-
-  is_listed = drift.has_large_miss(stepped.best, proposal)
-  if not is_listed
-      and not drift.has_large_miss(drift.with_lent_rules(stepped.best, proposal), proposal) {
-    return none
-  }
-
-  // Lending can leave the rule that the wage misses with nothing else to set, and then it's
-  // dropped.
-  lent = judged(stepped, proposal)
-  if is_listed and not drift.has_large_miss(lent.best, proposal) { stepped } else { lent }
-}
-
-// Returns the finding with its rules lent to the grades that have none, to list their mistakes.
-fn judged(stepped: Finding, proposal: Proposal) -> Finding {
-  claim result.best.method == stepped.best.method and result.given_for == stepped.given_for
-
-  all = ([stepped.best] + stepped.rivals).map(
-    scale => attempts.with_mended_bases(drift.with_lent_rules(scale, proposal), proposal)
-  )
-  rivals = all[1..].filter(tried => tried.length == all[0].length).map(tried => tried.scale)
-  Finding { ..stepped, best: all[0].scale, rivals }
 }
 
 fn shortest(

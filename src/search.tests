@@ -498,7 +498,7 @@ test "a correct table with percentages of three places gets a scale as short as 
   length = best.base_rate_count()
     + best.fraction_count()
     + best.rules.sum(rule => rule.length())
-    + exception_count(best, proposed)
+    + attempts.exception_count(best, proposed)
   expect length <= grade_count + (if has_fine_steps { 2 } else { 1 }) + 2 * (year_count - 1)
 }
 
@@ -620,7 +620,7 @@ test "a large mistake is only taken as given if no grade has about the right ste
   })
 
   // It's listed wherever it would otherwise have passed for drift.
-  if has_right_rule and drift.is_suspected(stepped, proposed) {
+  if has_right_rule and drift.has_drifted(stepped, proposed) {
     expect not infer(proposed).best.method.is_first_year_given
     expect listed_places(proposed).has(place)
   }
@@ -763,7 +763,7 @@ test "fewer later exceptions aren't enough, if raises then build on rounded wage
 
   var singles = Singles()
   given = shortest(proposed, :given, allows_two_parts: false, edit singles).best
-  expect given.method.raise_basis == :rounded and exception_count(given, proposed) == 0
+  expect given.method.raise_basis == :rounded and attempts.exception_count(given, proposed) == 0
   expect listed_places(proposed)
     == [Place { grade: 1, step: 0, year: 1 }, Place { grade: 2, step: 0, year: 3 }]
 }

@@ -9,13 +9,19 @@ import ./scale { Method, Scale }
 // One stray cent may be a typing mistake.
 const min_gain = 2
 
+// Whether the scale that takes the first year as given shows that it was typed in.
+pub fn explains_stray_cents(given: Scale, stepped: Scale, proposal: Proposal) -> Bool {
+  gain = later_exceptions(stepped, proposal).size - later_exceptions(given, proposal).size
+  given.method.raise_basis == :unrounded and gain >= min_gain
+}
+
 // Over this many rows, a raise that gives all but one wage in twenty is beyond doubt.
 const many_rows = 500
 const wages_per_miss = 20
 
-// Whether it's worth searching again with the first year given, which can take as long again. If
-// the raises are beyond doubt, it's enough to try those.
-pub fn is_suspected(stepped: Scale, proposal: Proposal) -> Bool {
+// A shortcut for speed, since searching with the first year given can take as long again. If the
+// raises are beyond doubt, it's enough to try those.
+pub fn is_worth_searching(stepped: Scale, proposal: Proposal) -> Bool {
   misses = later_exceptions(stepped, proposal)
   if misses.size < min_gain { return false }
 
@@ -30,11 +36,6 @@ pub fn is_suspected(stepped: Scale, proposal: Proposal) -> Bool {
   method = Method { is_first_year_given: true, raise_basis: :unrounded, rounding }
   raises = stepped.rules.filter(rule => rule.kind == :raise)
   explains_stray_cents(draft.with_rules(proposal, method, raises), stepped, proposal)
-}
-
-pub fn explains_stray_cents(given: Scale, stepped: Scale, proposal: Proposal) -> Bool {
-  gain = later_exceptions(stepped, proposal).size - later_exceptions(given, proposal).size
-  given.method.raise_basis == :unrounded and gain >= min_gain
 }
 
 // Returns the exceptions that come after their grade's first year.
