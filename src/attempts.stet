@@ -33,7 +33,7 @@ pub fn with_mended_bases(take scale: Scale, proposal: Proposal) -> Attempt {
 fn with_fine_percents(take all: List<Attempt>, proposal: Proposal) -> List<Attempt> {
   shortest = all.min_by(tried => tried.length) else return all
   unit = shortest.scale.method.rounding.unit
-  listed = cells.exceptions(cells.trace_all(shortest.scale, proposal))
+  listed = cells.exceptions_to(shortest.scale, proposal)
   if shortest.scale.fraction_count() == 0 and listed.all(cell => cell.is_far_off(unit)) {
     return all
   }
@@ -59,8 +59,8 @@ fn refined(first: Attempt, proposal: Proposal, hides_fractions: Bool, to_match: 
 
   // Polishing puts back a plain percentage wherever a finer one explains only one more cell.
   tried = finished(mended.full, proposal)
-  is_better = (tried.length, exception_count(tried.scale, proposal))
-    < (first.length, exception_count(first.scale, proposal))
+  is_better = (tried.length, cells.exception_count(tried.scale, proposal))
+    < (first.length, cells.exception_count(first.scale, proposal))
   if is_better and leads.weak_raises(tried.scale, proposal).is_empty() { tried } else { none }
 }
 
@@ -96,17 +96,13 @@ fn counted_exceptions(scale: Scale, proposal: Proposal) -> Int {
   }))
 }
 
-pub fn exception_count(scale: Scale, proposal: Proposal) -> Size {
-  cells.exceptions(cells.trace_all(scale, proposal)).size
-}
-
 // Returns the attempts with two-part raises that are shorter than all of `singles`.
 pub fn shorter_with_two_parts(proposal: Proposal, singles: [Attempt]) -> List<Attempt> {
   drafted = cores.map(singles, single => Progress(proposal, single))
   polished = cores.map(likeliest(drafted, ratio: 4), progress => progress.polished(proposal))
   least = polished.map(progress => progress.estimate).min() else return []
   to_revise = likeliest(polished, ratio: 2).filter(progress => {
-    progress.estimate == least or exception_count(progress.best.scale, proposal) < messy
+    progress.estimate == least or cells.exception_count(progress.best.scale, proposal) < messy
   })
 
   revised = cores.map(to_revise, progress => progress.revised(proposal))

@@ -179,6 +179,14 @@ pub fn exceptions(grades: [List<Cell>]) -> List<Cell> {
   grades.flat_map(cells => cells.filter(cell => cell.exception is not none))
 }
 
+pub fn exceptions_to(scale: Scale, proposal: Proposal) -> List<Cell> {
+  exceptions(trace_all(scale, proposal))
+}
+
+pub fn exception_count(scale: Scale, proposal: Proposal) -> Size {
+  exceptions_to(scale, proposal).size
+}
+
 // Whether any of a grade's wages would change if one rule had another increase, and the rest of the
 // file, exceptions included, stayed as it is.
 pub fn changes_wage(scale: Scale, grade: [Cell], rule: Size, other: Formula) -> Bool {

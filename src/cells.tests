@@ -8,7 +8,7 @@ fn exceptions_for(rows: Str, method: Method = Method {}) -> List<Text> {
     Rule { kind: :raise, formula: :single(Increase { form: :percent, amount: 100_000 }) },
   ]
   rates = Scale { method, bases: [Base { year: 0, rates: [unrounded(1000), none] }], rules }
-  exceptions(trace_all(rates, proposal.parse("grade,step,a,b,c\n{rows}"))).map(cell => {
+  exceptions_to(rates, proposal.parse("grade,step,a,b,c\n{rows}")).map(cell => {
     place = cell.slot.place
     kind = cell.exception else panic("it's listed")
     "{place.step},{place.year} {kind.name}, not {cell.ruled else panic("every cell has a rule")}"

@@ -27,5 +27,5 @@ test "the old reader gives a two-part raise the wages that this program does" (
   saved = one_row_scale(first, rule, Method { rounding, raise_basis })
   proposed = proposal.parse("grade,step,a,b,c\nA,1,0,0,0")
   :ok(expanded) = OldReader.expand(text(proposed, saved, [])) else panic("it was refused")
-  expect cells.exceptions(cells.trace_all(saved, expanded)) == []
+  expect cells.exceptions_to(saved, expanded) == []
 }

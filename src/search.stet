@@ -59,8 +59,7 @@ fn stepped_or_given(proposal: Proposal, allows_two_parts: Bool, edit singles: Si
   claim any shortest(_, family, _, _) returned stepped {
     family == :stepped
       and if result.given_for is some(reason) {
-        attempts.exception_count(result.best, proposal)
-            < attempts.exception_count(stepped.best, proposal)
+        cells.exception_count(result.best, proposal) < cells.exception_count(stepped.best, proposal)
           and large_misses.hides_no_mistake(stepped.best, proposal)
           and (reason == :drift) == drift.has_drifted(stepped.best, proposal)
           and (reason == :drift
@@ -89,8 +88,8 @@ fn stepped_or_given(proposal: Proposal, allows_two_parts: Bool, edit singles: Si
   if not is_drifted and not typed_in.is_worth_searching(stepped.best, proposal) { return stepped }
 
   given = shortest(proposal, :given, allows_two_parts, edit singles)
-  is_better = attempts.exception_count(given.best, proposal)
-      < attempts.exception_count(stepped.best, proposal)
+  is_better = cells.exception_count(given.best, proposal)
+      < cells.exception_count(stepped.best, proposal)
     and (is_drifted or typed_in.explains_stray_cents(given.best, stepped.best, proposal))
   if not is_better { return stepped }
 
@@ -138,7 +137,7 @@ fn shortest(
 // fewer that later wages build on.
 fn plainest(scales: [Scale], proposal: Proposal) -> Size {
   counts = scales.map(scale => {
-    large = cells.exceptions(cells.trace_all(scale, proposal))
+    large = cells.exceptions_to(scale, proposal)
       .filter(cell => cell.is_far_off(scale.method.rounding.unit))
     (large.size, large.count(cell => cell.exception == :onward))
   })

@@ -16,7 +16,7 @@ fn expand(text: Str) -> Proposal {
 fn file_for(proposed: Proposal, allows_two_parts: Bool = false) -> Text {
   Finding { best, given_for, .. } = infer(proposed, allows_two_parts)
   expect (given_for is not none) == best.method.is_first_year_given
-  listed = cells.exceptions(cells.trace_all(best, proposed))
+  listed = cells.exceptions_to(best, proposed)
   text = scale_file.text(proposed, best, listed)
   expect expand(text) == proposed
 
@@ -311,7 +311,7 @@ fn drifted_contract(seed: Int, unit: Wage) -> Text {
 }
 
 fn exceptions_in(proposed: Proposal) -> List<cells.Cell> {
-  cells.exceptions(cells.trace_all(infer(proposed).best, proposed))
+  cells.exceptions_to(infer(proposed).best, proposed)
 }
 
 test "a drifted contract is found again" {
@@ -498,7 +498,7 @@ test "a correct table with percentages of three places gets a scale as short as 
   length = best.base_rate_count()
     + best.fraction_count()
     + best.rules.sum(rule => rule.length())
-    + attempts.exception_count(best, proposed)
+    + cells.exception_count(best, proposed)
   expect length <= grade_count + (if has_fine_steps { 2 } else { 1 }) + 2 * (year_count - 1)
 }
 
@@ -691,7 +691,7 @@ test "a large mistake in a typed-in first year is never taken as given, and is l
   proposed = expand(typed_in_contract(edit rng, first_year, unit))
 
   best = infer(proposed).best
-  listed = cells.exceptions(cells.trace_all(best, proposed)).map(cell => cell.slot.place)
+  listed = cells.exceptions_to(best, proposed).map(cell => cell.slot.place)
   expect not best.method.is_first_year_given
   expect listed.has(place) or listed.count(other => other.year > 0) < 2
 }
@@ -763,7 +763,7 @@ test "fewer later exceptions aren't enough, if raises then build on rounded wage
 
   var singles = Singles()
   given = shortest(proposed, :given, allows_two_parts: false, edit singles).best
-  expect given.method.raise_basis == :rounded and attempts.exception_count(given, proposed) == 0
+  expect given.method.raise_basis == :rounded and cells.exception_count(given, proposed) == 0
   expect listed_places(proposed)
     == [Place { grade: 1, step: 0, year: 1 }, Place { grade: 2, step: 0, year: 3 }]
 }

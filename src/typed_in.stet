@@ -40,6 +40,6 @@ pub fn is_worth_searching(stepped: Scale, proposal: Proposal) -> Bool {
 
 // Returns the exceptions that come after their grade's first year.
 fn later_exceptions(scale: Scale, proposal: Proposal) -> List<Cell> {
-  cells.exceptions(cells.trace_all(scale, proposal))
+  cells.exceptions_to(scale, proposal)
     .filter(cell => cell.slot.place.year > scale.bases[cell.slot.place.grade].year)
 }
