@@ -49,7 +49,7 @@ fn with_fine_percents(take all: List<Attempt>, proposal: Proposal) -> List<Attem
 fn refined(first: Attempt, proposal: Proposal, hides_fractions: Bool, to_match: Int) -> Attempt? {
   method = first.full.method
   if method.step_basis == :rounded and method.raise_basis == :rounded { return none }
-  if hides_fractions and method.is_first_year_given { return none }
+  if hides_fractions and method.first_year.is_given { return none }
 
   most_lines = to_match - first.full.base_rate_count() - first.full.rules.size
   rules = try fine_percents.rules_for(first.full, proposal, hides_fractions, most_lines)

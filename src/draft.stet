@@ -14,7 +14,7 @@ pub fn scale_for(proposal: Proposal, method: Method) -> Scale {
     rules.append(patterns.raise_rules(proposal.years[year], raise_samples(proposal, method, year)))
   }
 
-  if not method.is_first_year_given { rules = step_rules(proposal, method, rules) + rules }
+  if not method.first_year.is_given { rules = step_rules(proposal, method, rules) + rules }
   with_rules(proposal, method, rules)
 }
 

@@ -66,9 +66,7 @@ pub spec fn has_only_small_misses(grades: [List<Cell>], proposal: Proposal, unit
 // Returns the finding that lists a large first-year mistake, if this one shows any.
 pub fn listing_mistake(stepped: Finding, proposal: Proposal) -> Finding? {
   claim (result is none) == hides_no_mistake(stepped.best, proposal)
-  claim if result is some(listing) {
-    listing.best.method == stepped.best.method and listing.given_for == stepped.given_for
-  }
+  claim if result is some(listing) { listing.best.method == stepped.best.method }
 
   // A mistake that was already listed never gives way to a scale that lists none.
   claim if has_large_miss(stepped.best, proposal) {
@@ -89,11 +87,11 @@ pub fn listing_mistake(stepped: Finding, proposal: Proposal) -> Finding? {
 
 // Returns the finding with its rules lent to the grades that have none, to list their mistakes.
 fn with_lent_rules(stepped: Finding, proposal: Proposal) -> Finding {
-  claim result.best.method == stepped.best.method and result.given_for == stepped.given_for
+  claim result.best.method == stepped.best.method
 
   all = ([stepped.best] + stepped.rivals).map(
     scale => attempts.with_mended_bases(lending.with_lent_rules(scale, proposal), proposal)
   )
   rivals = all[1..].filter(tried => tried.length == all[0].length).map(tried => tried.scale)
-  Finding { ..stepped, best: all[0].scale, rivals }
+  Finding { best: all[0].scale, rivals }
 }

@@ -173,7 +173,7 @@ fn rank(formula: Formula, misses: Int) -> (Int, Int, (Int, Int)) {
 // If a grade's first cell is mistaken, or hides a fraction, then the cells that build on it point
 // to another base rate. Keeps that rate, and returns true, if it makes the scale shorter.
 fn Workbench.mend_base(edit self, grade: Size, with_fractions: Bool) -> Bool {
-  if @misses[grade] == 0 or @scale.method.is_first_year_given { return false }
+  if @misses[grade] == 0 or @scale.method.first_year.is_given { return false }
   first =
     @slots[grade].find_where(slot => slot.source is :base(_)) else panic("a grade has a base rate")
   :base(was) = @slots[grade][first].source else panic("it was just found")

@@ -6,8 +6,8 @@ import ./increases { Formula, Increase }
 import ./money { Wage }
 import ./proposal { Proposal }
 import ./readings { Reading, Twin }
-import ./scale { Method, Rule, Scale }
-import ./search { Finding, Reason }
+import ./scale { FirstYear, Method, Rule, Scale }
+import ./search { Finding }
 
 // `twins` and `exceptions` are the rows of the last two sections, without their headings.
 pub data Report { overview: Text, twins: List<List<Text>>, exceptions: List<List<Text>> }
@@ -46,7 +46,7 @@ pub fn of(proposal: Proposal, finding: Finding, grades: [List<Cell>]) -> Report 
   exceptions = cells.exceptions(grades)
   rules = readings.of(proposal, finding, grades)
   sections: List<Text> = [
-    summary(finding, grades, exceptions),
+    summary(finding.best, grades, exceptions),
     method_section(finding),
     rules_section(proposal, rules),
   ]
@@ -72,23 +72,23 @@ pub fn Report.text(self) -> Text {
   "{@overview}\n{twins}{ending}"
 }
 
-fn summary(finding: Finding, grades: [List<Cell>], exceptions: [Cell]) -> Text {
-  scale = finding.best
+fn summary(scale: Scale, grades: [List<Cell>], exceptions: [Cell]) -> Text {
   wages = grades.sum(grade => grade.count(cell => cell.slot.proposed is not none))
   rates = scale.base_rate_count().with_noun("base rate", "base rates")
   rules = scale.rules.size.with_noun("rule", "rules")
   others = exceptions.size.with_noun("exception", "exceptions")
   saved = "Saved {wages.with_noun("wage", "wages")} as {rates}, {rules} and {others}.\n"
-  if finding.given_for is some(reason) { return "{saved}{explanation(reason)}\n" }
+  if why_given(scale.method.first_year) is some(reason) { return "{saved}{reason}\n" }
   if scale.fraction_count() == 0 { return saved }
 
   finer = scale.fraction_count().with_noun("base rate has", "base rates have")
   "{saved}{finer} a fraction of a {scale.method.rounding.unit.name} that the table doesn't print.\n"
 }
 
-table explanation(reason: Reason) -> Str {
-  :drift         => "The first year's steps follow no rule to the cent, so its wages are taken as given."
-  :printed_wages => "Raises start from the first year's printed wages, so those are taken as given."
+table why_given(first_year: FirstYear) -> Str? {
+  :stepped  => none
+  :drifted  => "The first year's steps follow no rule to the cent, so its wages are taken as given."
+  :typed_in => "Raises start from the first year's printed wages, so those are taken as given."
 }
 
 // Returns a phrase for each of the choices that make up a method.
@@ -101,7 +101,7 @@ fn choices(method: Method) -> List<Text> {
 
   rounding = "wages round {direction} {method.rounding.unit.name}"
   raise_basis = "raises build on {method.raise_basis.name} wages"
-  if method.is_first_year_given { return [rounding, raise_basis] }
+  if method.first_year.is_given { return [rounding, raise_basis] }
 
   raised = match method.raised {
     :every_step => "raises go to every step"

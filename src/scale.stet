@@ -16,7 +16,7 @@ pub fn Scale.has_two_part_raise(self) -> Bool { @rules.any(rule => rule.formula 
 // Counts the base rates that are finer than the table prints them. A given wage hides nothing, even
 // if it has cents where wages round to the dollar.
 pub fn Scale.fraction_count(self) -> Int {
-  if @method.is_first_year_given { return 0 }
+  if @method.first_year.is_given { return 0 }
   @bases.sum(
     base => base.rates.count(rate => rate is some(exact) and @method.rounding.hides_part_of(exact))
   )
@@ -25,11 +25,18 @@ pub fn Scale.fraction_count(self) -> Int {
 // The order in which the table was worked out, and where it was rounded. If the first year is
 // given, each of its wages is a base rate, so `raised` and `step_basis` make no difference.
 pub data Method {
-  is_first_year_given: Bool = false,
+  first_year: FirstYear = :stepped,
   raised: Raised = :every_step,
   step_basis: Basis = :rounded,
   raise_basis: Basis = :rounded,
   rounding: Rounding = Rounding {},
+}
+
+// Whether the first year's wages are built by step rules or are taken as given, and why.
+pub table FirstYear | is_given: Bool {
+  stepped           | false
+  drifted           | true  // Its steps follow no rule to the cent.
+  typed_in          | true  // Raises start from its printed wages, and go on unrounded.
 }
 
 // With `base_rates`, the other steps are built again from the raised rates each year.

@@ -6,23 +6,19 @@ import ./increases { Direction, Rounding, Unit }
 import ./large_misses
 import ./leads
 import ./proposal { Proposal }
-import ./scale { Basis, Method, Raised, Scale }
+import ./scale { Basis, FirstYear, Method, Raised, Scale }
 import ./typed_in
 
 // `rivals` are the scales by other methods that are just as short.
-pub data Finding { best: Scale, rivals: List<Scale>, given_for: Reason? = none }
+pub data Finding { best: Scale, rivals: List<Scale> }
 
-// Why the first year is taken as given: its steps have drifted, or raises start from its printed
-// wages and go on unrounded.
-pub type Reason = drift | printed_wages
+// Each method's attempt with single raises. These can take long to make, and the search for
+// two-part raises starts from them, so they're kept. `given` is empty until it's needed.
+type Singles { stepped: List<Attempt>, given: List<Attempt> = [] }
 
-// The scales with step rules, those of them whose raises go to every step, and the scales that take
-// the first year as given.
-type Family = stepped | raised_at_every_step | given
-
-// Each method's attempt with single raises, by whether the first year is given. The search for
-// two-part raises starts from these, and they can take long to make.
-type Singles = Map<Bool, List<Attempt>>
+fn Singles.new(proposal: Proposal) -> Singles {
+  Singles { stepped: attempts.with_single_raises(proposal, methods(proposal, :stepped)) }
+}
 
 pub fn infer(proposal: Proposal, allows_two_parts: Bool = false) -> Finding {
   // Unless there's a two-part raise, the answer is just what the search without them found.
@@ -37,7 +33,7 @@ pub fn infer(proposal: Proposal, allows_two_parts: Bool = false) -> Finding {
 
   claim leads.has_only_strong_raises(result.best, cells.trace_all(result.best, proposal))
 
-  var singles = Singles()
+  var singles = Singles(proposal)
   var finding = stepped_or_given(proposal, allows_two_parts: false, edit singles)
   if finding.best.has_two_part_raise() { panic("only single raises were searched for") }
   if allows_two_parts {
@@ -56,80 +52,111 @@ fn stepped_or_given(proposal: Proposal, allows_two_parts: Bool, edit singles: Si
   // The scale with step rules is only given up for one with fewer exceptions, or for one that lists
   // a first-year mistake. The first year is never taken as given if that would hide a wage that's
   // more than a few cents from its rule, or from the one that its grade is lent.
-  claim any shortest(_, family, _, _) returned stepped {
-    family == :stepped
-      and if result.given_for is some(reason) {
-        cells.exception_count(result.best, proposal) < cells.exception_count(stepped.best, proposal)
-          and large_misses.hides_no_mistake(stepped.best, proposal)
-          and (reason == :drift) == drift.has_drifted(stepped.best, proposal)
-          and (reason == :drift
-            or typed_in.explains_stray_cents(result.best, stepped.best, proposal))
-      } else {
-        result == stepped
-          or result == large_misses.listing_mistake(stepped, proposal)
-          or any shortest(_, other, _, _) returned raised {
-            other == :raised_at_every_step
-              and result == large_misses.listing_mistake(raised, proposal)
-          }
-      }
-  }
-
-  // Unless it's for drift, that also holds of a scale whose raises go to every step.
-  claim if result.given_for == :printed_wages {
-    any shortest(_, family, _, _) returned raised {
-      (family == :raised_at_every_step
-          or (family == :stepped and raised.best.method.raised == :every_step))
-        and large_misses.hides_no_mistake(raised.best, proposal)
+  claim any with_step_rules(_, _, _) returned stepped {
+    if result.best.method.first_year.is_given {
+      spec is_for_drift = result.best.method.first_year == :drifted
+      cells.exception_count(result.best, proposal) < cells.exception_count(stepped.best, proposal)
+        and large_misses.hides_no_mistake(stepped.best, proposal)
+        and is_for_drift == drift.has_drifted(stepped.best, proposal)
+        and (is_for_drift or typed_in.explains_stray_cents(result.best, stepped.best, proposal))
+    } else {
+      result == stepped
+        or result == large_misses.listing_mistake(stepped, proposal)
+        or any raised_at_every_step(_, _, _) returned raised {
+          result == large_misses.listing_mistake(raised, proposal)
+        }
     }
   }
 
-  stepped = shortest(proposal, :stepped, allows_two_parts, edit singles)
+  // Unless it's for drift, that also holds of a scale whose raises go to every step.
+  claim if result.best.method.first_year == :typed_in {
+    (any raised_at_every_step(_, _, _) returned raised {
+      large_misses.hides_no_mistake(raised.best, proposal)
+    })
+      or any with_step_rules(_, _, _) returned stepped {
+        stepped.best.method.raised == :every_step
+          and large_misses.hides_no_mistake(stepped.best, proposal)
+      }
+  }
+
+  stepped = with_step_rules(proposal, allows_two_parts, singles)
   is_drifted = drift.has_drifted(stepped.best, proposal)
   if not is_drifted and not typed_in.is_worth_searching(stepped.best, proposal) { return stepped }
 
-  given = shortest(proposal, :given, allows_two_parts, edit singles)
+  reason: FirstYear = if is_drifted { :drifted } else { :typed_in }
+  given = as_given(proposal, reason, allows_two_parts, edit singles)
   is_better = cells.exception_count(given.best, proposal)
       < cells.exception_count(stepped.best, proposal)
     and (is_drifted or typed_in.explains_stray_cents(given.best, stepped.best, proposal))
   if not is_better { return stepped }
 
   if large_misses.listing_mistake(stepped, proposal) is some(listing) { return listing }
-  if is_drifted { return Finding { ..given, given_for: :drift } }
 
   // Where steps are built again each year, a mistake that's in every year passes for a step rule.
-  if stepped.best.method.raised == :base_rates {
-    raised = shortest(proposal, :raised_at_every_step, allows_two_parts, edit singles)
+  if not is_drifted and stepped.best.method.raised == :base_rates {
+    raised = raised_at_every_step(proposal, allows_two_parts, singles)
     if large_misses.listing_mistake(raised, proposal) is some(listing) { return listing }
   }
 
-  Finding { ..given, given_for: :printed_wages }
+  given
 }
 
-fn shortest(
+fn with_step_rules(proposal: Proposal, allows_two_parts: Bool, singles: Singles) -> Finding {
+  claim result.best.method.first_year == :stepped
+
+  among(singles.stepped, proposal, :stepped, allows_two_parts)
+}
+
+// The same, among just the methods whose raises go to every step.
+fn raised_at_every_step(proposal: Proposal, allows_two_parts: Bool, singles: Singles) -> Finding {
+  claim result.best.method.first_year == :stepped
+
+  raised = singles.stepped.filter(tried => tried.scale.method.raised == :every_step)
+  among(raised, proposal, :stepped, allows_two_parts)
+}
+
+fn as_given(
   proposal: Proposal,
-  family: Family,
+  reason: FirstYear,
   allows_two_parts: Bool,
   edit singles: Singles,
 ) -> Finding {
-  claim result.given_for is none
+  require reason.is_given
+  claim result.best.method.first_year == reason
 
-  is_first_year_given = family == :given
-  if not singles.has(is_first_year_given) {
-    singles[is_first_year_given] =
-      attempts.with_single_raises(proposal, methods(proposal, is_first_year_given))
+  if singles.given.is_empty() {
+    singles.given = attempts.with_single_raises(proposal, methods(proposal, reason))
   }
 
-  plain = singles[is_first_year_given].filter(
-    tried => family == :stepped or tried.scale.method.raised == :every_step
-  )
-  shorter = if allows_two_parts { attempts.shorter_with_two_parts(proposal, plain) } else { [] }
-  ranked = (if shorter.is_empty() { plain } else { shorter }).sorted_by(
+  among(singles.given, proposal, reason, allows_two_parts)
+}
+
+fn among(
+  singles: [Attempt],
+  proposal: Proposal,
+  first_year: FirstYear,
+  allows_two_parts: Bool,
+) -> Finding {
+  claim result.best.method.first_year == first_year
+
+  shorter = if allows_two_parts { attempts.shorter_with_two_parts(proposal, singles) } else { [] }
+  ranked = (if shorter.is_empty() { singles } else { shorter }).sorted_by(
     tried => (tried.length, tried.roughness)
   )
 
-  var rivals = ranked.filter(tried => tried.length == ranked[0].length).map(tried => tried.scale)
+  var rivals = ranked
+    .filter(tried => tried.length == ranked[0].length)
+    .map(tried => labeled(tried.scale, first_year))
   best = rivals.remove(plainest(rivals, proposal))
   Finding { best, rivals }
+}
+
+// The reason for a given first year doesn't change what's found, so an attempt that was made for
+// one reason also serves the other.
+fn labeled(scale: Scale, first_year: FirstYear) -> Scale {
+  require scale.method.first_year.is_given == first_year.is_given
+
+  Scale { ..scale, method: Method { ..scale.method, first_year } }
 }
 
 // A raise that rests on one cell can take in a mistake there, and then the next step seems to have
@@ -147,16 +174,16 @@ fn plainest(scales: [Scale], proposal: Proposal) -> Size {
 }
 
 // The commonest methods come first, so that they win a tie.
-fn methods(proposal: Proposal, is_first_year_given: Bool) -> List<Method> {
+fn methods(proposal: Proposal, first_year: FirstYear) -> List<Method> {
   var all = List<Method>()
   for unit in units(proposal) {
     for direction in Direction.all {
       for raised in Raised.all {
         for step_basis in Basis.all {
-          if is_first_year_given and (raised != :every_step or step_basis != :rounded) { continue }
+          if first_year.is_given and (raised != :every_step or step_basis != :rounded) { continue }
           for raise_basis in Basis.all {
             all.push(Method {
-              is_first_year_given,
+              first_year,
               raised,
               step_basis,
               raise_basis,

@@ -14,8 +14,7 @@ fn expand(text: Str) -> Proposal {
 }
 
 fn file_for(proposed: Proposal, allows_two_parts: Bool = false) -> Text {
-  Finding { best, given_for, .. } = infer(proposed, allows_two_parts)
-  expect (given_for is not none) == best.method.is_first_year_given
+  best = infer(proposed, allows_two_parts).best
   listed = cells.exceptions_to(best, proposed)
   text = scale_file.text(proposed, best, listed)
   expect expand(text) == proposed
@@ -448,8 +447,7 @@ test "any hourly wage that's a dollar off is the one exception, though all are w
 
 fn tries_dollars(wages: Str) -> Bool {
   proposed = proposal.parse("grade,step,a,b,c,d\nA,1,{wages}")
-  methods(proposed, is_first_year_given: each(false, true))
-    .any(method => method.rounding.unit == :dollar)
+  methods(proposed, each(FirstYear.all)).any(method => method.rounding.unit == :dollar)
 }
 
 test "rounding to the dollar is tried just if most wages are whole dollars of 100.00 or more" {
@@ -611,8 +609,7 @@ test "a large mistake is only taken as given if no grade has about the right ste
   place = Place { grade: rng.below(4), step: 1 + rng.below(7), year: 0 }
   proposed = drifted_table(edit rng, percent, unit, place, drawn_mistake(edit rng))
 
-  var singles = Singles()
-  stepped = shortest(proposed, :stepped, allows_two_parts: false, edit singles).best
+  stepped = with_step_rules(proposed, allows_two_parts: false, Singles(proposed)).best
   has_right_rule = stepped.rules.any(rule => {
     rule.at is none
       and rule.formula is :single(Increase { form: :percent, amount })
@@ -621,7 +618,7 @@ test "a large mistake is only taken as given if no grade has about the right ste
 
   // It's listed wherever it would otherwise have passed for drift.
   if has_right_rule and drift.has_drifted(stepped, proposed) {
-    expect not infer(proposed).best.method.is_first_year_given
+    expect not infer(proposed).best.method.first_year.is_given
     expect listed_places(proposed).has(place)
   }
 }
@@ -692,8 +689,16 @@ test "a large mistake in a typed-in first year is never taken as given, and is l
 
   best = infer(proposed).best
   listed = cells.exceptions_to(best, proposed).map(cell => cell.slot.place)
-  expect not best.method.is_first_year_given
+  expect not best.method.first_year.is_given
   expect listed.has(place) or listed.count(other => other.year > 0) < 2
+}
+
+test "the attempts that were made for one reason give the same finding for the other" {
+  proposed = expand(drifted_contract(0, 1))
+  var used = Singles(proposed), fresh = Singles(proposed)
+  _ = as_given(proposed, :drifted, allows_two_parts: false, edit used)
+  expect as_given(proposed, :typed_in, allows_two_parts: true, edit used)
+    == as_given(proposed, :typed_in, allows_two_parts: true, edit fresh)
 }
 
 test "a few stray cents are explained in a large spreadsheet too" {
@@ -761,8 +766,8 @@ test "fewer later exceptions aren't enough, if raises then build on rounded wage
   proposed =
     expand(contract.replace("every-step", "base-rates").replace("3.5%", "0.60") + own_raises)
 
-  var singles = Singles()
-  given = shortest(proposed, :given, allows_two_parts: false, edit singles).best
+  var singles = Singles(proposed)
+  given = as_given(proposed, :typed_in, allows_two_parts: false, edit singles).best
   expect given.method.raise_basis == :rounded and cells.exception_count(given, proposed) == 0
   expect listed_places(proposed)
     == [Place { grade: 1, step: 0, year: 1 }, Place { grade: 2, step: 0, year: 3 }]

@@ -33,7 +33,7 @@ pub fn is_worth_searching(stepped: Scale, proposal: Proposal) -> Bool {
   if is_in_doubt or rows.size < many_rows { return true }
 
   rounding = stepped.method.rounding
-  method = Method { is_first_year_given: true, raise_basis: :unrounded, rounding }
+  method = Method { first_year: :typed_in, raise_basis: :unrounded, rounding }
   raises = stepped.rules.filter(rule => rule.kind == :raise)
   explains_stray_cents(draft.with_rules(proposal, method, raises), stepped, proposal)
 }
