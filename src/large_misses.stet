@@ -6,7 +6,7 @@ import ./increases { Unit }
 import ./lending
 import ./proposal { Grade, Proposal }
 import ./scale { Scale }
-import ./search { Finding }
+import ./shortest { Finding }
 
 // Whether any first-year wage is further from its rule than drift could take it.
 pub fn has_large_miss(scale: Scale, proposal: Proposal) -> Bool {

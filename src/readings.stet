@@ -8,7 +8,7 @@ import ./increases { Amount, Form, Formula, Increase, Rounding, TwoPart }
 import ./money { Wage }
 import ./proposal { Proposal }
 import ./scale { Link, Method, Rule, Scale }
-import ./search { Finding }
+import ./shortest { Finding }
 import ./votes { Vote }
 
 // `covered` counts the rule's cells, and `followed` those that aren't exceptions.

@@ -7,7 +7,7 @@ import ./money { Wage }
 import ./proposal { Proposal }
 import ./readings { Reading, Twin }
 import ./scale { FirstYear, Method, Rule, Scale }
-import ./search { Finding }
+import ./shortest { Finding }
 
 // `twins` and `exceptions` are the rows of the last two sections, without their headings.
 pub data Report { overview: Text, twins: List<List<Text>>, exceptions: List<List<Text>> }

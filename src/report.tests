@@ -1,4 +1,7 @@
-import ./increases
+import ./increases { Cents, Joint, TwoPart, unrounded }
+import ./proposal { Grade }
+import ./scale { Base, Basis }
+import ./search
 
 fn report_for(csv: Str) -> Text {
   proposed = proposal.parse(csv)
@@ -103,7 +106,7 @@ test "a rule for one grade doesn't read as a rule for two others, or for all" {
 
 test "no two lists of grades are worded alike" {
   names: List<Text> = ["A", "B", "A, B", "A,", "all", `"all"`, `"A`, `B"`, `"A, B"`, "A\\"]
-  proposed = Proposal { years: [], grades: names.map(name => proposal.Grade { name, steps: [] }) }
+  proposed = Proposal { years: [], grades: names.map(name => Grade { name, steps: [] }) }
   var lists: List<List<Size>> = [[]]
   for grade in 0..names.size { lists.append(lists.map(list => list + [grade])) }
 
@@ -371,16 +374,13 @@ test "only the alternatives that would change a later year's wage say so" {
 }
 
 // Reports on a scale for grades of one step each, whose raises are given and not found.
-fn both_fit_for(rows: Str, raises: [Formula], basis: scale.Basis = :rounded) -> List<Text> {
+fn both_fit_for(rows: Str, raises: [Formula], basis: Basis = :rounded) -> List<Text> {
   years = ["a", "b", "c"].first_items(raises.size + 1)
   proposed = proposal.parse("grade,step,{years.join(",")}\n{rows}")
   best = Scale {
     method: Method { raise_basis: basis },
     bases: proposed.grades.map(grade => {
-      scale.Base {
-        year: 0,
-        rates: [grade.steps[0].wages[0].map(wage => increases.unrounded(wage))],
-      }
+      Base { year: 0, rates: [grade.steps[0].wages[0].map(wage => unrounded(wage))] }
     }),
     rules: List.filled_by(raises.size, at => Rule {
       kind: :raise,
@@ -394,8 +394,8 @@ fn both_fit_for(rows: Str, raises: [Formula], basis: scale.Basis = :rounded) -> 
   report.twins.map(row => row.join("|"))
 }
 
-fn two_percent(joint: increases.Joint, cents: increases.Cents) -> Formula {
-  :two_part(increases.TwoPart { joint, hundredths: 200, cents })
+fn two_percent(joint: Joint, cents: Cents) -> Formula {
+  :two_part(TwoPart { joint, hundredths: 200, cents })
 }
 
 test "a `then` raise is shown in the other order, if that fits" {

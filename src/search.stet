@@ -1,43 +1,29 @@
-// Tries each way that the table may have been worked out, and keeps the one with the shortest file.
-import ./attempts { Attempt }
+// Finds the scale to save for a table: first with single raises, and then with two-part raises, if
+// those are allowed.
 import ./cells
-import ./drift
-import ./increases { Direction, Rounding, Unit }
-import ./large_misses
+import ./first_year
 import ./leads
 import ./proposal { Proposal }
-import ./scale { Basis, FirstYear, Method, Raised, Scale }
-import ./typed_in
-
-// `rivals` are the scales by other methods that are just as short.
-pub data Finding { best: Scale, rivals: List<Scale> }
-
-// Each method's attempt with single raises. These can take long to make, and the search for
-// two-part raises starts from them, so they're kept. `given` is empty until it's needed.
-type Singles { stepped: List<Attempt>, given: List<Attempt> = [] }
-
-fn Singles.new(proposal: Proposal) -> Singles {
-  Singles { stepped: attempts.with_single_raises(proposal, methods(proposal, :stepped)) }
-}
+import ./shortest { Finding, Singles }
 
 pub fn infer(proposal: Proposal, allows_two_parts: Bool = false) -> Finding {
   // Unless there's a two-part raise, the answer is just what the search without them found.
-  claim any stepped_or_given(_, allows, _) returned plain {
+  claim any first_year.stepped_or_given(_, allows, _) returned plain {
     not allows and (result == plain or (allows_two_parts and result.best.has_two_part_raise()))
   }
 
   // Either way, it has been through the rules on taking the first year as given.
-  claim any stepped_or_given(searched, _, _) returned found {
+  claim any first_year.stepped_or_given(searched, _, _) returned found {
     searched == proposal and result == found
   }
 
   claim leads.has_only_strong_raises(result.best, cells.trace_all(result.best, proposal))
 
   var singles = Singles(proposal)
-  var finding = stepped_or_given(proposal, allows_two_parts: false, edit singles)
+  var finding = first_year.stepped_or_given(proposal, allows_two_parts: false, edit singles)
   if finding.best.has_two_part_raise() { panic("only single raises were searched for") }
   if allows_two_parts {
-    other = stepped_or_given(proposal, allows_two_parts: true, edit singles)
+    other = first_year.stepped_or_given(proposal, allows_two_parts: true, edit singles)
 
     // Lending a step rule changes the wages that a raise starts from, which may leave it weak.
     if other.best.has_two_part_raise() and leads.weak_raises(other.best, proposal).is_empty() {
@@ -46,165 +32,4 @@ pub fn infer(proposal: Proposal, allows_two_parts: Bool = false) -> Finding {
   }
 
   finding
-}
-
-fn stepped_or_given(proposal: Proposal, allows_two_parts: Bool, edit singles: Singles) -> Finding {
-  // The scale with step rules is only given up for one with fewer exceptions, or for one that lists
-  // a first-year mistake. The first year is never taken as given if that would hide a wage that's
-  // more than a few cents from its rule, or from the one that its grade is lent.
-  claim any with_step_rules(_, _, _) returned stepped {
-    if result.best.method.first_year.is_given {
-      spec is_for_drift = result.best.method.first_year == :drifted
-      cells.exception_count(result.best, proposal) < cells.exception_count(stepped.best, proposal)
-        and large_misses.hides_no_mistake(stepped.best, proposal)
-        and is_for_drift == drift.has_drifted(stepped.best, proposal)
-        and (is_for_drift or typed_in.explains_stray_cents(result.best, stepped.best, proposal))
-    } else {
-      result == stepped
-        or result == large_misses.listing_mistake(stepped, proposal)
-        or any raised_at_every_step(_, _, _) returned raised {
-          result == large_misses.listing_mistake(raised, proposal)
-        }
-    }
-  }
-
-  // Unless it's for drift, that also holds of a scale whose raises go to every step.
-  claim if result.best.method.first_year == :typed_in {
-    (any raised_at_every_step(_, _, _) returned raised {
-      large_misses.hides_no_mistake(raised.best, proposal)
-    })
-      or any with_step_rules(_, _, _) returned stepped {
-        stepped.best.method.raised == :every_step
-          and large_misses.hides_no_mistake(stepped.best, proposal)
-      }
-  }
-
-  stepped = with_step_rules(proposal, allows_two_parts, singles)
-  is_drifted = drift.has_drifted(stepped.best, proposal)
-  if not is_drifted and not typed_in.is_worth_searching(stepped.best, proposal) { return stepped }
-
-  reason: FirstYear = if is_drifted { :drifted } else { :typed_in }
-  given = as_given(proposal, reason, allows_two_parts, edit singles)
-  is_better = cells.exception_count(given.best, proposal)
-      < cells.exception_count(stepped.best, proposal)
-    and (is_drifted or typed_in.explains_stray_cents(given.best, stepped.best, proposal))
-  if not is_better { return stepped }
-
-  if large_misses.listing_mistake(stepped, proposal) is some(listing) { return listing }
-
-  // Where steps are built again each year, a mistake that's in every year passes for a step rule.
-  if not is_drifted and stepped.best.method.raised == :base_rates {
-    raised = raised_at_every_step(proposal, allows_two_parts, singles)
-    if large_misses.listing_mistake(raised, proposal) is some(listing) { return listing }
-  }
-
-  given
-}
-
-fn with_step_rules(proposal: Proposal, allows_two_parts: Bool, singles: Singles) -> Finding {
-  claim result.best.method.first_year == :stepped
-
-  among(singles.stepped, proposal, :stepped, allows_two_parts)
-}
-
-// The same, among just the methods whose raises go to every step.
-fn raised_at_every_step(proposal: Proposal, allows_two_parts: Bool, singles: Singles) -> Finding {
-  claim result.best.method.first_year == :stepped
-
-  raised = singles.stepped.filter(tried => tried.scale.method.raised == :every_step)
-  among(raised, proposal, :stepped, allows_two_parts)
-}
-
-fn as_given(
-  proposal: Proposal,
-  reason: FirstYear,
-  allows_two_parts: Bool,
-  edit singles: Singles,
-) -> Finding {
-  require reason.is_given
-  claim result.best.method.first_year == reason
-
-  if singles.given.is_empty() {
-    singles.given = attempts.with_single_raises(proposal, methods(proposal, reason))
-  }
-
-  among(singles.given, proposal, reason, allows_two_parts)
-}
-
-fn among(
-  singles: [Attempt],
-  proposal: Proposal,
-  first_year: FirstYear,
-  allows_two_parts: Bool,
-) -> Finding {
-  claim result.best.method.first_year == first_year
-
-  shorter = if allows_two_parts { attempts.shorter_with_two_parts(proposal, singles) } else { [] }
-  ranked = (if shorter.is_empty() { singles } else { shorter }).sorted_by(
-    tried => (tried.length, tried.roughness)
-  )
-
-  var rivals = ranked
-    .filter(tried => tried.length == ranked[0].length)
-    .map(tried => labeled(tried.scale, first_year))
-  best = rivals.remove(plainest(rivals, proposal))
-  Finding { best, rivals }
-}
-
-// The reason for a given first year doesn't change what's found, so an attempt that was made for
-// one reason also serves the other.
-fn labeled(scale: Scale, first_year: FirstYear) -> Scale {
-  require scale.method.first_year.is_given == first_year.is_given
-
-  Scale { ..scale, method: Method { ..scale.method, first_year } }
-}
-
-// A raise that rests on one cell can take in a mistake there, and then the next step seems to have
-// been moved for good. So the first scale gives way to one that has as many large exceptions, but
-// fewer that later wages build on.
-fn plainest(scales: [Scale], proposal: Proposal) -> Size {
-  counts = scales.map(scale => {
-    large = cells.exceptions_to(scale, proposal)
-      .filter(cell => cell.is_far_off(scale.method.rounding.unit))
-    (large.size, large.count(cell => cell.exception == :onward))
-  })
-
-  counts.find_min_by(((large, onward)) => (large != counts[0].0, onward))
-    else panic("there's a scale")
-}
-
-// The commonest methods come first, so that they win a tie.
-fn methods(proposal: Proposal, first_year: FirstYear) -> List<Method> {
-  var all = List<Method>()
-  for unit in units(proposal) {
-    for direction in Direction.all {
-      for raised in Raised.all {
-        for step_basis in Basis.all {
-          if first_year.is_given and (raised != :every_step or step_basis != :rounded) { continue }
-          for raise_basis in Basis.all {
-            all.push(Method {
-              first_year,
-              raised,
-              step_basis,
-              raise_basis,
-              rounding: Rounding { direction, unit },
-            })
-          }
-        }
-      }
-    }
-  }
-
-  all
-}
-
-// Rounding to the dollar is for salaries. In an hourly wage, it could hide a whole raise.
-const least_salary = 10_000
-
-fn units(proposal: Proposal) -> List<Unit> {
-  wages = proposal.grades
-    .flat_map(grade => grade.steps)
-    .flat_map(step => step.wages.filter_map(wage => wage))
-  salaries = wages.count(wage => wage % 100 == 0 and wage >= least_salary)
-  if salaries * 2 > wages.size { [:cent, :dollar] } else { [:cent] }
 }

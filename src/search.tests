@@ -1,11 +1,14 @@
 // The tables here are expanded, and the files checked, by the real Python reader.
 import random
+import ./attempts
+import ./cells { Cell }
 import ./draft
+import ./drift
 import ./increases { Formula, Increase }
 import ./money { Wage }
 import ./old_reader { OldReader }
 import ./proposal { Grade, Step }
-import ./scale { Kind, Place, Rule }
+import ./scale { Kind, Method, Place, Raised, Rule, Scale }
 import ./scale_file
 
 fn expand(text: Str) -> Proposal {
@@ -309,7 +312,7 @@ fn drifted_contract(seed: Int, unit: Wage) -> Text {
   lines.join("\n") + "\n"
 }
 
-fn exceptions_in(proposed: Proposal) -> List<cells.Cell> {
+fn exceptions_in(proposed: Proposal) -> List<Cell> {
   cells.exceptions_to(infer(proposed).best, proposed)
 }
 
@@ -443,16 +446,6 @@ test "any hourly wage that's a dollar off is the one exception, though all are w
   place = drawn_place(edit rng, proposed)
   mistype(edit proposed, place, if rng.below(2) == 0 { 100 } else { -100 })
   expect listed_places(proposed) == [place]
-}
-
-fn tries_dollars(wages: Str) -> Bool {
-  proposed = proposal.parse("grade,step,a,b,c,d\nA,1,{wages}")
-  methods(proposed, each(FirstYear.all)).any(method => method.rounding.unit == :dollar)
-}
-
-test "rounding to the dollar is tried just if most wages are whole dollars of 100.00 or more" {
-  expect tries_dollars("100,100,100,99.50") and tries_dollars("100,,,")
-  expect not tries_dollars("99,99,100,100") and not tries_dollars("100.01,100.01,100,100")
 }
 
 // Returns a contract's first lines, as far as its base rates.
@@ -609,7 +602,7 @@ test "a large mistake is only taken as given if no grade has about the right ste
   place = Place { grade: rng.below(4), step: 1 + rng.below(7), year: 0 }
   proposed = drifted_table(edit rng, percent, unit, place, drawn_mistake(edit rng))
 
-  stepped = with_step_rules(proposed, allows_two_parts: false, Singles(proposed)).best
+  stepped = shortest.with_step_rules(proposed, allows_two_parts: false, Singles(proposed)).best
   has_right_rule = stepped.rules.any(rule => {
     rule.at is none
       and rule.formula is :single(Increase { form: :percent, amount })
@@ -696,9 +689,9 @@ test "a large mistake in a typed-in first year is never taken as given, and is l
 test "the attempts that were made for one reason give the same finding for the other" {
   proposed = expand(drifted_contract(0, 1))
   var used = Singles(proposed), fresh = Singles(proposed)
-  _ = as_given(proposed, :drifted, allows_two_parts: false, edit used)
-  expect as_given(proposed, :typed_in, allows_two_parts: true, edit used)
-    == as_given(proposed, :typed_in, allows_two_parts: true, edit fresh)
+  _ = shortest.as_given(proposed, :drifted, allows_two_parts: false, edit used)
+  expect shortest.as_given(proposed, :typed_in, allows_two_parts: true, edit used)
+    == shortest.as_given(proposed, :typed_in, allows_two_parts: true, edit fresh)
 }
 
 test "a few stray cents are explained in a large spreadsheet too" {
@@ -767,7 +760,7 @@ test "fewer later exceptions aren't enough, if raises then build on rounded wage
     expand(contract.replace("every-step", "base-rates").replace("3.5%", "0.60") + own_raises)
 
   var singles = Singles(proposed)
-  given = as_given(proposed, :typed_in, allows_two_parts: false, edit singles).best
+  given = shortest.as_given(proposed, :typed_in, allows_two_parts: false, edit singles).best
   expect given.method.raise_basis == :rounded and cells.exception_count(given, proposed) == 0
   expect listed_places(proposed)
     == [Place { grade: 1, step: 0, year: 1 }, Place { grade: 2, step: 0, year: 3 }]
