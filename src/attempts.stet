@@ -3,10 +3,10 @@ import cores
 import ./cells
 import ./draft
 import ./fine_percents
-import ./fits
 import ./leads
 import ./polish
 import ./proposal { Proposal }
+import ./roundness
 import ./scale { Method, Scale }
 
 // `full` is the scale before its idle rules were dropped.
@@ -77,7 +77,7 @@ fn measured(take found: Scale, proposal: Proposal) -> Attempt {
     scale: polish.without_idle_rules(found, proposal),
     full: found,
     length,
-    roughness: found.rules.sum(rule => fits.roughness(rule.formula)),
+    roughness: found.rules.sum(rule => roundness.roughness(rule.formula)),
   }
 }
 

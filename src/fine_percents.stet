@@ -3,12 +3,13 @@
 // rule, since its error may be making up for another's. So this chooses them all again, a year at a
 // time, and keeps the best few choices until later years tell them apart.
 import ./cells { Cell }
-import ./fits { Span }
 import ./fractions
 import ./increases { Formula, Unrounded, unrounded }
 import ./money { Wage }
 import ./proposal { Proposal }
+import ./roundness
 import ./scale { Rule, Scale }
+import ./spans { Span }
 
 // A thousandth of a percent moves about one wage in thirty, so this many rows are enough.
 const sample_size = 300
@@ -39,7 +40,7 @@ pub fn rules_for(
       var best = List<Choice>()
       for edit choice in choices {
         if rule is some(number) and not chosen.has(number) {
-          for formula in fits.thousandths_near(scale.rules[number].formula) {
+          for formula in roundness.thousandths_near(scale.rules[number].formula) {
             choice.formulas[number] = formula
             sheet.offer(edit best, choice, choice.rank.after(formula), members, year)
           }
@@ -68,8 +69,8 @@ Rank is Ordered
 fn Rank.after(self, formula: Formula) -> Rank {
   Rank {
     ..self,
-    length: @length + fits.penalty(formula),
-    roughness: @roughness + fits.roughness(formula),
+    length: @length + roundness.penalty(formula),
+    roughness: @roughness + roundness.roughness(formula),
   }
 }
 

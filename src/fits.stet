@@ -1,9 +1,12 @@
-// Runs the arithmetic backward, to find the increases that take one wage to another.
+// Runs the arithmetic backward, to find the increases that take one wage to another, and the wages
+// that an increase may have started from.
 import ./increases {
-  Amount, Cents, Form, Formula, Hundredths, Increase, Joint, hundredth, Rounding, TwoPart,
-  Unrounded, max_amount, million,
+  Amount, Cents, Form, Formula, Hundredths, Increase, Joint, Rounding, TwoPart, Unrounded,
+  hundredth, max_amount, million,
 }
 import ./money { Wage }
+import ./roundness
+import ./spans { Span, no_amounts }
 
 pub data Pair { from: Unrounded, to: Wage }
 
@@ -18,18 +21,6 @@ pub fn LoosePair.allows(self, raise: TwoPart) -> Bool {
   (least_to, most_to) = @rounding.undo(@to) else return false
   least = raise.apply(@least_from) else return false
   least <= most_to and not (raise.apply(@most_from) is some(most) and most < least_to)
-}
-
-// A range of amounts, which is empty if `low` is above `high`.
-pub data Span { low: Amount, high: Amount }
-
-pub const no_amounts = Span { low: 1, high: 0 }
-
-pub fn Span.has(self, amount: Amount) -> Bool { @low <= amount <= @high }
-pub fn Span.is_empty(self) -> Bool { @low > @high }
-
-pub fn Span.overlap(self, other: Span) -> Span {
-  Span { low: max(@low, other.low), high: min(@high, other.high) }
 }
 
 // Returns the amounts that give the wage `to`, from a wage that's only known to be between two.
@@ -101,7 +92,7 @@ pub fn fit_all(form: Form, pairs: [Pair], rounding: Rounding) -> Increase? {
     common = Span { low: max(common.low, span.low), high: min(common.high, span.high) }
   }
 
-  roundest(form, common)
+  roundness.roundest(form, common)
 }
 
 // Returns the largest percentage that doesn't by itself give more than the wage, if there is one.
@@ -201,111 +192,7 @@ pub fn fit_flat_part(
     common = Span { low: max(common.low, span.low), high: min(common.high, span.high) }
   }
 
-  TwoPart { joint, hundredths, cents: (try roundest(:flat, common)).amount }
-}
-
-// The multiples that people bargain in, likeliest first.
-table Grid          | form: Form | size: Int | roughness: Size {
-  whole_percent     | :percent   | 10_000    | 0
-  half_percent      | :percent   | 5_000     | 0
-  quarter_percent   | :percent   | 2_500     | 1
-  tenth_percent     | :percent   | 1_000     | 1
-  twentieth_percent | :percent   | 500       | 2
-  eighth_percent    | :percent   | 1_250     | 2
-  two_places        | :percent   | 100       | 3
-  three_places      | :percent   | 10        | 4
-  four_places       | :percent   | 1         | 5
-  dollar            | :flat      | 100       | 0
-  quarter           | :flat      | 25        | 0
-  nickel            | :flat      | 5         | 1
-  cent              | :flat      | 1         | 2
-}
-
-pub fn roundest(form: Form, span: Span) -> Increase? {
-  claim (result is none) == span.is_empty()
-  claim if result is some(found) { found.form == form and span.has(found.amount) }
-
-  if span.is_empty() { return none }
-
-  // Every percentage takes zero to zero, and the middle of such a span means nothing.
-  is_endless = span.low == -max_amount or span.high == max_amount
-  aim = if is_endless { 0.clamp(span.low, span.high) } else { (span.low + span.high).floor_div(2) }
-  for grid in Grid.all {
-    if grid.form != form { continue }
-    amount = (aim + grid.size / 2).floor_div(grid.size) * grid.size
-    if span.low <= amount <= span.high { return Increase { form, amount } }
-  }
-
-  panic("each form has a grid of 1")
-}
-
-// Returns 0 for a round increase such as 3%, and more for one such as 3.17%.
-pub fn roughness(formula: Formula) -> Size {
-  match formula {
-    :single(increase) => part_roughness(increase)
-    :two_part(raise) => part_roughness(raise.percent()) + part_roughness(raise.flat())
-  }
-}
-
-fn part_roughness(increase: Increase) -> Size {
-  grid =
-    Grid.all.first_where(grid => grid.form == increase.form and increase.amount % grid.size == 0)
-  (grid else panic("each form has a grid of 1")).roughness
-}
-
-// Decides between two-part raises that are equally rough, and lower is better. In a salary, 1000.00
-// is rounder than 971.00, and that's rounder than 970.75. After that, the flat amount comes first.
-pub fn tie_break(formula: Formula) -> (Int, Int) {
-  :two_part(raise) = formula else return (0, 0)
-  var zeros = 0, rest: Int = raise.cents
-  while rest % 10 == 0 { (zeros, rest) = (zeros + 1, rest / 10) }
-  (-max(zeros - 1, 0), Int(raise.joint))
-}
-
-// A percentage with more than two decimal places is likelier to be hiding a mistake than to have
-// been agreed, so it counts against a scale as much as an exception does. So does a raise's second
-// part, which counts as another rule.
-pub fn penalty(formula: Formula) -> Size {
-  :single(increase) = formula else return 1
-  if part_roughness(increase) > Grid.two_places.roughness { 1 } else { 0 }
-}
-
-// How many of the finest usual increments to look on either side. A cent of doubt in a wage of
-// 10.00 is 0.1%.
-const reach = 10
-
-// Returns the usual increases that are close to this one.
-pub fn neighbors(increase: Increase) -> List<Increase> {
-  var found = List<Increase>()
-  for grid in Grid.all {
-    if grid.form != increase.form or grid.roughness > Grid.two_places.roughness { continue }
-    count = if grid == :two_places { reach } else { 1 }
-    below = increase.amount.floor_div(grid.size)
-    for multiple in below - count..=below + count {
-      amount = Amount.of(multiple * grid.size) else continue
-      if increase.form == :percent and amount < -million { continue }  // No cut is over 100%.
-      if amount != increase.amount { found.push_unique(Increase { ..increase, amount }) }
-    }
-  }
-
-  found
-}
-
-// Returns this formula, and if it's a percentage, those of three places that are close to it.
-pub fn thousandths_near(formula: Formula) -> List<Formula> {
-  var found: List<Formula> = [formula]
-  :single(Increase { form: :percent, amount }) = formula else return found
-  size = Grid.three_places.size
-  for distance in 0..=2 * reach {
-    for multiple in [amount / size - distance, amount / size + distance] {
-      near = Amount.of(multiple * size) else continue
-      if near >= -million {
-        found.push_unique(:single(Increase { form: :percent, amount: near }))
-      }
-    }
-  }
-
-  found
+  TwoPart { joint, hundredths, cents: (try roundness.roundest(:flat, common)).amount }
 }
 
 // Returns the rounded wages that this formula might have taken to `to`.

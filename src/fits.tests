@@ -16,11 +16,6 @@ expect fit_text(:percent, [(4000, 4125), (8000, 8250)]) == "3.125%"
 expect fit_text(:percent, [(2000, 1900)]) == "-5%"
 expect fit_text(:percent, [(0, 0)]) == "0%" and fit_text(:percent, [(0, 1)]) == "none"
 
-expect roundest(:percent, Span { low: 29_999, high: 30_000 })?.amount == 30_000
-expect roundest(:percent, Span { low: 31_650, high: 31_790 })?.amount == 31_700
-expect penalty(:single(Increase { form: :percent, amount: 31_700 })) == 0
-expect penalty(:single(Increase { form: :percent, amount: 31_710 })) == 1
-
 type Modest = Int where 1 <= it <= 100_000
 
 test "a wage is among the origins of what a two-part raise takes it to" (
@@ -49,17 +44,4 @@ test "a flat part fits a pair just if the raise gives its wage" (
   expect pair.flat_parts(raise.joint, raise.hundredths, raise.hundredths).has(other.cents)
     == pair.allows(other)
   expect pair.allows(other) == (other.apply(from) is some(exact) and rounding.round(exact) == to)
-}
-
-test "of two equally rough raises, the one with more zeros wins, and then the flat amount first" {
-  raises: List<(Joint, Cents)> = [
-    (:percent_first, 100_000),
-    (:flat_first, 97_000),
-    (:percent_first, 97_000),
-    (:flat_first, 97_100),
-    (:flat_first, 97_075),
-  ]
-  ranks =
-    raises.map(((joint, cents)) => tie_break(:two_part(TwoPart { joint, hundredths: 300, cents })))
-  expect every at in 1..ranks.size { ranks[at - 1] < ranks[at] }
 }

@@ -1,9 +1,9 @@
 // A spreadsheet's base rate is often the unrounded result of an earlier contract. The table doesn't
 // print its fraction of a cent, but the wages that are built on it give the fraction away.
-import ./fits { Span }
-import ./increases { Rounding, Unrounded }
+import ./increases { Rounding, Unrounded, unrounded }
 import ./money { Wage }
 import ./scale { Scale, Slot }
+import ./spans { Span, no_amounts }
 import ./votes
 
 // The fraction is found to one part in this many of the rounding unit.
@@ -28,14 +28,14 @@ pub fn estimate(scale: Scale, slots: [Slot], first: Size, rate: Unrounded) -> Un
   }
 
   fraction = (try votes.most_covered(:flat, spans)).increase.amount
-  min(least + fraction * (increases.unrounded(rounding.unit.cents) / parts), most)
+  min(least + fraction * (unrounded(rounding.unit.cents) / parts), most)
 }
 
 // Returns the fractions that give a wage, which the least fraction takes to `low` and the most to
 // `high`.
 pub fn giving(wage: Wage, low: Unrounded, high: Unrounded, rounding: Rounding) -> Span {
-  (least_to, most_to) = rounding.undo(wage) else return fits.no_amounts
-  if most_to < low or least_to > high { return fits.no_amounts }
+  (least_to, most_to) = rounding.undo(wage) else return no_amounts
+  if most_to < low or least_to > high { return no_amounts }
   if low == high { return all }
 
   Span {

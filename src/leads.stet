@@ -1,11 +1,12 @@
 // A second part can always be bent to take in a wrong wage or two. So a two-part raise is only
 // believed if it gives several more wages than any single increase would.
 import ./cells { Cell }
-import ./fits { Pair, Span }
+import ./fits { Pair }
 import ./increases { Amount, Form, Increase, Rounding }
 import ./proposal { Proposal }
 import ./readings { Evidence }
 import ./scale { Scale }
+import ./spans { Span }
 
 const min_lead = 3
 

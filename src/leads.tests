@@ -1,4 +1,4 @@
-import ./increases { Increase, TwoPart, unrounded }
+import ./increases { TwoPart, unrounded }
 import ./scale { Base, Method, Rule }
 
 const floor = Rule {

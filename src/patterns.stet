@@ -1,6 +1,6 @@
 // Chooses rules to cover the table's steps or raises, from the most general to the most particular.
-import ./fits
 import ./increases { Formula, Increase, TwoPart }
+import ./roundness
 import ./scale { Kind, Rule }
 import ./two_parts
 import ./votes { Vote }
@@ -71,8 +71,8 @@ fn rank(rules: [Rule], samples: [Sample]) -> Rank {
   Rank {
     length: rules.sum(rule => rule.length()) + misses,
     has_two_parts: formulas.get(none) is some(:two_part(_)),
-    roughness: rules.sum(rule => fits.roughness(rule.formula)),
-    tie_break: formulas.get(none).map(formula => fits.tie_break(formula)) else (0, 0),
+    roughness: rules.sum(rule => roundness.roughness(rule.formula)),
+    tie_break: formulas.get(none).map(formula => roundness.tie_break(formula)) else (0, 0),
   }
 }
 
@@ -131,7 +131,7 @@ fn Draft.gain(self, part: [Size], increase: Increase) -> Int {
 fn Draft.improvement(self, part: [Size], least_gain: Int) -> Increase? {
   if part.count(index => not @is_explained(index)) < least_gain { return none }
   increase = try @winner(part)
-  if @gain(part, increase) - fits.penalty(:single(increase)) >= least_gain {
+  if @gain(part, increase) - roundness.penalty(:single(increase)) >= least_gain {
     increase
   } else {
     none
@@ -176,7 +176,7 @@ fn Draft.try_group(edit self, grades: [List<Size>], at: Text?) -> Bool {
   unexplained = grades.filter(part => part.count(index => @is_explained(index)) * 2 < part.size)
   increase = @winner(unexplained.flat_map(part => part)) else return false
   members = unexplained.filter(part => @gain(part, increase) > 0)
-  gain = members.sum(part => @gain(part, increase)) - fits.penalty(:single(increase))
+  gain = members.sum(part => @gain(part, increase)) - roundness.penalty(:single(increase))
   if gain < min_group_gain or members.size * 4 < unexplained.size { return false }
 
   @add_for_grades(members, at, increase)

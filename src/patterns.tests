@@ -1,5 +1,5 @@
-import ./fits { Span }
 import ./increases { Rounding }
+import ./spans { Span }
 
 const names: List<Text> = ["a", "b", "c", "d", "e"]
 

@@ -8,6 +8,7 @@ import ./fractions
 import ./increases { Formula, Unrounded, unrounded }
 import ./money { Wage }
 import ./proposal { Proposal }
+import ./roundness
 import ./scale { Link, Place, Rule, Scale, Slot }
 import ./two_parts
 import ./votes { Vote }
@@ -134,7 +135,7 @@ fn Workbench.trials(self) -> List<Trial> {
 // that a change can be undone once another rule has been put right.
 fn runners_up(formula: Formula, cast: [Vote]) -> List<Formula> {
   var others = match formula {
-    :single(increase) => fits.neighbors(increase).map(near => Formula.single(near))
+    :single(increase) => roundness.neighbors(increase).map(near => Formula.single(near))
     :two_part(raise) => two_parts.neighbors(raise, cast).map(near => Formula.two_part(near))
   }
 
@@ -167,7 +168,7 @@ fn Workbench.try_formula(edit self, trial: Trial, formula: Formula) -> Bool {
 }
 
 fn rank(formula: Formula, misses: Int) -> (Int, Int, (Int, Int)) {
-  (misses + fits.penalty(formula), fits.roughness(formula), fits.tie_break(formula))
+  (misses + roundness.penalty(formula), roundness.roughness(formula), roundness.tie_break(formula))
 }
 
 // If a grade's first cell is mistaken, or hides a fraction, then the cells that build on it point

@@ -1,8 +1,8 @@
 // A scale's base rates and rules, and which of them each cell of the table comes from.
-import ./fits
 import ./increases { Formula, Rounding, Unrounded }
 import ./money { Wage }
-import ./proposal { Grade, Proposal }
+import ./proposal { Proposal }
+import ./roundness
 
 // `bases` has an entry for each grade. Where several rules cover a cell, the last one counts.
 pub data Scale { method: Method, bases: List<Base>, rules: List<Rule> }
@@ -62,7 +62,7 @@ pub data Rule { kind: Kind, formula: Formula, at: Text? = none, grades: List<Siz
 
 // How much a rule adds to its scale's length. It counts once for each grade that it names, or else
 // any number of stray cents could be passed off as one group's raise.
-pub fn Rule.length(self) -> Int { max(@grades.size, 1) + fits.penalty(@formula) }
+pub fn Rule.length(self) -> Int { max(@grades.size, 1) + roundness.penalty(@formula) }
 
 spec fn Rule.covers(self, kind: Kind, at: Str, grade: Size) -> Bool {
   @kind == kind and (@at is none or @at == at) and (@grades.is_empty() or @grades.has(grade))

@@ -4,8 +4,10 @@
 // is where the spans overlap most. Beside a whole range of percentages the spans are only wider, so
 // the same count says how well any of them could do. The likeliest range is halved until it's a
 // single percentage.
-import ./fits { LoosePair, Span }
-import ./increases { Cents, Hundredths, Joint, TwoPart, hundredth }
+import ./fits { LoosePair }
+import ./increases { Cents, Hundredths, Joint, TwoPart, hundredth, max_amount }
+import ./roundness
+import ./spans { Span }
 import ./votes { Vote }
 
 // Both parts of a `then` raise show in every wage, so about this many are enough to find it by.
@@ -29,11 +31,11 @@ pub fn candidates(grades: [List<Vote>], most_lines: Int) -> List<TwoPart> {
 
 // Returns the raises that are close to this one, in either order.
 pub fn neighbors(raise: TwoPart, cast: [Vote]) -> List<TwoPart> {
-  var found = fits.neighbors(raise.flat())
+  var found = roundness.neighbors(raise.flat())
     .filter_map(flat => { TwoPart { ..raise, cents: try Cents.of(flat.amount) } })
 
   // Another percentage needs another flat amount to make up for it.
-  for percent in fits.neighbors(raise.percent()) + [raise.percent()] {
+  for percent in roundness.neighbors(raise.percent()) + [raise.percent()] {
     if percent.amount % hundredth != 0 { continue }
     hundredths = Hundredths.of(percent.amount / hundredth) else continue
     for joint in Joint.all.filter(
@@ -70,7 +72,7 @@ data GradeYear { wages: List<LoosePair>, lines_alone: Int }
 fn GradeYear.new(cast: [Vote]) -> GradeYear {
   wages = cast.map(vote => vote.wages)
   if votes.winner(cast) is some(own) and own.support * 2 >= cast.size {
-    lines = 1 + fits.penalty(:single(own.increase)) + cast.size - own.support
+    lines = 1 + roundness.penalty(:single(own.increase)) + cast.size - own.support
     return GradeYear { wages, lines_alone: min(lines, cast.size) }
   }
 
@@ -87,9 +89,7 @@ fn Year.new(cast: [List<Vote>], most_lines: Int) -> Year {
   own_raises = grades.count(grade => grade.lines_alone < grade.wages.size)
   half = grades.sum(grade => grade.wages.size) / 2
   rises = grades.flat_map(grade => grade.wages.filter_map(pair => pair.most_percent()))
-  top = (rises.max() else 0).ceil_div(hundredth)
-    .round_up(100)
-    .clamp(1, increases.max_amount / hundredth)
+  top = (rises.max() else 0).ceil_div(hundredth).round_up(100).clamp(1, max_amount / hundredth)
   Year { grades, top, most_lines: min(most_lines, half + own_raises) }
 }
 
@@ -121,10 +121,11 @@ fn Year.judge(self, joint: Joint, least: Hundredths, most: Hundredths) -> Range?
   (lines, stretches) = @fewest_lines(joint, least, most)
   if lines > @most_lines { return none }
 
-  percent = try fits.roundest(:percent, Span { low: least * hundredth, high: most * hundredth })
-  flats = stretches.filter_map(stretch => fits.roundest(:flat, stretch))
-  flat = try flats.min_by(each_flat => fits.roughness(:single(each_flat)))
-  roughness = fits.roughness(
+  percent =
+    try roundness.roundest(:percent, Span { low: least * hundredth, high: most * hundredth })
+  flats = stretches.filter_map(stretch => roundness.roundest(:flat, stretch))
+  flat = try flats.min_by(each_flat => roundness.roughness(:single(each_flat)))
+  roughness = roundness.roughness(
     if least == most {
       :two_part(TwoPart { joint, hundredths: least, cents: flat.amount })
     } else {

@@ -13,7 +13,7 @@ fn raised(raise: TwoPart, from: Wage, rounding: Rounding = Rounding {}) -> Wage 
 
 fn rank(year: Year, raise: TwoPart) -> (Int, Int) {
   lines = year.grades.sum(grade => grade.lines(grade.wages.count(pair => pair.allows(raise))))
-  (lines, fits.roughness(:two_part(raise)))
+  (lines, roundness.roughness(:two_part(raise)))
 }
 
 test "halving finds as good a raise as trying them all" {

@@ -1,8 +1,10 @@
 // Finds the increase that the most pairs of wages agree on. One wrong wage spoils only the pairs
 // that it's in, so it can't pull the answer away from the rest.
-import ./fits { LoosePair, Span }
+import ./fits { LoosePair }
 import ./increases { Form, Formula, Increase, Rounding, Unrounded }
 import ./money { Wage }
+import ./roundness
+import ./spans { Span, no_amounts }
 
 // The increases that would explain one wage, given the wage before it. There are too many two-part
 // raises to list, so `wages` is kept to try them on.
@@ -35,8 +37,8 @@ pub fn either(cast: [Vote]) -> Vote? {
 
 fn hull(all: [Span]) -> Span {
   spans = all.filter(span => not span.is_empty())
-  (some(low), some(high)) = (spans.map(span => span.low).min(), spans.map(span => span.high).max())
-    else return fits.no_amounts
+  (some(low), some(high)) =
+    (spans.map(span => span.low).min(), spans.map(span => span.high).max()) else return no_amounts
   Span { low, high }
 }
 
@@ -58,7 +60,7 @@ pub data Tally { increase: Increase, support: Size }
 
 // Lower is better: the most support, and then the roundest.
 fn Tally.rank(self) -> (Int, Int) {
-  (fits.penalty(:single(@increase)) - @support, fits.roughness(:single(@increase)))
+  (roundness.penalty(:single(@increase)) - @support, roundness.roughness(:single(@increase)))
 }
 
 pub fn winner(votes: [Vote]) -> Tally? {
@@ -89,7 +91,7 @@ pub fn most_covered(form: Form, all: [Span]) -> Tally? {
     // Roundness can make up for one vote at most.
     support = started - ended
     if support > 0 and not (best is some(leader) and leader.support > support + 1) {
-      increase = fits.roundest(form, Span { low, high: next - 1 }) else panic("it isn't empty")
+      increase = roundness.roundest(form, Span { low, high: next - 1 }) else panic("it isn't empty")
       tally = Tally { increase, support }
       rank = tally.rank()
       if best is none or rank < best_rank { (best, best_rank) = (tally, rank) }
