@@ -4,6 +4,7 @@ import ./cells
 import ./draft
 import ./fine_percents
 import ./leads
+import ./lengths
 import ./polish
 import ./proposal { Proposal }
 import ./roundness
@@ -64,36 +65,15 @@ fn refined(first: Attempt, proposal: Proposal, hides_fractions: Bool, to_match: 
   if is_better and leads.weak_raises(tried.scale, proposal).is_empty() { tried } else { none }
 }
 
-// A scale's length is how many base rates, rules and exceptions it has, with the finer
-// numbers counted twice.
 fn measured(take found: Scale, proposal: Proposal) -> Attempt {
-  length = found.base_rate_count()
-    + found.fraction_count()
-    + found.rules.sum(rule => rule.length())
-    + counted_exceptions(found, proposal)
-
   // Idle rules are counted before they're dropped, or a method could gain by missing a raise.
+  length = lengths.of_scale(found, proposal)
   Attempt {
     scale: polish.without_idle_rules(found, proposal),
     full: found,
     length,
     roughness: found.rules.sum(rule => roundness.roughness(rule.formula)),
   }
-}
-
-// A mistake that's carried into the next year is listed in both. A stray cent in the next step then
-// isn't counted too, or a scale that takes the mistake for a base rate would win too easily.
-fn counted_exceptions(scale: Scale, proposal: Proposal) -> Int {
-  unit = scale.method.rounding.unit
-  cells.trace_all(scale, proposal).sum(grade => grade.count(cell => {
-    if cell.exception is none { return false }
-    :built(link) = cell.slot.source else return true
-    (mistake, next) = (grade[link.parent], grade[link.parent + 1])
-    is_carried = mistake.is_mistyped(unit)
-      and next.is_far_off(unit)
-      and next.slot.place.step == mistake.slot.place.step
-    cell.is_far_off(unit) or not is_carried
-  }))
 }
 
 // Returns the attempts with two-part raises that are shorter than all of `singles`.

@@ -33,6 +33,12 @@ pub fn is_near(wage: Wage?, other: Wage?, unit: Unit) -> Bool {
   (first - second).abs() <= max_drift * unit.cents
 }
 
+// Returns the cell that has the same step as the one at this position, a year later.
+pub fn year_after(grade: [Cell], at: Size) -> read Cell? {
+  next = try grade.get(at + 1)
+  if next.slot.place.step == grade[at].slot.place.step { next } else { none }
+}
+
 fn round(scale: Scale, exact: Unrounded?) -> Wage? { scale.method.rounding.round(try exact) }
 
 // Returns the wage that a link's increase is applied to.

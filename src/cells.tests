@@ -29,3 +29,10 @@ test "an adjustment that later years build on is one exception" {
 test "a blank cell is an exception" {
   expect exceptions_for("G,1,10,11,12.10\nG,2,,12.10,13.31") == ["1,0 once, not 1100"]
 }
+
+test "a step's last year has no year after it" {
+  proposed = proposal.parse("grade,step,a,b\nG,1,10,11\nG,2,20,21")
+  bare = Scale { method: Method {}, bases: [Base { year: 0, rates: [none, none] }], rules: [] }
+  grade = trace_all(bare, proposed)[0]
+  expect [0, 1, 2, 3].map(at => year_after(grade, at)?.slot.proposed) == [1100, none, 2100, none]
+}

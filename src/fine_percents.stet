@@ -5,6 +5,7 @@
 import ./cells { Cell }
 import ./fractions
 import ./increases { Formula, Unrounded, unrounded }
+import ./lengths { Stage }
 import ./money { Wage }
 import ./proposal { Proposal }
 import ./roundness
@@ -61,15 +62,15 @@ pub fn rules_for(
 // A formula for each rule, and how far each grade has come with them.
 data Choice { formulas: List<Formula>, tracks: List<Frozen<Track>>, rank: Rank = Rank {} }
 
-// Lower is better. `length` counts the finer percentages as well as the misses.
-data Rank { length: Int = 0, misses: Int = 0, roughness: Int = 0 }
+// Lower is better. `estimate` counts the finer percentages' penalties as well as the misses.
+data Rank { estimate: Int = 0, misses: Int = 0, roughness: Int = 0 }
 
 Rank is Ordered
 
 fn Rank.after(self, formula: Formula) -> Rank {
   Rank {
     ..self,
-    length: @length + roundness.penalty(formula),
+    estimate: @estimate + lengths.penalty(formula),
     roughness: @roughness + roundness.roughness(formula),
   }
 }
@@ -116,12 +117,12 @@ fn Sheet.offer(
   members: [Size],
   year: Size,
 ) {
-  to_beat = best.get(choices_kept - 1)?.rank else Rank { length: @most_lines + 1 }
+  to_beat = best.get(choices_kept - 1)?.rank else Rank { estimate: @most_lines + 1 }
   var moved = List<Frozen<Track>>()
   for grade in members {
     var track = Track { ..choice.tracks[grade] }
     misses = @advance(edit track, @grades[grade], year, choice.formulas) * @stride
-    rank = Rank { ..rank, length: rank.length + misses, misses: rank.misses + misses }
+    rank = Rank { ..rank, estimate: rank.estimate + misses, misses: rank.misses + misses }
     if rank >= to_beat { return }
     moved.push(Frozen.of(track))
   }
@@ -132,8 +133,7 @@ fn Sheet.offer(
   best.truncate(choices_kept)
 }
 
-// Moves a track on to this year, and returns how many wages it misses. One that's far off isn't
-// counted, since it's a mistake whatever the percentage.
+// Moves a track on to this year, and returns what the wages that it misses count for.
 fn Sheet.advance(self, edit track: Track, grade: [Cell], year: Size, formulas: [Formula]) -> Int {
   rounding = @scale.method.rounding
   var misses = 0
@@ -142,6 +142,7 @@ fn Sheet.advance(self, edit track: Track, grade: [Cell], year: Size, formulas: [
     line = @by_rule(track, grade, cell, formulas)
     track.lines[step] = line
     if cell.is_far_off(rounding.unit) {
+      misses += Stage.refining.large_miss
       if cell.exception == :onward {
         track.lines[step] = cell.carried().map(wage => exactly(wage))
       }

@@ -1,5 +1,6 @@
 // Chooses rules to cover the table's steps or raises, from the most general to the most particular.
 import ./increases { Formula, Increase, TwoPart }
+import ./lengths
 import ./roundness
 import ./scale { Kind, Rule }
 import ./two_parts
@@ -28,11 +29,11 @@ pub fn raise_rules(year: Str, samples: [Sample]) -> List<Rule> {
 // found.
 pub fn two_part_rules(year: Str, samples: [Sample], current: [Rule]) -> List<Rule>? {
   to_beat = rank(current, samples)
-  if to_beat.length < 2 { return none }
+  if to_beat.estimate < 2 { return none }
 
   grades =
     samples.group_by(sample => sample.grade).values().map(part => part.map(sample => sample.vote))
-  drafts = two_parts.candidates(grades, most_lines: to_beat.length - 2)
+  drafts = two_parts.candidates(grades, most_lines: to_beat.estimate - 2)
     .filter_map(raise => rules_with(raise, year, samples))
   best = try drafts.min_by(rules => rank(rules, samples))
   if rank(best, samples) < to_beat { best } else { none }
@@ -51,7 +52,7 @@ fn rules_with(raise: TwoPart, year: Str, samples: [Sample]) -> List<Rule>? {
 }
 
 // Lower is better, so single raises win if they're as short.
-data Rank { length: Int, has_two_parts: Bool, roughness: Int, tie_break: (Int, Int) }
+data Rank { estimate: Int, has_two_parts: Bool, roughness: Int, tie_break: (Int, Int) }
 
 Rank is Ordered
 
@@ -69,7 +70,7 @@ fn rank(rules: [Rule], samples: [Sample]) -> Rank {
   })
 
   Rank {
-    length: rules.sum(rule => rule.length()) + misses,
+    estimate: lengths.estimate_for_raises(rules, misses),
     has_two_parts: formulas.get(none) is some(:two_part(_)),
     roughness: rules.sum(rule => roundness.roughness(rule.formula)),
     tie_break: formulas.get(none).map(formula => roundness.tie_break(formula)) else (0, 0),
@@ -92,7 +93,7 @@ pub fn step_rules(samples: [Sample]) -> List<Rule> {
 
   by_step.try_some_grades(everything, none)
 
-  var best = if by_grade.cost() < by_step.cost() { by_grade } else { by_step }
+  var best = if by_grade.estimate() < by_step.estimate() { by_grade } else { by_step }
   for name, part in steps { best.try_some_grades(part, name) }
   best.finish()
 }
@@ -111,9 +112,9 @@ fn Draft.is_explained(self, index: Size) -> Bool {
   @owners[index] is some(owner) and @samples[index].vote.is_for(@rules[owner].formula)
 }
 
-fn Draft.cost(self) -> Int {
-  Set.of(@owners.filter_map(owner => owner)).size
-    + @everything().count(index => not @is_explained(index))
+fn Draft.estimate(self) -> Int {
+  rules = Set.of(@owners.filter_map(owner => owner))
+  lengths.estimate_for_steps(rules.size, @everything().count(index => not @is_explained(index)))
 }
 
 fn Draft.winner(self, part: [Size]) -> Increase? {
@@ -131,7 +132,7 @@ fn Draft.gain(self, part: [Size], increase: Increase) -> Int {
 fn Draft.improvement(self, part: [Size], least_gain: Int) -> Increase? {
   if part.count(index => not @is_explained(index)) < least_gain { return none }
   increase = try @winner(part)
-  if @gain(part, increase) - roundness.penalty(:single(increase)) >= least_gain {
+  if @gain(part, increase) - lengths.penalty(:single(increase)) >= least_gain {
     increase
   } else {
     none
@@ -176,7 +177,7 @@ fn Draft.try_group(edit self, grades: [List<Size>], at: Text?) -> Bool {
   unexplained = grades.filter(part => part.count(index => @is_explained(index)) * 2 < part.size)
   increase = @winner(unexplained.flat_map(part => part)) else return false
   members = unexplained.filter(part => @gain(part, increase) > 0)
-  gain = members.sum(part => @gain(part, increase)) - roundness.penalty(:single(increase))
+  gain = members.sum(part => @gain(part, increase)) - lengths.penalty(:single(increase))
   if gain < min_group_gain or members.size * 4 < unexplained.size { return false }
 
   @add_for_grades(members, at, increase)

@@ -6,6 +6,7 @@ import ./draft
 import ./fits
 import ./fractions
 import ./increases { Formula, Unrounded, unrounded }
+import ./lengths
 import ./money { Wage }
 import ./proposal { Proposal }
 import ./roundness
@@ -13,8 +14,7 @@ import ./scale { Link, Place, Rule, Scale, Slot }
 import ./two_parts
 import ./votes { Vote }
 
-// `misses` has each grade's number of exceptions. One that's far off counts twice, so that two
-// correct wages aren't blamed to save a stray cent.
+// `misses` has each grade's exceptions, as `lengths.estimate_for_grade` weighs them.
 type Workbench { scale: Scale, slots: List<List<Slot>>, year_count: Size, misses: List<Int> }
 
 fn Workbench.new(take scale: Scale, proposal: Proposal) -> Workbench {
@@ -94,15 +94,8 @@ fn Workbench.improve(edit self, trials: [Trial], with_fractions: Bool) -> Bool {
 fn Workbench.count_misses(self, grade: Size) -> Int { @misses_in(@slots[grade]) }
 
 fn Workbench.misses_in(self, slots: [Slot]) -> Int {
-  cells.trace_grade(@scale, slots, @year_count).sum(cell => {
-    if cell.exception is none {
-      0
-    } else if cell.is_far_off(@scale.method.rounding.unit) {
-      2
-    } else {
-      1
-    }
-  })
+  traced = cells.trace_grade(@scale, slots, @year_count)
+  lengths.estimate_for_grade(traced, @scale.method.rounding.unit)
 }
 
 // The other formulas that a rule might have, and the grades that a change would affect.
@@ -167,8 +160,9 @@ fn Workbench.try_formula(edit self, trial: Trial, formula: Formula) -> Bool {
   true
 }
 
+// Lower is better: the shortest estimate, and then the roundest.
 fn rank(formula: Formula, misses: Int) -> (Int, Int, (Int, Int)) {
-  (misses + roundness.penalty(formula), roundness.roughness(formula), roundness.tie_break(formula))
+  (misses + lengths.penalty(formula), roundness.roughness(formula), roundness.tie_break(formula))
 }
 
 // If a grade's first cell is mistaken, or hides a fraction, then the cells that build on it point
@@ -189,11 +183,13 @@ fn Workbench.mend_base(edit self, grade: Size, with_fractions: Bool) -> Bool {
     }
   }
 
+  rounding = @scale.method.rounding
   for rate in rates {
     if rate == best { continue }
     @set_base(grade, first, rate)
     misses = @count_misses(grade)
-    if misses + @penalty(rate) < @misses[grade] + @penalty(best) {
+    if misses + lengths.base_rate_penalty(rate, rounding)
+        < @misses[grade] + lengths.base_rate_penalty(best, rounding) {
       best = rate
       @misses[grade] = misses
     }
@@ -201,12 +197,6 @@ fn Workbench.mend_base(edit self, grade: Size, with_fractions: Bool) -> Bool {
 
   @set_base(grade, first, best)
   best != was
-}
-
-// A fraction that explains only one cell may be hiding a mistake, so it counts as an exception
-// does.
-fn Workbench.penalty(self, rate: Unrounded) -> Int {
-  if @scale.method.rounding.hides_part_of(rate) { 1 } else { 0 }
 }
 
 // Returns no other rate if the next step or the next year bears the printed one out. A salary with

@@ -61,12 +61,9 @@ pub fn tie_break(formula: Formula) -> (Int, Int) {
   (-max(zeros - 1, 0), Int(raise.joint))
 }
 
-// A percentage with more than two decimal places is likelier to be hiding a mistake than to have
-// been agreed, so it counts against a scale as much as an exception does. So does a raise's second
-// part, which counts as another rule.
-pub fn penalty(formula: Formula) -> Size {
-  :single(increase) = formula else return 1
-  if part_roughness(increase) > Grid.two_places.roughness { 1 } else { 0 }
+// Whether it's a percentage with more than two decimal places, other than an eighth.
+pub fn is_unusual(increase: Increase) -> Bool {
+  part_roughness(increase) > Grid.two_places.roughness
 }
 
 // How many of the finest usual increments to look on either side. A cent of doubt in a wage of

@@ -2,8 +2,6 @@ import ./increases { Cents, Joint, TwoPart }
 
 expect roundest(:percent, Span { low: 29_999, high: 30_000 })?.amount == 30_000
 expect roundest(:percent, Span { low: 31_650, high: 31_790 })?.amount == 31_700
-expect penalty(:single(Increase { form: :percent, amount: 31_700 })) == 0
-expect penalty(:single(Increase { form: :percent, amount: 31_710 })) == 1
 
 test "of two equally rough raises, the one with more zeros wins, and then the flat amount first" {
   raises: List<(Joint, Cents)> = [

@@ -2,7 +2,6 @@
 import ./increases { Formula, Rounding, Unrounded }
 import ./money { Wage }
 import ./proposal { Proposal }
-import ./roundness
 
 // `bases` has an entry for each grade. Where several rules cover a cell, the last one counts.
 pub data Scale { method: Method, bases: List<Base>, rules: List<Rule> }
@@ -59,10 +58,6 @@ pub data Base { year: Size, rates: List<Unrounded?> }
 
 // `at` names a step or a year. If it's none, or `grades` is empty, the rule covers them all.
 pub data Rule { kind: Kind, formula: Formula, at: Text? = none, grades: List<Size> = [] }
-
-// How much a rule adds to its scale's length. It counts once for each grade that it names, or else
-// any number of stray cents could be passed off as one group's raise.
-pub fn Rule.length(self) -> Int { max(@grades.size, 1) + roundness.penalty(@formula) }
 
 spec fn Rule.covers(self, kind: Kind, at: Str, grade: Size) -> Bool {
   @kind == kind and (@at is none or @at == at) and (@grades.is_empty() or @grades.has(grade))

@@ -5,6 +5,7 @@ import ./cells { Cell }
 import ./draft
 import ./drift
 import ./increases { Formula, Increase }
+import ./lengths
 import ./money { Wage }
 import ./old_reader { OldReader }
 import ./proposal { Grade, Step }
@@ -488,7 +489,7 @@ test "a correct table with percentages of three places gets a scale as short as 
   best = infer(proposed).best
   length = best.base_rate_count()
     + best.fraction_count()
-    + best.rules.sum(rule => rule.length())
+    + lengths.of_rules(best.rules)
     + cells.exception_count(best, proposed)
   expect length <= grade_count + (if has_fine_steps { 2 } else { 1 }) + 2 * (year_count - 1)
 }

@@ -6,6 +6,7 @@
 // single percentage.
 import ./fits { LoosePair }
 import ./increases { Cents, Hundredths, Joint, TwoPart, hundredth, max_amount }
+import ./lengths
 import ./roundness
 import ./spans { Span }
 import ./votes { Vote }
@@ -72,7 +73,7 @@ data GradeYear { wages: List<LoosePair>, lines_alone: Int }
 fn GradeYear.new(cast: [Vote]) -> GradeYear {
   wages = cast.map(vote => vote.wages)
   if votes.winner(cast) is some(own) and own.support * 2 >= cast.size {
-    lines = 1 + roundness.penalty(:single(own.increase)) + cast.size - own.support
+    lines = 1 + lengths.penalty(:single(own.increase)) + cast.size - own.support
     return GradeYear { wages, lines_alone: min(lines, cast.size) }
   }
 

@@ -2,6 +2,7 @@
 // that it's in, so it can't pull the answer away from the rest.
 import ./fits { LoosePair }
 import ./increases { Form, Formula, Increase, Rounding, Unrounded }
+import ./lengths
 import ./money { Wage }
 import ./roundness
 import ./spans { Span, no_amounts }
@@ -60,7 +61,7 @@ pub data Tally { increase: Increase, support: Size }
 
 // Lower is better: the most support, and then the roundest.
 fn Tally.rank(self) -> (Int, Int) {
-  (roundness.penalty(:single(@increase)) - @support, roundness.roughness(:single(@increase)))
+  (lengths.penalty(:single(@increase)) - @support, roundness.roughness(:single(@increase)))
 }
 
 pub fn winner(votes: [Vote]) -> Tally? {
