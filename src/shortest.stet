@@ -4,6 +4,7 @@ import ./cells
 import ./increases { Direction, Rounding, Unit }
 import ./proposal { Proposal }
 import ./scale { Basis, FirstYear, Method, Raised, Scale }
+import ./two_part_attempts
 
 // `rivals` are the scales by other methods that are just as short.
 pub data Finding { best: Scale, rivals: List<Scale> }
@@ -58,7 +59,7 @@ fn among(
 ) -> Finding {
   claim result.best.method.first_year == first_year
 
-  shorter = if allows_two_parts { attempts.shorter_with_two_parts(proposal, singles) } else { [] }
+  shorter = if allows_two_parts { two_part_attempts.shorter_than(singles, proposal) } else { [] }
   ranked = (if shorter.is_empty() { singles } else { shorter }).sorted_by(
     tried => (tried.length, tried.roughness)
   )
