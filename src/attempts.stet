@@ -1,4 +1,4 @@
-// Drafts, polishes and measures a scale for each method.
+// Drafts, polishes, prunes and measures a scale for each method.
 import cores
 import ./cells
 import ./draft
@@ -7,6 +7,7 @@ import ./leads
 import ./lengths
 import ./polish
 import ./proposal { Proposal }
+import ./pruning
 import ./roundness
 import ./scale { Method, Scale }
 
@@ -20,14 +21,14 @@ pub fn with_single_raises(proposal: Proposal, methods: [Method]) -> List<Attempt
 }
 
 pub fn finished(take drafted: Scale, proposal: Proposal) -> Attempt {
-  measured(polish.polished(drafted, proposal), proposal)
+  measured(pruning.without_needless_rules(polish.polished(drafted, proposal), proposal), proposal)
 }
 
 // Finishes a scale whose rules are settled.
 pub fn with_mended_bases(take scale: Scale, proposal: Proposal) -> Attempt {
   claim result.scale.method == (old scale).method
 
-  measured(polish.with_mended_bases(scale, proposal), proposal)
+  measured(pruning.without_repeats(polish.with_mended_bases(scale, proposal), proposal), proposal)
 }
 
 // A percentage that's slightly off shows as stray cents, or as fractions that make up for them.
@@ -69,7 +70,7 @@ pub fn measured(take found: Scale, proposal: Proposal) -> Attempt {
   // Idle rules are counted before they're dropped, or a method could gain by missing a raise.
   length = lengths.of_scale(found, proposal)
   Attempt {
-    scale: polish.without_idle_rules(found, proposal),
+    scale: pruning.without_idle_rules(found, proposal),
     full: found,
     length,
     roughness: found.rules.sum(rule => roundness.roughness(rule.formula)),

@@ -1,7 +1,7 @@
 // Improves a draft by trying small changes on the whole table. A draft is made from pairs of
 // printed wages, so it can't see the fractions of a cent that are carried from one wage to the
 // next.
-import ./cells { Cell }
+import ./cells
 import ./draft
 import ./fits
 import ./fractions
@@ -10,33 +10,34 @@ import ./lengths
 import ./money { Wage }
 import ./proposal { Proposal }
 import ./roundness
-import ./scale { Link, Place, Rule, Scale, Slot }
+import ./scale { Scale, Slot }
 import ./two_parts
 import ./votes { Vote }
 
-// `misses` has each grade's exceptions, as `lengths.estimate_for_grade` weighs them.
-type Workbench { scale: Scale, slots: List<List<Slot>>, year_count: Size, misses: List<Int> }
+// A scale that's laid out so that a change can be tried on one grade at a time. `misses` has each
+// grade's exceptions, as `lengths.estimate_for_grade` weighs them.
+pub data Workbench { scale: Scale, slots: List<List<Slot>>, year_count: Size, misses: List<Int> }
 
-fn Workbench.new(take scale: Scale, proposal: Proposal) -> Workbench {
+pub fn Workbench.new(take scale: Scale, proposal: Proposal) -> Workbench {
   slots = scale.slots(proposal)
   var bench = Workbench { scale, slots, year_count: proposal.years.size, misses: [] }
   bench.misses = List.filled_by(bench.slots.size, grade => bench.count_misses(grade))
   bench
 }
 
-pub fn polished(take scale: Scale, proposal: Proposal) -> Scale {
+pub fn polished(take scale: Scale, proposal: Proposal) -> Workbench {
   var bench = Workbench(scale, proposal)
   bench.settle(bench.trials())
-  bench.pruned(proposal, may_change_increases: true)
+  bench
 }
 
 // Polishes the base rates, and leaves each cell's increase as it is.
-pub fn with_mended_bases(take scale: Scale, proposal: Proposal) -> Scale {
-  claim result.method == (old scale).method
+pub fn with_mended_bases(take scale: Scale, proposal: Proposal) -> Workbench {
+  claim result.scale.method == (old scale).method
 
   var bench = Workbench(scale, proposal)
   bench.settle([])
-  bench.pruned(proposal, may_change_increases: false)
+  bench
 }
 
 fn Workbench.settle(edit self, trials: [Trial]) {
@@ -44,35 +45,6 @@ fn Workbench.settle(edit self, trials: [Trial]) {
   // Each change makes the scale shorter or rounder, so the loops end.
   while @improve(trials, with_fractions: false) {}
   while @improve(trials, with_fractions: true) {}
-}
-
-// A rule that was drafted from a mistaken wage may end up setting none. Dropping it changes the
-// exceptions, which may leave another rule idle, or a repeat of the one that it hid.
-pub fn without_idle_rules(take scale: Scale, proposal: Proposal) -> Scale {
-  loop {
-    working = working_rules(cells.trace_all(scale, proposal))
-    if working.size == scale.rules.size { return scale }
-    scale.rules = working.sorted().map(number => scale.rules[number])
-    scale = Workbench(scale, proposal).pruned(proposal, may_change_increases: false)
-  }
-}
-
-// Returns the rules that give some cell its wage, whether directly or by way of earlier cells.
-fn working_rules(grades: [List<Cell>]) -> List<Size> {
-  var working = Set<Size>()
-  for grade in grades {
-    var is_built_on = List.filled(grade.size, false)
-    for at, cell in reverse grade {
-      :built(link) = cell.slot.source else continue
-      is_paid = cell.exception is none and cell.ruled is not none
-      if is_paid or (is_built_on[at] and cell.exception != :onward) {
-        working.add(link.rule)
-        is_built_on[link.parent] = true
-      }
-    }
-  }
-
-  working.keys()
 }
 
 // Tries each change once, and returns whether it kept any.
@@ -93,7 +65,7 @@ fn Workbench.improve(edit self, trials: [Trial], with_fractions: Bool) -> Bool {
 
 fn Workbench.count_misses(self, grade: Size) -> Int { @misses_in(@slots[grade]) }
 
-fn Workbench.misses_in(self, slots: [Slot]) -> Int {
+pub fn Workbench.misses_in(self, slots: [Slot]) -> Int {
   traced = cells.trace_grade(@scale, slots, @year_count)
   lengths.estimate_for_grade(traced, @scale.method.rounding.unit)
 }
@@ -226,80 +198,4 @@ fn Workbench.set_base(edit self, grade: Size, at: Size, rate: Unrounded) {
   edit slot = @slots[grade][at]
   slot.source = :base(rate)
   @scale.bases[grade].rates[slot.place.step] = rate
-}
-
-// Takes each rule away from the grades that would get the same increases without it. With
-// `may_change_increases`, a grade also loses a step rule of its own that explains nothing more.
-fn Workbench.pruned(take self, proposal: Proposal, may_change_increases: Bool) -> Scale {
-  // `earlier` has the rules that each grade has kept so far. A rule only hides earlier ones, so one
-  // pass is enough.
-  var kept = List<Rule>(), earlier = List.filled(@slots.size, List<Size>())
-  for number, rule in copy @scale.rules {
-    if rule.grades.is_empty() {
-      if every grade, others in earlier { @is_repeat(proposal, number, grade, others) } { continue }
-      for edit others in earlier { others.push(number) }
-      kept.push(rule)
-      continue
-    }
-
-    var grades = List<Size>()
-    for grade in rule.grades {
-      if @is_repeat(proposal, number, grade, earlier[grade]) { continue }
-      if may_change_increases
-          and rule.kind == :step
-          and @try_without(proposal, number, grade, earlier[grade]) {
-        continue
-      }
-
-      grades.push(grade)
-      earlier[grade].push(number)
-    }
-
-    if not grades.is_empty() { kept.push(Rule { ..rule, grades }) }
-  }
-
-  Scale { ..@scale, rules: kept }
-}
-
-fn Workbench.is_repeat(self, proposal: Proposal, rule: Size, grade: Size, others: [Size]) -> Bool {
-  @slots[grade].all(slot => {
-    :built(link) = slot.source else return true
-    link.rule != rule
-      or (@stand_in(proposal, slot, rule, others) is some(other)
-        and @scale.rules[other].formula == @scale.rules[rule].formula)
-  })
-}
-
-// Gives a rule's cells in one grade to the others, and returns true, if that adds no misses.
-fn Workbench.try_without(
-  edit self,
-  proposal: Proposal,
-  rule: Size,
-  grade: Size,
-  others: [Size],
-) -> Bool {
-  var slots = copy @slots[grade]
-  for edit slot in slots {
-    :built(link) = slot.source else continue
-    if link.rule != rule { continue }
-    other = @stand_in(proposal, slot, rule, others) else return false
-    slot.source = :built(Link { ..link, rule: other })
-  }
-
-  misses = @misses_in(slots)
-  if misses > @misses[grade] { return false }
-  @slots[grade] = slots
-  @misses[grade] = misses
-  true
-}
-
-// Returns the last of a grade's other rules that would cover this cell in place of `rule`.
-fn Workbench.stand_in(self, proposal: Proposal, slot: Slot, rule: Size, others: [Size]) -> Size? {
-  kind = @scale.rules[rule].kind
-  Place { grade, step, year } = slot.place
-  at = if kind == :step { proposal.grades[grade].steps[step].name } else { proposal.years[year] }
-  others.last_where(number => {
-    other = @scale.rules[number]
-    other.kind == kind and (other.at is none or other.at == at)
-  })
 }
