@@ -2,7 +2,6 @@
 // printed wages, so it can't see the fractions of a cent that are carried from one wage to the
 // next.
 import ./cells
-import ./draft
 import ./fits
 import ./fractions
 import ./increases { Formula, Unrounded, unrounded }
@@ -10,6 +9,7 @@ import ./lengths
 import ./money { Wage }
 import ./proposal { Proposal }
 import ./roundness
+import ./sampling
 import ./scale { Scale, Slot }
 import ./two_parts
 import ./votes { Vote }
@@ -82,7 +82,7 @@ fn Workbench.trials(self) -> List<Trial> {
       grades[link.rule].add(grade)
       kind = @scale.rules[link.rule].kind
       vote =
-        draft.vote(@scale.method, kind, slots[link.parent].proposed, slot.proposed) else continue
+        sampling.vote(@scale.method, kind, slots[link.parent].proposed, slot.proposed) else continue
       cast[link.rule].push(vote)
     }
   }
