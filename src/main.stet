@@ -8,7 +8,8 @@ import system
 import ./cells
 import ./exception_list
 import ./old_reader { OldReader }
-import ./proposal { Proposal }
+import ./outputs { Refusal }
+import ./proposal { BadTable, Proposal }
 import ./report
 import ./scale_file
 import ./search
@@ -26,13 +27,10 @@ Options is cli.Cli {
   wages as "TABLE", out as "OUT", exceptions as "--exceptions FILE"
 }
 
-table Cause    | exit_code: u8 {
-  bad_table    | 1
-  file         | 2
-  failed_check | 3
-}
+// The old reader didn't expand the scale file to the table.
+data Unconfirmed { problem: Text }
 
-data Failure { cause: Cause, message: Text }
+data IncompleteReport { cause: io.Error }
 
 // The first file that's written is one that the old reader expanded to the table that was read.
 claim before io.save(_, bytes, _) {
@@ -71,7 +69,7 @@ claim before io.save(out, _, _) {
 // A file that has anything in it is only replaced by one of the same kind. Standard output and
 // error are added to, and never replaced.
 claim before io.save(path, bytes, _) {
-  is_standard_stream(path)
+  outputs.is_standard_stream(path)
     or (last io.stat(path) returned found and not has_contents(found))
     or (last io.File.read_exact(file, 0, _) returned some(start)
       and file.name == path.display()
@@ -93,68 +91,18 @@ claim never uses files except [files.read, io.save]
 fn read_table(path: Path) -> Proposal {
   claim before io.read_text(from, _) { from == path }
 
-  text = io.read_text(path) catch e { fail Failure { cause: :file, message: "{e}" } }
-  proposal.parse(text) catch e {
-    fail Failure { cause: :bad_table, message: "line {e.line}: {e.problem}" }
-  }
+  proposal.parse(io.read_text(path))
 }
 
-fn is_same_file(first: Path, second: Path) -> Bool {
-  io.is_same_file(first, second) catch e { fail Failure { cause: :file, message: "{e}" } }
-}
-
-table Output | beginning: Str           | noun: Str {
-  scale      | scale_file.beginning     | "a scale file"
-  list       | exception_list.beginning | "a list of exceptions"
-}
-
-fn is_standard_stream(path: Path) -> Bool {
-  path.display() is "/dev/stdout" | "/dev/stderr" | "/dev/fd/1" | "/dev/fd/2"
-}
-
-fn may_replace(path: Path, output: Output) -> Bool {
-  if is_standard_stream(path) { return true }
-  stat = io.stat(path) else return true
-  if stat.kind != :file or stat.size == 0 { return true }
-  start = io.open(path).read_exact(0, output.beginning.size) else return false
-  start == output.beginning.bytes
-}
-
-fn check_replaceable(path: Path, output: Output) {
-  is_allowed = may_replace(path, output) catch e { fail Failure { cause: :file, message: "{e}" } }
-  if not is_allowed {
-    message = "{path} isn't empty or {output.noun}, so it won't be replaced"
-    fail Failure { cause: :file, message }
-  }
-}
-
-// The search can take a while, so the file may have changed since the run first looked at it.
-fn save(path: Path, text: Str, output: Output) {
-  check_replaceable(path, output)
-  io.save(path, text) catch e { fail Failure { cause: :file, message: "{e}" } }
-}
-
-fn save_checked(path: Path, text: Str, proposed: Proposal) {
+fn confirm(text: Str, proposed: Proposal) {
   problem = match OldReader.expand(text) {
-    :ok(expanded) if expanded == proposed => {
-      save(path, text, :scale)
-      return
-    }
+    :ok(expanded) if expanded == proposed => return
     :ok(_) => "expanded the file to other wages"
     :failed(e) => "refused the file ({e.message})"
     :timed_out | :canceled | :malformed => "didn't answer"
   }
 
-  fail Failure { cause: :failed_check, message: "the old reader {problem}, so nothing was saved" }
-}
-
-fn save_list(path: Path, text: Str, scale_path: Path) {
-  // Two names for a new file can only be told to be the same once it's there.
-  if is_same_file(scale_path, path) {
-    fail Failure { cause: :file, message: "--exceptions {path} is the scale file itself" }
-  }
-
-  save(path, text, :list)
+  fail Unconfirmed { problem }
 }
 
 fn run(options: Options) {
@@ -174,7 +122,7 @@ fn run(options: Options) {
 
   // Nothing is saved if either file has to be kept.
   claim before io.save(_, _, _) {
-    if options.exceptions is some(file) { check_replaceable(file.path(), :list) returned _ }
+    if options.exceptions is some(file) { outputs.check_replaceable(file.path(), :list) returned _ }
   }
 
   // Nothing but OUT is written until OUT has been saved.
@@ -211,36 +159,40 @@ fn run(options: Options) {
   }
 
   proposed = read_table(options.wages.path())
-  if is_same_file(options.wages.path(), options.out.path()) {
-    fail Failure { cause: :file, message: "OUT is the table itself" }
-  }
-
-  if options.exceptions is some(file) and is_same_file(options.wages.path(), file.path()) {
-    fail Failure { cause: :file, message: "--exceptions {file} is the table itself" }
-  }
-
-  check_replaceable(options.out.path(), :scale)
-  if options.exceptions is some(file) { check_replaceable(file.path(), :list) }
+  outputs.check_paths(options.wages.path(), options.out.path(), options.exceptions?.path())
 
   finding = search.infer(proposed, allows_two_parts: options.two_part)
   grades = cells.trace_all(finding.best, proposed)
-  text = scale_file.text(proposed, finding.best, cells.exceptions(grades))
-  save_checked(options.out.path(), text, proposed)
+  exceptions = cells.exceptions(grades)
+  text = scale_file.text(proposed, finding.best, exceptions)
+  confirm(text, proposed)
+
+  outputs.save_scale(options.out.path(), text)
   if options.exceptions is some(file) {
-    list = exception_list.text(proposed, cells.exceptions(grades))
-    save_list(file.path(), list, options.out.path())
+    outputs.save_list(file.path(), exception_list.text(proposed, exceptions), options.out.path())
   }
 
-  io.write_stdout(report.of(proposed, finding, grades).text()) catch e {
-    fail Failure { cause: :file, message: "the file was saved, but the report is incomplete: {e}" }
+  io.write_stdout(report.of(proposed, finding, grades).text()) catch cause {
+    fail IncompleteReport { cause }
   }
 }
 
 fn main() -> u8 {
   options = cli.read<Options>("wagescale") catch e { return cli.report(e) }
   run(options) catch e {
-    return io.report(e.cause.exit_code, "wagescale: {system.unquoted_line(e.message)}")
+    return match e {
+      BadTable(bad) => stop(1, "line {bad.line}: {bad.problem}")
+      io.Error(problem) => stop(2, "{problem}")
+      Refusal(refusal) => stop(2, refusal.message)
+      IncompleteReport(lost) =>
+        stop(2, "the file was saved, but the report is incomplete: {lost.cause}")
+      Unconfirmed(check) => stop(3, "the old reader {check.problem}, so nothing was saved")
+    }
   }
 
   0
+}
+
+fn stop(exit_code: u8, message: Str) -> u8 {
+  io.report(exit_code, "wagescale: {system.unquoted_line(message)}")
 }
