@@ -1,13 +1,7 @@
+import ./helpers { is_given, report_for }
 import ./increases { Cents, Joint, TwoPart, unrounded }
 import ./proposal { Grade }
 import ./scale { Base, Basis }
-import ./search
-
-fn report_for(csv: Str) -> Text {
-  proposed = proposal.parse(csv)
-  finding = search.infer(proposed)
-  of(proposed, finding, cells.trace_all(finding.best, proposed)).text()
-}
 
 const example: Str = embed "../examples/wages.csv"
 const example_report: Str = embed "../examples/report.txt"
@@ -300,8 +294,6 @@ test "one miss in twenty isn't taken for drift" {
 
     """
 }
-
-fn is_given(csv: Str) -> Bool { report_for(csv).lines()[1].ends_with("taken as given.") }
 
 test "five misses in 99 wages are taken for drift, since a blank isn't a wage" {
   csv = raised_table("{five_misses}\n{exact_grades}").replace("51.95,53.51,54.85", ",53.51,54.85")

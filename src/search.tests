@@ -1,95 +1,20 @@
-// The tables here are expanded, and the files checked, by the real Python reader.
 import random
 import ./attempts
-import ./cells { Cell }
 import ./draft
 import ./drift
-import ./increases { Formula, Increase }
+import ./helpers {
+  exceptions_in, expand, expect_no_repeats, expect_rediscovered, expect_rediscovered_with_option,
+  file_for, increases_in, listed_places, rules_found,
+}
+import ./increases { Increase }
 import ./lengths
 import ./money { Wage }
-import ./old_reader { OldReader }
 import ./proposal { Grade, Step }
-import ./scale { Kind, Method, Place, Raised, Rule, Scale }
-import ./scale_file
-
-fn expand(text: Str) -> Proposal {
-  :ok(expanded) = OldReader.expand(text) else panic("the old reader refused:\n{text}")
-  expanded
+import ./scale { Kind, Method, Place, Raised, Rule }
+import ./tables {
+  contract, drawn_grades, drawn_mistake, drawn_percent, drawn_place, drifted_contract,
+  first_year_table, mistype, two_part_contract, typed_in_contract, wage_at, whole_dollar_table,
 }
-
-fn file_for(proposed: Proposal, allows_two_parts: Bool = false) -> Text {
-  best = infer(proposed, allows_two_parts).best
-  listed = cells.exceptions_to(best, proposed)
-  text = scale_file.text(proposed, best, listed)
-  expect expand(text) == proposed
-
-  // Without its line, an exception gets the wage that the report says its rule gives.
-  for index, cell in listed.first_items(5) {
-    var others = copy listed
-    _ = others.remove(index)
-    place = cell.slot.place
-    wages =
-      expand(scale_file.text(proposed, best, others)).grades[place.grade].steps[place.step].wages
-    expect wages[place.year] == cell.ruled and cell.ruled != cell.slot.proposed
-  }
-
-  // Each rule sets some wage, which is lost if the rule gives less than nothing.
-  for number in 0..best.rules.size {
-    var spoiled = copy best
-    spoiled.rules[number].formula = :single(Increase { form: :flat, amount: -money.max_wage - 1 })
-    expect expand(scale_file.text(proposed, spoiled, listed)) != proposed
-  }
-
-  expect_no_repeats(best, proposed)
-  text
-}
-
-// Returns the increase that each cell gets.
-fn increases_in(saved: Scale, proposed: Proposal) -> List<Formula?> {
-  saved.slots(proposed).flat_map(slots => slots).map(slot => {
-    if slot.source is :built(link) { saved.rules[link.rule].formula } else { none }
-  })
-}
-
-// Some cell gets another increase if any rule is left out, or any grade is left out of a rule.
-fn expect_no_repeats(saved: Scale, proposed: Proposal) {
-  before = increases_in(saved, proposed)
-  for number, rule in saved.rules {
-    for at in 0..max(rule.grades.size, 1) {
-      var cut = copy saved
-      if rule.grades.size > 1 {
-        _ = cut.rules[number].grades.remove(at)
-      } else {
-        _ = cut.rules.remove(number)
-      }
-
-      expect increases_in(cut, proposed) != before
-    }
-  }
-}
-
-const contract = """
-  wage-scale 1
-  years 2027 2028 2029 2030 2031
-  round nearest 0.01
-  apply raises to every-step
-  build steps on rounded
-  build raises on rounded
-  steps 1 2 3 4 5 6
-  grade A base 2027 18.43
-  grade B base 2027 22.17
-  grade C base 2027 27.91
-  steps 1 2 3 4
-  grade "D 2" base 2027 35.06
-  step 3.5%
-  raise 2.75% at 2028
-  raise 0.85 at 2029
-  raise 3% at 2030
-  raise 2.2% at 2031
-
-  """
-
-fn expect_rediscovered(text: Str) { expect file_for(expand(text)) == text }
 
 test "a contract is found again from its table, whichever way it was rounded" {
   expect_rediscovered(
@@ -193,30 +118,6 @@ test "a base rate's hidden fraction of a cent isn't mistaken for exceptions" {
   expect text.ends_with("raise 2.2% at 2031\nexcept B 3 2029 30.00\n") and text.count("except") == 1
 }
 
-// Returns the rules that are found for a spreadsheet that carries unrounded wages, as most do. Its
-// base rates hide fractions of a cent.
-fn rules_found(seed: Int, grade_count: Size, step_count: Size, rules: [Text]) -> List<Text> {
-  var rng = random.new(seed)
-  years = List.filled_by(1 + rules.count(rule => rule.starts_with("raise")), at => "{2027 + at}")
-  var lines: List<Text> = [
-    "wage-scale 1",
-    "years {years.join(" ")}",
-    "build steps on unrounded",
-    "build raises on unrounded",
-    "steps {List.filled_by(step_count, step => "{step + 1}").join(" ")}",
-  ]
-
-  for grade in 0..grade_count {
-    lines.push("grade G{grade} base 2027 {15 + rng.below(35)}.{rng.below(1_000_000).zero_pad(6)}")
-  }
-
-  lines.extend(rules)
-  file_for(expand(lines.join("\n")))
-    .lines()
-    .filter(line => line.starts_with("step ") or line.starts_with("raise "))
-    .map(line => Text(line))
-}
-
 test "stray cents in many grades aren't mistaken for groups with raises of their own" {
   raises: List<Text> = ["raise 3% at 2028", "raise 2.5% at 2029", "raise 2.75% at 2030"]
   expect rules_found(1, 100, 1, raises) == raises
@@ -229,10 +130,6 @@ test "a large spreadsheet's own rules are found, and no others" {
   for year in 2028..2031 + rng.below(3) { rules.push("raise {drawn_percent(edit rng)} at {year}") }
 
   expect rules_found(seed, 200, step_count, rules) == rules
-}
-
-fn drawn_percent(edit rng: random.Rng) -> Text {
-  Increase { form: :percent, amount: 10_000 + 2_500 * rng.below(16) }.text()
 }
 
 test "a mistyped base rate doesn't leave a pay cut that nobody gets" {
@@ -284,39 +181,6 @@ fn drawn_wage(edit rng: random.Rng, can_be_blank: Bool) -> Wage? {
   }
 }
 
-// Returns a contract whose first year is a cent or a dollar off its step pattern, here and there.
-fn drifted_contract(seed: Int, unit: Wage) -> Text {
-  var rng = random.new(seed)
-  var lines: List<Text> = [
-    "wage-scale 1",
-    "years 2027 2028 2029 2030",
-    "round {["nearest", "down", "up"][seed % 3]} {money.dollars(unit)}",
-    "apply raises to every-step",
-    "build steps on rounded",
-    "build raises on {["rounded", "unrounded"][seed % 2]}",
-    "steps 1 2 3 4 5 6 7",
-  ]
-
-  per_mille = 1020 + 5 * rng.below(6)
-  for grade in 0..8 {
-    var exact = (if unit == 1 { 1500 + rng.below(2500) } else { 30_000 + rng.below(50_000) }) * 1000
-    var rates = List<Text>()
-    for _ in 0..7 {
-      rates.push(money.dollars((exact / 1000 + rng.below(3) - 1) * unit))
-      exact = exact * per_mille / 1000
-    }
-
-    lines.push("grade G{grade} base 2027 {rates.join(" ")}")
-  }
-
-  for year in 2028..=2030 { lines.push("raise {drawn_percent(edit rng)} at {year}") }
-  lines.join("\n") + "\n"
-}
-
-fn exceptions_in(proposed: Proposal) -> List<Cell> {
-  cells.exceptions_to(infer(proposed).best, proposed)
-}
-
 test "a drifted contract is found again" {
   expect_rediscovered(drifted_contract(each(0..60), each(1, 100)))
 }
@@ -326,18 +190,17 @@ test "drift never hides a first-year mistake that's well over the limit" {
   (seed, unit) = (each(0..20), each(1, 100))
   var proposed = expand(drifted_contract(seed, unit))
   (grade, step) = (seed % 8, 1 + seed % 6)
-  edit wage = proposed.grades[grade].steps[step].wages[0]
-  wage = (wage else panic("no cell is blank")) + each(-18, 18) * unit
+  mistype(edit proposed, Place { grade, step, year: 0 }, each(-18, 18) * unit)
 
-  places = exceptions_in(proposed).map(cell => cell.slot.place)
+  places = listed_places(proposed)
   expect places.any(place => place.grade == grade and place.step == step and place.year <= 1)
 }
 
 test "a given wage stays the base rate, even if later years point to another" {
   var proposed = expand(drifted_contract(0, 1))
-  edit wage = proposed.grades[0].steps[0].wages[0]
-  cents = (wage else panic("no cell is blank")) + 2
-  wage = cents
+  place = Place { grade: 0, step: 0, year: 0 }
+  mistype(edit proposed, place, 2)
+  cents = wage_at(proposed, place)
 
   text = file_for(proposed)
   expect text.contains("grade G0 base 2027 {money.dollars(cents)} ")
@@ -346,21 +209,13 @@ test "a given wage stays the base rate, even if later years point to another" {
 
 test "a given salary with cents hides no fraction, and is an exception to rounding by the dollar" {
   var proposed = expand(drifted_contract(0, 100))
-  edit wage = proposed.grades[0].steps[3].wages[0]
-  cents = (wage else panic("no cell is blank")) + 25
-  wage = cents
+  place = Place { grade: 0, step: 3, year: 0 }
+  mistype(edit proposed, place, 25)
+  cents = wage_at(proposed, place)
 
   text = file_for(proposed)
   expect text.ends_with("at 2030\nexcept G0 4 2027 {money.dollars(cents)}\n")
   expect text.count(money.dollars(cents)) == 2 and infer(proposed).best.fraction_count() == 0
-}
-
-fn two_part_contract(raise: Str) -> Text {
-  contract.replace("wage-scale 1", "wage-scale 2").replace("raise 3% at", "raise {raise} at")
-}
-
-fn expect_rediscovered_with_option(text: Str) {
-  expect file_for(expand(text), allows_two_parts: true) == text
 }
 
 test "each two-part raise is found again, whichever way the table was rounded" {
@@ -410,59 +265,12 @@ test "a wage that follows a typing mistake still shows the second part" {
   expect_rediscovered_with_option(capped + each("", "except \"D 2\" 3 2029 93.44\n"))
 }
 
-// Returns a table of whole dollars, in which each step and each year adds a flat amount.
-fn whole_dollar_table(edit rng: random.Rng, lowest: Int) -> Proposal {
-  (step_count, by_step, by_year) = (3 + rng.below(2), 1 + rng.below(2), 1 + rng.below(2))
-  grades = List.filled_by(2 + rng.below(2), grade => {
-    base = lowest + rng.below(15)
-    steps = List.filled_by(step_count, step => {
-      wages: List<Wage?> = List.filled_by(3, year => (base + step * by_step + year * by_year) * 100)
-      Step { name: "{step}", wages }
-    })
-
-    Grade { name: "{grade}", steps }
-  })
-
-  Proposal { years: ["a", "b", "c"], grades }
-}
-
-fn mistype(edit proposed: Proposal, place: Place, cents: Int) {
-  edit wage = proposed.grades[place.grade].steps[place.step].wages[place.year]
-  wage = (wage else panic("no cell is blank")) + cents
-}
-
-fn drawn_place(edit rng: random.Rng, proposed: Proposal) -> Place {
-  grade = rng.below(proposed.grades.size)
-  step = rng.below(proposed.grades[grade].steps.size)
-  Place { grade, step, year: rng.below(proposed.years.size) }
-}
-
-fn listed_places(proposed: Proposal) -> List<Place> {
-  exceptions_in(proposed).map(cell => cell.slot.place)
-}
-
 test "any hourly wage that's a dollar off is the one exception, though all are whole dollars" {
   var rng = random.new(each(0..200))
   var proposed = whole_dollar_table(edit rng, lowest: each(15, 70))
   place = drawn_place(edit rng, proposed)
   mistype(edit proposed, place, if rng.below(2) == 0 { 100 } else { -100 })
   expect listed_places(proposed) == [place]
-}
-
-// Returns a contract's first lines, as far as its base rates.
-fn drawn_grades(
-  edit rng: random.Rng,
-  grade_count: Size,
-  step_count: Size,
-  year_count: Size,
-) -> Text {
-  var text = "wage-scale 1\nyears {List.filled_by(year_count, at => "{2027 + at}").join(" ")}\n"
-  text.add("steps {List.filled_by(step_count, step => "{step + 1}").join(" ")}\n")
-  for grade in 0..grade_count {
-    text.add("grade G{grade} base 2027 {money.dollars(1500 + rng.below(3500))}\n")
-  }
-
-  text
 }
 
 // As a price index might give.
@@ -516,10 +324,6 @@ test "a raise of three places is found beside a two-part raise" {
   expect_rediscovered_with_option(fine.replace("raises on rounded", "raises on unrounded"))
 }
 
-fn drawn_mistake(edit rng: random.Rng) -> Int {
-  [18, 27, 45, 100, 900][rng.below(5)] * if rng.below(2) == 0 { 1 } else { -1 }
-}
-
 // With three steps and two years, the wages around any cell say what it should be.
 test "a mistyped wage is the one exception, even if no other grade has its step rule" {
   var rng = random.new(each(0..300))
@@ -548,7 +352,7 @@ test "stray cents in a grade don't move the blame for a mistake in its first ste
   var rng = random.new(each(0..150))
   var text = drawn_grades(edit rng, 5, 4, 2) + "step 3%\nraise {drawn_percent(edit rng)} at 2028\n"
   for step in 1..4 {
-    wage = expand(text).grades[0].steps[step].wages[0] else panic("no cell is blank")
+    wage = wage_at(expand(text), Place { grade: 0, step, year: 0 })
     text.add("except G0 {step + 1} 2027 {money.dollars(wage + rng.below(3) - 1)} onward\n")
   }
 
@@ -563,7 +367,7 @@ test "nor do they move it to the next step, where later years build on the mista
   plain = drawn_grades(edit rng, 5, 5, 3) + "step 3%\nraise 2% at 2028\nraise 2.5% at 2029\n"
   var text = copy plain
   for step, cents in [0, 0, drawn_mistake(edit rng), rng.below(5) - 2, 0] {
-    wage = expand(plain).grades[0].steps[step].wages[0] else panic("no cell is blank")
+    wage = wage_at(expand(plain), Place { grade: 0, step, year: 0 })
     text.add("except G0 {step + 1} 2027 {money.dollars(wage + cents)} onward\n")
   }
 
@@ -615,48 +419,6 @@ test "a large mistake is only taken as given if no grade has about the right ste
     expect not infer(proposed).best.method.first_year.is_given
     expect listed_places(proposed).has(place)
   }
-}
-
-// Returns a table whose steps are these percentages apart, one for each grade.
-fn first_year_table(
-  edit rng: random.Rng,
-  percents: [Int],
-  step_count: Size,
-  unit: Wage,
-) -> Proposal {
-  grades = List.filled_by(percents.size, grade => {
-    var wage = if unit == 1 { 1500 + rng.below(3500) } else { 30_000 + rng.below(50_000) }
-    var steps = List<Step>()
-    for step in 0..step_count {
-      steps.push(Step { name: "{step + 1}", wages: [wage * unit] })
-      wage = (wage * (100 + percents[grade]) + 50) / 100
-    }
-
-    Grade { name: "G{grade}", steps }
-  })
-
-  Proposal { years: ["2027"], grades }
-}
-
-// Returns the file for a spreadsheet that has this year typed in, and carries three more unrounded.
-fn typed_in_contract(edit rng: random.Rng, first_year: Proposal, unit: Wage) -> Text {
-  var lines: List<Text> = [
-    "wage-scale 1",
-    "years 2027 2028 2029 2030",
-    "round {["nearest", "down", "up"][rng.below(3)]} {money.dollars(unit)}",
-    "apply raises to every-step",
-    "build steps on rounded",
-    "build raises on unrounded",
-    "steps {first_year.grades[0].steps.map(step => step.name).join(" ")}",
-  ]
-
-  for grade in first_year.grades {
-    rates = grade.steps.map(step => money.dollars(step.wages[0] else panic("no cell is blank")))
-    lines.push("grade {grade.name} base 2027 {rates.join(" ")}")
-  }
-
-  for year in 2028..=2030 { lines.push("raise {drawn_percent(edit rng)} at {year}") }
-  lines.join("\n") + "\n"
 }
 
 test "a spreadsheet whose first year is typed in is found again, or keeps one stray cent at most" {

@@ -1,19 +1,5 @@
 // Whole reports on tables whose raises have two parts. The real Python reader checks each file.
-import ./cells
-import ./old_reader { OldReader }
-import ./proposal
-import ./report
-import ./scale_file
-import ./search
-
-fn report_for(csv: Str, version: Int, allows_two_parts: Bool = true) -> Text {
-  proposed = proposal.parse(csv)
-  finding = search.infer(proposed, allows_two_parts)
-  grades = cells.trace_all(finding.best, proposed)
-  file = scale_file.text(proposed, finding.best, cells.exceptions(grades))
-  expect file.starts_with("wage-scale {version}\n") and OldReader.expand(file) == :ok(proposed)
-  report.of(proposed, finding, grades).text()
-}
+import ./helpers { report_for }
 
 const flat_then_percent = """
   grade,step,2027,2028,2029
@@ -36,7 +22,7 @@ const flat_then_percent = """
   """
 
 test "a flat amount and then a percentage is shown in both orders" {
-  expect report_for(flat_then_percent, version: 2) == """
+  expect report_for(flat_then_percent, allows_two_parts: true, version: 2) == """
     Saved 48 wages as 4 base rates, 3 rules and 0 exceptions.
 
     METHOD                           OR JUST AS WELL
@@ -83,7 +69,7 @@ const floor_and_cap = """
   """
 
 test "a floor and a cap are found" {
-  expect report_for(floor_and_cap, version: 2) == """
+  expect report_for(floor_and_cap, allows_two_parts: true, version: 2) == """
     Saved 60 wages as 5 base rates, 3 rules and 0 exceptions.
 
     METHOD                           OR JUST AS WELL
@@ -103,7 +89,7 @@ test "a floor and a cap are found" {
 }
 
 test "without the option, a floor and a cap are raises for whole grades, and exceptions" {
-  expect report_for(floor_and_cap, version: 1, allows_two_parts: false) == """
+  expect report_for(floor_and_cap) == """
     Saved 60 wages as 5 base rates, 5 rules and 4 exceptions.
 
     METHOD                           OR JUST AS WELL
@@ -153,7 +139,7 @@ const own_raise_and_mistake = """
   """
 
 test "a grade's own raise and a mistake stand out from a two-part raise" {
-  expect report_for(own_raise_and_mistake, version: 2) == """
+  expect report_for(own_raise_and_mistake, allows_two_parts: true, version: 2) == """
     Saved 60 wages as 5 base rates, 4 rules and 1 exception.
 
     METHOD                           OR JUST AS WELL
@@ -200,7 +186,7 @@ const three_capped = """
   """
 
 test "a cap that shows in three wages is saved" {
-  expect report_for(three_capped, version: 2) == """
+  expect report_for(three_capped, allows_two_parts: true, version: 2) == """
     Saved 63 wages as 3 base rates, 3 rules and 0 exceptions.
 
     METHOD                           OR JUST AS WELL
@@ -222,7 +208,7 @@ test "a cap that shows in three wages is saved" {
 test "a cap that shows in two wages is reported as exceptions" {
   two_capped =
     three_capped.replace("37.60", "37.65").replace("39.07", "39.12").replace("40.58", "40.63")
-  expect report_for(two_capped, version: 1) == """
+  expect report_for(two_capped, allows_two_parts: true, version: 1) == """
     Saved 63 wages as 3 base rates, 3 rules and 2 exceptions.
 
     METHOD                           OR JUST AS WELL
@@ -268,7 +254,7 @@ const drifted = """
   """
 
 test "a floor is found where the first year is given" {
-  expect report_for(drifted, version: 2) == """
+  expect report_for(drifted, allows_two_parts: true, version: 2) == """
     Saved 60 wages as 20 base rates, 2 rules and 0 exceptions.
     The first year's steps follow no rule to the cent, so its wages are taken as given.
 
@@ -314,7 +300,7 @@ const salaries = """
   """
 
 test "a cap is found on salaries' base rates" {
-  expect report_for(salaries, version: 2) == """
+  expect report_for(salaries, allows_two_parts: true, version: 2) == """
     Saved 72 wages as 8 base rates, 3 rules and 0 exceptions.
 
     METHOD                             OR JUST AS WELL
@@ -358,7 +344,7 @@ const typed_in = """
   """
 
 test "a floor is found where raises start from the first year's printed wages" {
-  expect report_for(typed_in, version: 2) == """
+  expect report_for(typed_in, allows_two_parts: true, version: 2) == """
     Saved 80 wages as 20 base rates, 3 rules and 0 exceptions.
     Raises start from the first year's printed wages, so those are taken as given.
 
@@ -401,7 +387,7 @@ const shared_steps = """
   """
 
 test "a step rule for all grades isn't given again for one of them" {
-  expect report_for(shared_steps, version: 2) == """
+  expect report_for(shared_steps, allows_two_parts: true, version: 2) == """
     Saved 100 wages as 5 base rates, 6 rules and 1 exception.
 
     METHOD                          OR JUST AS WELL
@@ -489,7 +475,7 @@ const short_top_step = """
   """
 
 test "a step that's a cent short doesn't get its grade a step rule of its own" {
-  expect report_for(short_top_step, version: 2) == """
+  expect report_for(short_top_step, allows_two_parts: true, version: 2) == """
     Saved 120 wages as 15 base rates, 3 rules and 2 exceptions.
 
     METHOD                         OR JUST AS WELL
@@ -519,7 +505,7 @@ test "with the option, a single raise is still shown in both forms" {
 
     """
 
-  expect report_for(csv, version: 1) == """
+  expect report_for(csv, allows_two_parts: true, version: 1) == """
     Saved 6 wages as 1 base rate, 2 rules and 0 exceptions.
 
     METHOD                           OR JUST AS WELL
