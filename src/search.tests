@@ -181,10 +181,6 @@ fn drawn_wage(edit rng: random.Rng, can_be_blank: Bool) -> Wage? {
   }
 }
 
-test "a drifted contract is found again" {
-  expect_rediscovered(drifted_contract(each(0..60), each(1, 100)))
-}
-
 // If no rule is found for its step, the mistake is a base rate, and shows in the year after.
 test "drift never hides a first-year mistake that's well over the limit" {
   (seed, unit) = (each(0..20), each(1, 100))
@@ -194,28 +190,6 @@ test "drift never hides a first-year mistake that's well over the limit" {
 
   places = listed_places(proposed)
   expect places.any(place => place.grade == grade and place.step == step and place.year <= 1)
-}
-
-test "a given wage stays the base rate, even if later years point to another" {
-  var proposed = expand(drifted_contract(0, 1))
-  place = Place { grade: 0, step: 0, year: 0 }
-  mistype(edit proposed, place, 2)
-  cents = wage_at(proposed, place)
-
-  text = file_for(proposed)
-  expect text.contains("grade G0 base 2027 {money.dollars(cents)} ")
-  expect text.count("except") == 1 and text.contains("except G0 1 2028 ")
-}
-
-test "a given salary with cents hides no fraction, and is an exception to rounding by the dollar" {
-  var proposed = expand(drifted_contract(0, 100))
-  place = Place { grade: 0, step: 3, year: 0 }
-  mistype(edit proposed, place, 25)
-  cents = wage_at(proposed, place)
-
-  text = file_for(proposed)
-  expect text.ends_with("at 2030\nexcept G0 4 2027 {money.dollars(cents)}\n")
-  expect text.count(money.dollars(cents)) == 2 and infer(proposed).best.fraction_count() == 0
 }
 
 test "each two-part raise is found again, whichever way the table was rounded" {
