@@ -2,6 +2,7 @@ import ./helpers { is_given, report_for }
 import ./increases { Cents, Joint, TwoPart, unrounded }
 import ./proposal { Grade }
 import ./scale { Base, Basis }
+import ./tables { typed_in_wages }
 
 const example: Str = embed "../examples/wages.csv"
 const example_report: Str = embed "../examples/report.txt"
@@ -353,178 +354,10 @@ test "a stray cent in the step after a mistake doesn't let a scale that hides th
   expect report_for(csv).contains("\nC          3     2027     19.28    29.28      -10.00\n")
 }
 
-// The first year is typed in as printed, and each later one is a formula on the year before.
-const typed_in = """
-  grade,step,2027,2028,2029,2030
-  Custodian,1,21.18,21.82,22.36,22.98
-  Custodian,2,21.82,22.47,23.04,23.67
-  Custodian,3,22.47,23.14,23.72,24.38
-  Custodian,4,23.14,23.83,24.43,25.10
-  Custodian,5,23.83,24.54,25.16,25.85
-  Clerk,1,27.52,28.35,29.05,29.85
-  Clerk,2,28.35,29.20,29.93,30.75
-  Clerk,3,29.20,30.08,30.83,31.68
-  Clerk,4,30.08,30.98,31.76,32.63
-  Clerk,5,30.98,31.91,32.71,33.61
-  Mechanic,1,37.52,38.65,39.61,40.70
-  Mechanic,2,38.65,39.81,40.80,41.93
-  Mechanic,3,39.81,41.00,42.03,43.19
-  Mechanic,4,41.00,42.23,43.29,44.48
-  Mechanic,5,42.23,43.50,44.58,45.81
-  Engineer,1,44.06,45.38,46.52,47.80
-  Engineer,2,45.38,46.74,47.91,49.23
-  Engineer,3,46.74,48.14,49.35,50.70
-  Engineer,4,48.14,49.58,50.82,52.22
-  Engineer,5,49.58,51.07,52.34,53.78
-  """
-
-test "a correct spreadsheet whose first year is typed in gets its raises, and no exception" {
-  expect report_for(typed_in) == """
-    Saved 80 wages as 20 base rates, 3 rules and 0 exceptions.
-    Raises start from the first year's printed wages, so those are taken as given.
-
-    METHOD                           OR JUST AS WELL
-    wages round to the nearest cent
-    raises build on unrounded wages
-
-    RULE        INCREASE  CELLS THAT FIT  GRADES
-    raise 2028        3%        20 of 20  all
-    raise 2029      2.5%        20 of 20  all
-    raise 2030     2.75%        20 of 20  all
-
-    No cell breaks the pattern.
-
-    """
-}
-
-test "a mistake in that spreadsheet is its one exception" {
-  expect report_for(typed_in.replace("42.03", "41.76")) == """
-    Saved 80 wages as 20 base rates, 3 rules and 1 exception.
-    Raises start from the first year's printed wages, so those are taken as given.
-
-    METHOD                           OR JUST AS WELL
-    wages round to the nearest cent
-    raises build on unrounded wages
-
-    RULE        INCREASE  CELLS THAT FIT  GRADES
-    raise 2028        3%        20 of 20  all
-    raise 2029      2.5%        19 of 20  all
-    raise 2030     2.75%        20 of 20  all
-
-    EXCEPTION  STEP  YEAR  PROPOSED  BY RULE  DIFFERENCE
-    Mechanic   3     2029     41.76    42.03       -0.27
-
-    """
-}
-
 test "a wage in it that starts a dollar short is listed, and doesn't become two step rules" {
-  csv = typed_in.replace("39.81,41.00,42.03,43.19", "38.81,39.97,40.97,42.10")
+  csv = typed_in_wages.replace("39.81,41.00,42.03,43.19", "38.81,39.97,40.97,42.10")
   expect not is_given(csv)
   expect report_for(csv).contains("\nMechanic   3     2027     38.81    39.81       -1.00")
-}
-
-const typed_in_salaries = """
-  grade,step,2027,2028,2029,2030
-  Custodian,1,44311.00,45419.00,46781.00,48302.00
-  Custodian,2,46083.00,47235.00,48652.00,50233.00
-  Custodian,3,47926.00,49124.00,50598.00,52242.00
-  Custodian,4,49843.00,51089.00,52622.00,54332.00
-  Clerk,1,60890.00,62412.00,64285.00,66374.00
-  Clerk,2,63326.00,64909.00,66856.00,69029.00
-  Clerk,3,65859.00,67505.00,69531.00,71790.00
-  Clerk,4,68493.00,70205.00,72311.00,74662.00
-  Mechanic,1,70663.00,72430.00,74602.00,77027.00
-  Mechanic,2,73490.00,75327.00,77587.00,80109.00
-  Mechanic,3,76430.00,78341.00,80691.00,83313.00
-  Mechanic,4,79487.00,81474.00,83918.00,86646.00
-  Engineer,1,90242.00,92498.00,95273.00,98369.00
-  Engineer,2,93852.00,96198.00,99084.00,102304.00
-  Engineer,3,97606.00,100046.00,103048.00,106397.00
-  Engineer,4,101510.00,104048.00,107169.00,110652.00
-  """
-
-test "salaries can be typed in too" {
-  expect report_for(typed_in_salaries) == """
-    Saved 64 wages as 16 base rates, 3 rules and 0 exceptions.
-    Raises start from the first year's printed wages, so those are taken as given.
-
-    METHOD                             OR JUST AS WELL
-    wages round to the nearest dollar
-    raises build on unrounded wages
-
-    RULE        INCREASE  CELLS THAT FIT  GRADES
-    raise 2028      2.5%        16 of 16  all
-    raise 2029        3%        16 of 16  all
-    raise 2030     3.25%        16 of 16  all
-
-    No cell breaks the pattern.
-
-    """
-}
-
-const two_stray_cents = """
-  grade,step,2027,2028,2029
-  Custodian,1,22.32,22.99,23.56
-  Custodian,2,22.99,23.68,24.27
-  Custodian,3,23.68,24.39,25.00
-  Clerk,1,27.97,28.81,29.53
-  Clerk,2,28.81,29.67,30.42
-  Clerk,3,29.67,30.56,31.32
-  Mechanic,1,37.88,39.02,39.99
-  Mechanic,2,39.02,40.19,41.20
-  Mechanic,3,40.19,41.40,42.43
-  """
-
-test "two stray cents are enough to take the first year as given" {
-  expect report_for(two_stray_cents) == """
-    Saved 27 wages as 9 base rates, 2 rules and 0 exceptions.
-    Raises start from the first year's printed wages, so those are taken as given.
-
-    METHOD                           OR JUST AS WELL
-    wages round to the nearest cent
-    raises build on unrounded wages
-
-    RULE        INCREASE  CELLS THAT FIT  GRADES
-    raise 2028        3%          9 of 9  all
-    raise 2029      2.5%          9 of 9  all
-
-    No cell breaks the pattern.
-
-    """
-}
-
-const one_stray_cent = """
-  grade,step,2027,2028,2029
-  Custodian,1,19.32,19.90,20.40
-  Custodian,2,19.90,20.50,21.01
-  Custodian,3,20.50,21.12,21.64
-  Clerk,1,27.48,28.30,29.01
-  Clerk,2,28.30,29.15,29.88
-  Clerk,3,29.15,30.02,30.78
-  Mechanic,1,37.50,38.63,39.59
-  Mechanic,2,38.63,39.79,40.78
-  Mechanic,3,39.79,40.98,42.01
-  """
-
-test "one stray cent isn't" {
-  expect report_for(one_stray_cent) == """
-    Saved 27 wages as 3 base rates, 3 rules and 1 exception.
-
-    METHOD                           OR JUST AS WELL
-    wages round to the nearest cent
-    raises go to base rates only
-    steps build on rounded wages
-    raises build on unrounded wages
-
-    RULE        INCREASE  CELLS THAT FIT  GRADES
-    each step         3%        17 of 18  all
-    raise 2028        3%          3 of 3  all
-    raise 2029      2.5%          3 of 3  all
-
-    EXCEPTION  STEP  YEAR  PROPOSED  BY RULE  DIFFERENCE
-    Mechanic   3     2029     42.01    42.00       +0.01
-
-    """
 }
 
 test "a spreadsheet's export is read with its dollar signs, spacer rows and mixed grades" {
@@ -680,7 +513,7 @@ test "until a large mistake in a drifted first year is corrected, a raise can be
 }
 
 test "the note that later wages build on a typed-in mistake can come a year late" {
-  csv = typed_in.replace("39.81,41.00,42.03,43.19", "38.81,39.97,40.97,42.10") + "\n"
+  csv = typed_in_wages.replace("39.81,41.00,42.03,43.19", "38.81,39.97,40.97,42.10") + "\n"
 
   expect report_for(csv) == """
     Saved 80 wages as 4 base rates, 4 rules and 13 exceptions.

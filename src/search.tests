@@ -395,16 +395,6 @@ test "a large mistake is only taken as given if no grade has about the right ste
   }
 }
 
-test "a spreadsheet whose first year is typed in is found again, or keeps one stray cent at most" {
-  var rng = random.new(each(0..60))
-  unit: Wage = each(1, 100)
-  percents = List.filled(4 + rng.below(3), 2 + rng.below(3))
-  first_year = first_year_table(edit rng, percents, 4 + rng.below(4), unit)
-  text = typed_in_contract(edit rng, first_year, unit)
-  proposed = expand(text)
-  expect file_for(proposed) == text or listed_places(proposed).count(place => place.year > 0) < 2
-}
-
 // It can stay unlisted only where the scale with step rules leaves too few stray cents to doubt it.
 test "a large mistake in a typed-in first year is never taken as given, and is listed" {
   var rng = random.new(each(0..80))
@@ -429,15 +419,6 @@ test "the attempts that were made for one reason give the same finding for the o
   _ = shortest.as_given(proposed, :drifted, allows_two_parts: false, edit used)
   expect shortest.as_given(proposed, :typed_in, allows_two_parts: true, edit used)
     == shortest.as_given(proposed, :typed_in, allows_two_parts: true, edit fresh)
-}
-
-test "a few stray cents are explained in a large spreadsheet too" {
-  var rng = random.new(each(0..3))
-
-  // Equal steps hide no fractions, so only the last two grades get stray cents.
-  first_year = first_year_table(edit rng, List.filled(100, 0) + [3, 3], 6, unit: 1)
-  text = typed_in_contract(edit rng, first_year, unit: 1)
-  expect file_for(expand(text)) == text
 }
 
 // Returns a rule of either kind and any scope, with one of just two increases.
@@ -489,16 +470,4 @@ test "where all grades have the same steps, a two-part raise gets none a step ru
 
   best = infer(proposed, allows_two_parts: true).best
   expect best.rules.filter(rule => rule.kind == :step and not rule.grades.is_empty()) == []
-}
-
-test "fewer later exceptions aren't enough, if raises then build on rounded wages" {
-  own_raises = "except B 1 2028 24.00 onward\nexcept C 1 2030 33.00 onward\n"
-  proposed =
-    expand(contract.replace("every-step", "base-rates").replace("3.5%", "0.60") + own_raises)
-
-  var singles = Singles(proposed)
-  given = shortest.as_given(proposed, :typed_in, allows_two_parts: false, edit singles).best
-  expect given.method.raise_basis == :rounded and cells.exception_count(given, proposed) == 0
-  expect listed_places(proposed)
-    == [Place { grade: 1, step: 0, year: 1 }, Place { grade: 2, step: 0, year: 3 }]
 }

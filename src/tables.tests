@@ -159,3 +159,28 @@ pub fn mistype(edit proposed: Proposal, place: Place, cents: Int) {
   wage = wage_at(proposed, place) + cents
   proposed.grades[place.grade].steps[place.step].wages[place.year] = wage
 }
+
+// The first year is typed in as printed, and each later one is a formula on the year before.
+pub const typed_in_wages = """
+  grade,step,2027,2028,2029,2030
+  Custodian,1,21.18,21.82,22.36,22.98
+  Custodian,2,21.82,22.47,23.04,23.67
+  Custodian,3,22.47,23.14,23.72,24.38
+  Custodian,4,23.14,23.83,24.43,25.10
+  Custodian,5,23.83,24.54,25.16,25.85
+  Clerk,1,27.52,28.35,29.05,29.85
+  Clerk,2,28.35,29.20,29.93,30.75
+  Clerk,3,29.20,30.08,30.83,31.68
+  Clerk,4,30.08,30.98,31.76,32.63
+  Clerk,5,30.98,31.91,32.71,33.61
+  Mechanic,1,37.52,38.65,39.61,40.70
+  Mechanic,2,38.65,39.81,40.80,41.93
+  Mechanic,3,39.81,41.00,42.03,43.19
+  Mechanic,4,41.00,42.23,43.29,44.48
+  Mechanic,5,42.23,43.50,44.58,45.81
+  Engineer,1,44.06,45.38,46.52,47.80
+  Engineer,2,45.38,46.74,47.91,49.23
+  Engineer,3,46.74,48.14,49.35,50.70
+  Engineer,4,48.14,49.58,50.82,52.22
+  Engineer,5,49.58,51.07,52.34,53.78
+  """
