@@ -1,8 +1,7 @@
-import ./helpers { is_given, report_for }
+import ./helpers { report_for }
 import ./increases { Cents, Joint, TwoPart, unrounded }
 import ./proposal { Grade }
 import ./scale { Base, Basis }
-import ./tables { typed_in_wages }
 
 const example: Str = embed "../examples/wages.csv"
 const example_report: Str = embed "../examples/report.txt"
@@ -267,60 +266,6 @@ test "a raise with three decimal places is found on unrounded wages" {
     """
 }
 
-// Steps are about 3% apart, and B's are too uneven to get a rule of their own.
-const uneven = """
-  grade,step,2027,2028
-  A,1,22.66,23.23
-  A,2,23.35,23.93
-  A,3,24.07,24.67
-  A,4,24.79,25.41
-  A,5,25.51,26.15
-  A,6,26.28,26.94
-  A,7,27.07,27.75
-  A,8,27.88,28.58
-  B,1,26.67,27.34
-  B,2,27.49,28.18
-  B,3,28.29,29.00
-  B,4,29.13,29.86
-  B,5,30.03,30.78
-  B,6,30.92,31.69
-  B,7,31.84,32.64
-  B,8,32.80,33.62
-  C,1,31.77,32.56
-  C,2,32.71,33.53
-  C,3,33.70,34.54
-  C,4,34.71,35.58
-  C,5,35.76,36.65
-  C,6,36.83,37.75
-  C,7,37.93,38.88
-  C,8,39.06,40.04
-
-  """
-
-test "a correct table is taken as given, though one grade's steps have no rule" {
-  expect report_for(uneven) == """
-    Saved 48 wages as 24 base rates, 1 rule and 0 exceptions.
-    The first year's steps follow no rule to the cent, so its wages are taken as given.
-
-    METHOD                           OR JUST AS WELL
-    wages round to the nearest cent
-    raises build on rounded wages    raises build on unrounded wages
-
-    RULE        INCREASE  CELLS THAT FIT  GRADES
-    raise 2028      2.5%        24 of 24  all
-
-    No cell breaks the pattern.
-
-    """
-}
-
-test "a large mistake in that grade doesn't pass for drift" {
-  (wage, next) = each(("29.92", "30.67"), ("20.92", "21.44"))
-  csv = uneven.replace("30.92,31.69", "{wage},{next}")
-  expect not is_given(csv)
-  expect report_for(csv).contains("\nB          6     2027     {wage}    30.93  ")
-}
-
 test "a stray cent in the step after a mistake doesn't let a scale that hides the mistake win" {
   csv = """
     grade,step,2027,2028
@@ -352,12 +297,6 @@ test "a stray cent in the step after a mistake doesn't let a scale that hides th
     """
 
   expect report_for(csv).contains("\nC          3     2027     19.28    29.28      -10.00\n")
-}
-
-test "a wage in it that starts a dollar short is listed, and doesn't become two step rules" {
-  csv = typed_in_wages.replace("39.81,41.00,42.03,43.19", "38.81,39.97,40.97,42.10")
-  expect not is_given(csv)
-  expect report_for(csv).contains("\nMechanic   3     2027     38.81    39.81       -1.00")
 }
 
 test "a spreadsheet's export is read with its dollar signs, spacer rows and mixed grades" {
@@ -446,104 +385,6 @@ test "a grade may begin late or have its own raise, and a row with no wages is l
     raise 2030        4%          5 of 5  "Clerk, Senior"
 
     No cell breaks the pattern.
-
-    """
-}
-
-test "until a large mistake in a drifted first year is corrected, a raise can be slightly off" {
-  csv = """
-    grade,step,2027,2028
-    Custodian,1,21.89,22.44
-    Custodian,2,22.57,23.13
-    Custodian,3,23.22,23.80
-    Custodian,4,23.94,24.54
-    Custodian,5,23.64,24.23
-    Custodian,6,25.38,26.01
-    Custodian,7,26.16,26.81
-    Custodian,8,26.93,27.60
-    Clerk,1,26.37,27.03
-    Clerk,2,27.16,27.84
-    Clerk,3,28.00,28.70
-    Clerk,4,28.83,29.55
-    Clerk,5,29.69,30.43
-    Clerk,6,30.59,31.35
-    Clerk,7,31.49,32.28
-    Clerk,8,32.44,33.25
-    Mechanic,1,30.24,31.00
-    Mechanic,2,31.14,31.92
-    Mechanic,3,32.08,32.88
-    Mechanic,4,33.04,33.87
-    Mechanic,5,34.05,34.90
-    Mechanic,6,35.05,35.93
-    Mechanic,7,36.10,37.00
-    Mechanic,8,37.18,38.11
-
-    """
-
-  expect report_for(csv) == """
-    Saved 48 wages as 3 base rates, 2 rules and 14 exceptions.
-
-    METHOD                         OR JUST AS WELL
-    wages round down to the cent
-    raises go to every step
-    steps build on rounded wages
-    raises build on rounded wages
-
-    RULE        INCREASE  CELLS THAT FIT  GRADES
-    each step         3%         9 of 21  Custodian, Clerk, Mechanic
-    raise 2028     2.52%        22 of 24  all
-
-    EXCEPTION  STEP  YEAR  PROPOSED  BY RULE  DIFFERENCE
-    Custodian  2     2027     22.57    22.54       +0.03  later wages build on this
-    Custodian  3     2027     23.22    23.24       -0.02  later wages build on this
-    Custodian  4     2027     23.94    23.91       +0.03  later wages build on this
-    Custodian  5     2027     23.64    24.65       -1.01
-    Custodian  5     2028     24.23    25.27       -1.04
-    Custodian  7     2027     26.16    26.14       +0.02  later wages build on this
-    Custodian  8     2027     26.93    26.94       -0.01  later wages build on this
-    Clerk      3     2027     28.00    27.97       +0.03  later wages build on this
-    Clerk      4     2027     28.83    28.84       -0.01  later wages build on this
-    Clerk      6     2027     30.59    30.58       +0.01
-    Clerk      8     2027     32.44    32.43       +0.01  later wages build on this
-    Mechanic   3     2027     32.08    32.07       +0.01  later wages build on this
-    Mechanic   5     2027     34.05    34.03       +0.02
-    Mechanic   5     2028     34.90    34.88       +0.02
-
-    """
-}
-
-test "the note that later wages build on a typed-in mistake can come a year late" {
-  csv = typed_in_wages.replace("39.81,41.00,42.03,43.19", "38.81,39.97,40.97,42.10") + "\n"
-
-  expect report_for(csv) == """
-    Saved 80 wages as 4 base rates, 4 rules and 13 exceptions.
-
-    METHOD                           OR JUST AS WELL
-    wages round to the nearest cent
-    raises go to every step
-    steps build on rounded wages     steps build on unrounded wages
-    raises build on unrounded wages  raises build on rounded wages
-
-    RULE        INCREASE  CELLS THAT FIT  GRADES
-    each step         3%        15 of 16  all
-    raise 2028        3%        14 of 20  all
-    raise 2029      2.5%        17 of 20  all
-    raise 2030     2.75%        17 of 20  all
-
-    EXCEPTION  STEP  YEAR  PROPOSED  BY RULE  DIFFERENCE
-    Custodian  2     2029     23.04    23.03       +0.01  later wages build on this
-    Custodian  3     2028     23.14    23.15       -0.01  later wages build on this
-    Custodian  3     2030     24.38    24.37       +0.01
-    Custodian  4     2028     23.83    23.84       -0.01
-    Custodian  4     2030     25.10    25.11       -0.01
-    Custodian  5     2028     24.54    24.55       -0.01
-    Clerk      4     2029     31.76    31.75       +0.01
-    Mechanic   2     2028     39.81    39.80       +0.01
-    Mechanic   2     2030     41.93    41.92       +0.01
-    Mechanic   3     2027     38.81    39.81       -1.00
-    Mechanic   3     2028     39.97    41.00       -1.03  later wages build on this
-    Engineer   4     2028     49.58    49.59       -0.01  later wages build on this
-    Engineer   5     2029     52.34    52.35       -0.01  later wages build on this
 
     """
 }

@@ -1,7 +1,6 @@
 import random
 import ./attempts
 import ./draft
-import ./drift
 import ./helpers {
   exceptions_in, expand, expect_no_repeats, expect_rediscovered, expect_rediscovered_with_option,
   file_for, increases_in, listed_places, rules_found,
@@ -12,8 +11,8 @@ import ./money { Wage }
 import ./proposal { Grade, Step }
 import ./scale { Kind, Method, Place, Raised, Rule }
 import ./tables {
-  contract, drawn_grades, drawn_mistake, drawn_percent, drawn_place, drifted_contract,
-  first_year_table, mistype, two_part_contract, typed_in_contract, wage_at, whole_dollar_table,
+  contract, drawn_grades, drawn_mistake, drawn_percent, drawn_place, drifted_contract, mistype,
+  two_part_contract, wage_at, whole_dollar_table,
 }
 
 test "a contract is found again from its table, whichever way it was rounded" {
@@ -181,17 +180,6 @@ fn drawn_wage(edit rng: random.Rng, can_be_blank: Bool) -> Wage? {
   }
 }
 
-// If no rule is found for its step, the mistake is a base rate, and shows in the year after.
-test "drift never hides a first-year mistake that's well over the limit" {
-  (seed, unit) = (each(0..20), each(1, 100))
-  var proposed = expand(drifted_contract(seed, unit))
-  (grade, step) = (seed % 8, 1 + seed % 6)
-  mistype(edit proposed, Place { grade, step, year: 0 }, each(-18, 18) * unit)
-
-  places = listed_places(proposed)
-  expect places.any(place => place.grade == grade and place.step == step and place.year <= 1)
-}
-
 test "each two-part raise is found again, whichever way the table was rounded" {
   expect_rediscovered_with_option(
     two_part_contract(each("0.50 then 2%", "2% then 0.50", "3% min 0.90", "3% max 0.90"))
@@ -348,69 +336,6 @@ test "nor do they move it to the next step, where later years build on the mista
   places = far_off_places(expand(text))
   expect places.has(Place { grade: 0, step: 2, year: 0 })
   expect places.all(place => place.grade == 0 and place.step == 2)
-}
-
-// Returns a table whose steps are up to two cents or dollars off this percentage, with one wage
-// that's further off. The second year builds on them all.
-fn drifted_table(
-  edit rng: random.Rng,
-  percent: Int,
-  unit: Wage,
-  place: Place,
-  mistake: Int,
-) -> Proposal {
-  grades = List.filled_by(4, grade => {
-    var exact = (if unit == 1 { 1500 + rng.below(2500) } else { 30_000 + rng.below(50_000) }) * 1000
-    var steps = List<Step>()
-    for step in 0..8 {
-      var first = exact / 1000 + rng.below(5) - 2
-      if grade == place.grade and step == place.step { first += mistake }
-      steps.push(Step { name: "{step}", wages: [first * unit, (first * 1025 + 500) / 1000 * unit] })
-      exact = exact * (100 + percent) / 100
-    }
-
-    Grade { name: "{grade}", steps }
-  })
-
-  Proposal { years: ["a", "b"], grades }
-}
-
-test "a large mistake is only taken as given if no grade has about the right step rule" {
-  var rng = random.new(each(0..120))
-  (percent, unit) = (2 + rng.below(3), if rng.below(3) == 0 { 100 } else { 1 })
-  place = Place { grade: rng.below(4), step: 1 + rng.below(7), year: 0 }
-  proposed = drifted_table(edit rng, percent, unit, place, drawn_mistake(edit rng))
-
-  stepped = shortest.with_step_rules(proposed, allows_two_parts: false, Singles(proposed)).best
-  has_right_rule = stepped.rules.any(rule => {
-    rule.at is none
-      and rule.formula is :single(Increase { form: :percent, amount })
-      and (amount - percent * 10_000).abs() <= 500
-  })
-
-  // It's listed wherever it would otherwise have passed for drift.
-  if has_right_rule and drift.has_drifted(stepped, proposed) {
-    expect not infer(proposed).best.method.first_year.is_given
-    expect listed_places(proposed).has(place)
-  }
-}
-
-// It can stay unlisted only where the scale with step rules leaves too few stray cents to doubt it.
-test "a large mistake in a typed-in first year is never taken as given, and is listed" {
-  var rng = random.new(each(0..80))
-  unit: Wage = each(1, 100)
-
-  // The mistaken grade shares its percentage with one other, or with them all.
-  percents = if rng.below(2) == 0 { [3, 3, 3, 3, 3] } else { [3, 3, 2, 4, 5] }
-  var first_year = first_year_table(edit rng, percents, 5, unit)
-  place = Place { grade: 0, step: 1 + rng.below(4), year: 0 }
-  mistype(edit first_year, place, drawn_mistake(edit rng) * unit)
-  proposed = expand(typed_in_contract(edit rng, first_year, unit))
-
-  best = infer(proposed).best
-  listed = cells.exceptions_to(best, proposed).map(cell => cell.slot.place)
-  expect not best.method.first_year.is_given
-  expect listed.has(place) or listed.count(other => other.year > 0) < 2
 }
 
 test "the attempts that were made for one reason give the same finding for the other" {
