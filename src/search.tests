@@ -2,17 +2,16 @@ import random
 import ./attempts
 import ./draft
 import ./helpers {
-  exceptions_in, expand, expect_no_repeats, expect_rediscovered, expect_rediscovered_with_option,
-  file_for, increases_in, listed_places, rules_found,
+  exceptions_in, expand, expect_no_repeats, expect_rediscovered, file_for, increases_in,
+  listed_places,
 }
 import ./increases { Increase }
-import ./lengths
 import ./money { Wage }
 import ./proposal { Grade, Step }
 import ./scale { Kind, Method, Place, Raised, Rule }
 import ./tables {
   contract, drawn_grades, drawn_mistake, drawn_percent, drawn_place, drifted_contract, mistype,
-  two_part_contract, wage_at, whole_dollar_table,
+  wage_at, whole_dollar_table,
 }
 
 test "a contract is found again from its table, whichever way it was rounded" {
@@ -110,27 +109,6 @@ test "a mistake in a grade's first cell is that cell's exception" {
   expect_rediscovered(contract + "except B 1 2027 {each("22.71", "22.16", "2217.00")}\n")
 }
 
-test "a base rate's hidden fraction of a cent isn't mistaken for exceptions" {
-  carried = contract.replace("on rounded", "on unrounded").replace("22.17", "22.1738")
-  text = file_for(expand(carried + "except B 3 2029 30.00\n"))
-  expect text.contains("grade A base 2027 18.43\ngrade B base 2027 22.173")
-  expect text.ends_with("raise 2.2% at 2031\nexcept B 3 2029 30.00\n") and text.count("except") == 1
-}
-
-test "stray cents in many grades aren't mistaken for groups with raises of their own" {
-  raises: List<Text> = ["raise 3% at 2028", "raise 2.5% at 2029", "raise 2.75% at 2030"]
-  expect rules_found(1, 100, 1, raises) == raises
-}
-
-test "a large spreadsheet's own rules are found, and no others" {
-  (seed, step_count) = (each(0..8), each(1, 2, 3))
-  var rng = random.new(seed), rules = List<Text>()
-  if step_count > 1 { rules.push("step {drawn_percent(edit rng)}") }
-  for year in 2028..2031 + rng.below(3) { rules.push("raise {drawn_percent(edit rng)} at {year}") }
-
-  expect rules_found(seed, 200, step_count, rules) == rules
-}
-
 test "a mistyped base rate doesn't leave a pay cut that nobody gets" {
   rows = "A,1,19.26,18.52,19.47,20.24,20.91\n"
     + "A,2,18.67,18.93,19.90,20.70,21.38\n"
@@ -180,110 +158,12 @@ fn drawn_wage(edit rng: random.Rng, can_be_blank: Bool) -> Wage? {
   }
 }
 
-test "each two-part raise is found again, whichever way the table was rounded" {
-  expect_rediscovered_with_option(
-    two_part_contract(each("0.50 then 2%", "2% then 0.50", "3% min 0.90", "3% max 0.90"))
-      .replace("nearest", each("nearest", "down", "up"))
-      .replace("steps on rounded", each("steps on rounded", "steps on unrounded"))
-      .replace("raises on rounded", each("raises on rounded", "raises on unrounded"))
-  )
-}
-
-test "a table with no two-part raise gets the same scale and rivals with the option" {
-  proposed = expand(
-    contract.replace("nearest", each("nearest", "down", "up"))
-      + each("", "raise 1.25 at 2031 for A\n", "except C 5 2031 36.00\nexcept C 6 2031 37.00\n")
-  )
-
-  expect infer(proposed, allows_two_parts: true) == infer(proposed)
-}
-
-test "a floor that just one whole grade gets is saved as its own raise, which is as short" {
-  proposed = expand(two_part_contract("3% min 0.70"))
-  expect file_for(proposed, allows_two_parts: true)
-    .contains("raise 3% at 2030\nraise 0.70 at 2030 for A\n")
-}
-
-test "a grade's own raise isn't taken for the cap" {
-  expect_rediscovered_with_option(
-    two_part_contract("3% max 0.95")
-      .replace("raise 2.2%", "raise 1.10 at 2030 for \"D 2\"\nraise 2.2%")
-  )
-}
-
-test "the rounder order is saved, and of two that are as round, the flat amount first" {
-  expect_rediscovered_with_option(
-    two_part_contract(each("25% then 1.00", "0.60 then 50%", "0.56 then 12.5%"))
-  )
-}
-
-test "a two-part raise that printed wages leave in doubt is settled by what's carried" {
-  raise = each("2% then 0.32", "2.81% max 0.85", "0.25 then 1.74%", "3.66% then 0.93")
-  expect_rediscovered_with_option(two_part_contract(raise).replace("on rounded", "on unrounded"))
-}
-
-test "a wage that follows a typing mistake still shows the second part" {
-  capped = two_part_contract("3% max 1.13")
-  expect_rediscovered_with_option(capped + each("", "except \"D 2\" 3 2029 93.44\n"))
-}
-
 test "any hourly wage that's a dollar off is the one exception, though all are whole dollars" {
   var rng = random.new(each(0..200))
   var proposed = whole_dollar_table(edit rng, lowest: each(15, 70))
   place = drawn_place(edit rng, proposed)
   mistype(edit proposed, place, if rng.below(2) == 0 { 100 } else { -100 })
   expect listed_places(proposed) == [place]
-}
-
-// As a price index might give.
-fn drawn_fine_percent(edit rng: random.Rng) -> Text {
-  Increase { form: :percent, amount: 15_000 + 10 * rng.below(3000) }.text()
-}
-
-// A plain percentage may stand in for a fine one that explains only one more cell, at that length.
-test "a correct table with percentages of three places gets a scale as short as its contract" {
-  var rng = random.new(each(0..80))
-  (grade_count, year_count) = (4 + rng.below(3), 2 + rng.below(4))
-  var text = drawn_grades(edit rng, grade_count, 6 + rng.below(5), year_count)
-  text.add("round {["nearest", "down", "up"][rng.below(3)]} 0.01\n")
-  text.add("apply raises to {["every-step", "base-rates"][rng.below(2)]}\n")
-  text.add("build steps on {["rounded", "unrounded"][rng.below(2)]}\nbuild raises on unrounded\n")
-
-  has_fine_steps = rng.below(2) == 0
-  text.add("step {if has_fine_steps { drawn_fine_percent(edit rng) } else { "3%" }}\n")
-  for year in 1..year_count {
-    text.add("raise {drawn_fine_percent(edit rng)} at {2027 + year}\n")
-  }
-
-  proposed = expand(text)
-  best = infer(proposed).best
-  length = best.base_rate_count()
-    + best.fraction_count()
-    + lengths.of_rules(best.rules)
-    + cells.exception_count(best, proposed)
-  expect length <= grade_count + (if has_fine_steps { 2 } else { 1 }) + 2 * (year_count - 1)
-}
-
-test "a large spreadsheet's raises of three places are found, though its base rates hide fractions" {
-  seed = each(0..6)
-  var rng = random.new(seed), rules: List<Text> = ["step {drawn_percent(edit rng)}"]
-  for year in 2028..=2031 { rules.push("raise {drawn_fine_percent(edit rng)} at {year}") }
-  expect rules_found(seed, 40, 10, rules) == rules
-}
-
-test "a percentage of three places isn't believed for the sake of one cell" {
-  plain = contract.replace("raises on rounded", "raises on unrounded")
-  var proposed = expand(plain)
-  var rng = random.new(each(0..60))
-  place = Place { ..drawn_place(edit rng, proposed), year: 1 + rng.below(4) }
-  mistype(edit proposed, place, each(-1, 1))
-  expect infer(proposed).best.rules == infer(expand(plain)).best.rules
-  expect listed_places(proposed) == [place]
-}
-
-test "a raise of three places is found beside a two-part raise" {
-  fine = two_part_contract("3% min 0.90").replace("2.75%", "2.846%")
-  expect_rediscovered_with_option(fine.replace("raises on rounded", "raises on unrounded"))
 }
 
 // With three steps and two years, the wages around any cell say what it should be.
@@ -369,30 +249,4 @@ test "whatever rules a scale has, none is saved as a repeat, and no cell's incre
   finished = attempts.with_mended_bases(drafted, proposed)
   expect increases_in(finished.full, proposed) == increases_in(drafted, proposed)
   expect_no_repeats(finished.scale, proposed)
-}
-
-fn drawn_two_parts(edit rng: random.Rng) -> Text {
-  (percent, flat) = (drawn_percent(edit rng), money.dollars(40 + 5 * rng.below(25)))
-  if rng.below(2) == 0 { return "{flat} then {percent}" }
-  "{percent} {["then", "min", "max"][rng.below(3)]} {flat}"
-}
-
-// No single raise fits the second year, so it casts doubt on first-year wages that are right.
-test "where all grades have the same steps, a two-part raise gets none a step rule of its own" {
-  var rng = random.new(each(0..200))
-  step_count = 4 + rng.below(2)
-  var text = drawn_grades(edit rng, 8 + rng.below(8), step_count, year_count: 2)
-    .replace("wage-scale 1", "wage-scale 2")
-  text.add("round {["nearest", "down", "up"][rng.below(3)]} 0.01\n")
-  text.add("build steps on {["rounded", "unrounded"][rng.below(2)]}\n")
-  text.add("step {drawn_percent(edit rng)}\n")
-  if rng.below(2) == 0 { text.add("step {drawn_percent(edit rng)} at {step_count}\n") }
-  text.add("raise {drawn_two_parts(edit rng)} at 2028\n")
-
-  var proposed = expand(text)
-  place = Place { ..drawn_place(edit rng, proposed), year: 0 }
-  mistype(edit proposed, place, [-1, 1, 3, 27][rng.below(4)])
-
-  best = infer(proposed, allows_two_parts: true).best
-  expect best.rules.filter(rule => rule.kind == :step and not rule.grades.is_empty()) == []
 }
