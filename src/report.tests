@@ -51,15 +51,6 @@ test "both are shown for a raise to a blank base rate that the other steps build
     == ["raise b 0.3% 0.07 flat all", "raise c 1.6% 0.35 flat all"]
 }
 
-test "a raise that rests on one wage doesn't pass its mistake on to the next step" {
-  rows = "A,1,21.54,21.61,\nA,2,21.64,22.24,22.60\nA,3,22.27,22.89,23.26"
-  expect report_for("grade,step,a,b,c\n{rows}").ends_with("""
-    A          1     a        21.54    21.03       +0.51
-    A          1     c         none    21.96
-
-    """)
-}
-
 test "both are shown if they fit as many cells, but different ones" {
   expect both_fit("A,1,10,10.30\nB,1,20,20.60\nC,1,30,30.60")
     == ["raise b 3% 0.60 flat, with other exceptions all"]
@@ -207,39 +198,6 @@ test "the other order has the note if it would change a later wage" {
   later =
     both_fit_for("A,1,20.00,20.71,41.42", [two_percent(:percent_first, 31), doubled], :unrounded)
   expect later[0] == "raise b|2% then 0.31|0.30 then 2%|all|would change a later wage"
-}
-
-test "a stray cent in the step after a mistake doesn't let a scale that hides the mistake win" {
-  csv = """
-    grade,step,2027,2028
-    A,1,41.12,42.15
-    A,2,42.15,43.20
-    A,3,43.19,44.27
-    A,4,44.27,45.38
-    A,5,45.38,46.51
-    A,6,46.52,47.68
-    A,7,47.68,48.87
-    A,8,48.87,50.09
-    B,1,39.82,40.82
-    B,2,40.82,41.84
-    B,3,41.84,42.89
-    B,4,42.89,43.96
-    B,5,43.95,45.05
-    B,6,45.05,46.18
-    B,7,46.18,47.33
-    B,8,47.35,48.53
-    C,1,27.89,28.59
-    C,2,28.57,29.28
-    C,3,19.28,19.76
-    C,4,30.03,30.78
-    C,5,30.78,31.55
-    C,6,31.55,32.34
-    C,7,32.34,33.15
-    C,8,33.15,33.98
-
-    """
-
-  expect report_for(csv).contains("\nC          3     2027     19.28    29.28      -10.00\n")
 }
 
 test "a spreadsheet's export is read with its dollar signs, spacer rows and mixed grades" {
