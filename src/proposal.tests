@@ -1,3 +1,5 @@
+import ./helpers { report_for }
+
 test "rows are gathered by grade, in the table's order" {
   text =
     "\u{feff}Grade, Step ,2028,2027\r\nB,Start,\"$1,000\",\r\n,,,\r\nA,1,2,3\r\nB,1, 4.5 ,5\r\n"
@@ -78,4 +80,45 @@ expect refusal("grade,step,2027\nA,1,20\nPart-time,Step,2027\n") == "3: the head
 test "a wage can be the same as its year" {
   expect refusal("grade,step,2027\nA,1,2027\n") == "accepted"
   expect refusal("grade,step,2027,2028\nA,1,{each("2027,2100", "2027.00,2028.00")}\n") == "accepted"
+}
+
+test "a spreadsheet's export is read with its dollar signs, spacer rows and mixed grades" {
+  csv = """
+    Grade,Step,FY27,FY28,FY29
+    Teacher, A ,"$48,213.00","$49,539.00","$51,339.00"
+    Nurse, A ,"$61,877.00","$63,579.00","$65,379.00"
+    Counselor, A ,"$73,459.00","$75,479.00","$77,279.00"
+    ,,,,
+    Teacher, B ,"$49,900.00","$51,272.00","$53,072.00"
+    Nurse, B ,"$64,043.00","$65,804.00","$67,604.00"
+    Counselor, B ,"$76,030.00","$78,121.00","$79,921.00"
+    ,,,,
+    Teacher, C ,"$51,647.00","$53,067.00","$54,867.00"
+    Nurse, C ,"$66,285.00","$68,017.00","$69,908.00"
+    Counselor, C ,"$78,691.00","$80,855.00","$82,655.00"
+    ,,,,
+    Teacher, D ,"$53,455.00","$54,925.00","$56,725.00"
+    Nurse, D ,"$68,605.00","$70,492.00","$72,292.00"
+    Counselor, D ,"$81,445.00","$83,685.00","$85,485.00"
+
+    """
+
+  expect report_for("\u{feff}" + csv.replace("\n", "\r\n")) == """
+    Saved 36 wages as 3 base rates, 3 rules and 1 exception.
+
+    METHOD                             OR JUST AS WELL
+    wages round to the nearest dollar
+    raises go to every step
+    steps build on rounded wages
+    raises build on rounded wages
+
+    RULE            INCREASE  CELLS THAT FIT  GRADES
+    each step           3.5%          9 of 9  all
+    raise FY28         2.75%        11 of 12  all
+    raise FY29  1800.00 flat        12 of 12  all
+
+    EXCEPTION  STEP  YEAR  PROPOSED   BY RULE  DIFFERENCE
+    Nurse      C     FY28  68017.00  68108.00      -91.00
+
+    """
 }

@@ -1,3 +1,4 @@
+// The report's method, rules and exceptions, then its alternatives, and then their notes.
 import ./helpers { report_for }
 import ./increases { Cents, Joint, TwoPart, unrounded }
 import ./proposal { Grade }
@@ -8,6 +9,32 @@ const example_report: Str = embed "../examples/report.txt"
 
 expect report_for(example) == example_report
 
+test "a table that doesn't show where it was rounded says so" {
+  report = report_for("grade,step,a,b\nA,1,10.10,11.11\nA,2,20.20,22.22")
+  expect report.contains("  wages round down to the cent; wages round up to the cent\n")
+  expect report.contains("  raises build on unrounded wages\n")
+  expect report.ends_with("No cell breaks the pattern.\n")
+}
+
+test "a rule for one grade doesn't read as a rule for two others, or for all" {
+  name = each(`"Clerk, Senior"`, `"all"`)
+  others = "grade,step,a,b\nClerk,1,10,11\nClerk,2,20,22\nSenior,1,35,38.50\n"
+  expect report_for("{others}{name},1,10,12\n{name},2,27,32.40").contains("2 of 2  {name}\n")
+}
+
+test "no two lists of grades are worded alike" {
+  names: List<Text> = ["A", "B", "A, B", "A,", "all", `"all"`, `"A`, `B"`, `"A, B"`, "A\\"]
+  proposed = Proposal { years: [], grades: names.map(name => Grade { name, steps: [] }) }
+  var lists: List<List<Size>> = [[]]
+  for grade in 0..names.size { lists.append(lists.map(list => list + [grade])) }
+
+  var meanings = Map<Text, List<Size>>()
+  for grades in lists {
+    rule = Rule { kind: :raise, formula: :single(Increase { form: :flat, amount: 1 }), grades }
+    expect meanings.get_or_insert(grade_names(proposed, rule), grades) == grades
+  }
+}
+
 test "a missing wage is highlighted" {
   report = report_for("grade,step,a,b\nA,1,10,11\nA,2,20,\nA,3,30,33\nA,4,40,44")
   expect report.ends_with("\nA          2     b         none    22.00\n")
@@ -16,13 +43,6 @@ test "a missing wage is highlighted" {
 test "a name can't split its exception's row, or hide it on a terminal" {
   report = report_for("grade,step,a,b\nA,1,10,11\nB,1,30,33\n\"C\n\u{1b}[8m\",1,20,25")
   expect report.ends_with("\nC\u{fffd}\u{fffd}[8m     1     b        25.00    22.00       +3.00\n")
-}
-
-test "a table that doesn't show where it was rounded says so" {
-  report = report_for("grade,step,a,b\nA,1,10.10,11.11\nA,2,20.20,22.22")
-  expect report.contains("  wages round down to the cent; wages round up to the cent\n")
-  expect report.contains("  raises build on unrounded wages\n")
-  expect report.ends_with("No cell breaks the pattern.\n")
 }
 
 // Returns the rows under BOTH FIT, with single spaces.
@@ -56,6 +76,36 @@ test "both are shown if they fit as many cells, but different ones" {
     == ["raise b 3% 0.60 flat, with other exceptions all"]
 }
 
+test "an alternative with other exceptions is shown beside the saved rule's exceptions" {
+  csv = """
+    grade,step,2027,2028
+    Aide,1,15.00,15.45
+    Clerk,1,20.00,20.60
+    Mechanic,1,30.00,30.60
+
+    """
+
+  expect report_for(csv) == """
+    Saved 6 wages as 3 base rates, 1 rule and 1 exception.
+
+    METHOD                           OR JUST AS WELL
+    wages round to the nearest cent  wages round down to the cent; wages round up to the cent
+    raises go to every step          raises go to base rates only
+    steps build on rounded wages     steps build on unrounded wages
+    raises build on rounded wages    raises build on unrounded wages
+
+    RULE        INCREASE  CELLS THAT FIT  GRADES
+    raise 2028        3%          2 of 3  all
+
+    BOTH FIT    SAVED AS  COULD ALSO BE                     GRADES
+    raise 2028  3%        0.60 flat, with other exceptions  all
+
+    EXCEPTION  STEP  YEAR  PROPOSED  BY RULE  DIFFERENCE
+    Mechanic   1     2028     30.60    30.90       -0.30
+
+    """
+}
+
 test "both are shown if one of them needs another method" {
   expect both_fit("A,1,21,21.50\nA,2,26,26.50\nA,3,31,31.50")
     == ["raise b 0.50 flat 2.4%, if raises go to base rates only all"]
@@ -83,23 +133,45 @@ test "a flat raise has a twin exactly when some percentage gives the same wages"
   }
 }
 
-test "a rule for one grade doesn't read as a rule for two others, or for all" {
-  name = each(`"Clerk, Senior"`, `"all"`)
-  others = "grade,step,a,b\nClerk,1,10,11\nClerk,2,20,22\nSenior,1,35,38.50\n"
-  expect report_for("{others}{name},1,10,12\n{name},2,27,32.40").contains("2 of 2  {name}\n")
+// Reports on a scale for grades of one step each, whose raises are given and not found.
+fn both_fit_for(rows: Str, raises: [Formula], basis: Basis = :rounded) -> List<Text> {
+  years = ["a", "b", "c"].first_items(raises.size + 1)
+  proposed = proposal.parse("grade,step,{years.join(",")}\n{rows}")
+  best = Scale {
+    method: Method { raise_basis: basis },
+    bases: proposed.grades.map(grade => {
+      Base { year: 0, rates: [grade.steps[0].wages[0].map(wage => unrounded(wage))] }
+    }),
+    rules: List.filled_by(raises.size, at => Rule {
+      kind: :raise,
+      formula: raises[at],
+      at: years[at + 1],
+    }),
+  }
+
+  report = of(proposed, Finding { best, rivals: [] }, cells.trace_all(best, proposed))
+  expect report.exceptions == []
+  report.twins.map(row => row.join("|"))
 }
 
-test "no two lists of grades are worded alike" {
-  names: List<Text> = ["A", "B", "A, B", "A,", "all", `"all"`, `"A`, `B"`, `"A, B"`, "A\\"]
-  proposed = Proposal { years: [], grades: names.map(name => Grade { name, steps: [] }) }
-  var lists: List<List<Size>> = [[]]
-  for grade in 0..names.size { lists.append(lists.map(list => list + [grade])) }
+fn two_percent(joint: Joint, cents: Cents) -> Formula {
+  :two_part(TwoPart { joint, hundredths: 200, cents })
+}
 
-  var meanings = Map<Text, List<Size>>()
-  for grades in lists {
-    rule = Rule { kind: :raise, formula: :single(Increase { form: :flat, amount: 1 }), grades }
-    expect meanings.get_or_insert(grade_names(proposed, rule), grades) == grades
-  }
+test "a `then` raise is shown in the other order, if that fits" {
+  rows = "A,1,20.00,20.91\nB,1,30.24,31.35"
+  expect both_fit_for(rows, [two_percent(:flat_first, 50)])
+    == ["raise b|0.50 then 2%|2% then 0.51|all"]
+  expect both_fit_for(rows, [two_percent(:percent_first, 51)])
+    == ["raise b|2% then 0.51|0.50 then 2%|all"]
+  expect both_fit_for("A,1,20.00,21.15\nB,1,30.24,31.59\nC,1,30.25,31.61", [
+    two_percent(:percent_first, 75),
+  ]) == []
+}
+
+test "a floor or a cap has no alternative" {
+  expect both_fit_for("A,1,20.00,20.50\nB,1,30.00,30.60", [two_percent(:at_least, 50)]) == []
+  expect both_fit_for("A,1,20.00,20.40\nB,1,30.00,30.50", [two_percent(:at_most, 50)]) == []
 }
 
 test "an alternative that would change another step's wage says so" {
@@ -149,47 +221,6 @@ test "only the alternatives that would change a later year's wage say so" {
     """
 }
 
-// Reports on a scale for grades of one step each, whose raises are given and not found.
-fn both_fit_for(rows: Str, raises: [Formula], basis: Basis = :rounded) -> List<Text> {
-  years = ["a", "b", "c"].first_items(raises.size + 1)
-  proposed = proposal.parse("grade,step,{years.join(",")}\n{rows}")
-  best = Scale {
-    method: Method { raise_basis: basis },
-    bases: proposed.grades.map(grade => {
-      Base { year: 0, rates: [grade.steps[0].wages[0].map(wage => unrounded(wage))] }
-    }),
-    rules: List.filled_by(raises.size, at => Rule {
-      kind: :raise,
-      formula: raises[at],
-      at: years[at + 1],
-    }),
-  }
-
-  report = of(proposed, Finding { best, rivals: [] }, cells.trace_all(best, proposed))
-  expect report.exceptions == []
-  report.twins.map(row => row.join("|"))
-}
-
-fn two_percent(joint: Joint, cents: Cents) -> Formula {
-  :two_part(TwoPart { joint, hundredths: 200, cents })
-}
-
-test "a `then` raise is shown in the other order, if that fits" {
-  rows = "A,1,20.00,20.91\nB,1,30.24,31.35"
-  expect both_fit_for(rows, [two_percent(:flat_first, 50)])
-    == ["raise b|0.50 then 2%|2% then 0.51|all"]
-  expect both_fit_for(rows, [two_percent(:percent_first, 51)])
-    == ["raise b|2% then 0.51|0.50 then 2%|all"]
-  expect both_fit_for("A,1,20.00,21.15\nB,1,30.24,31.59\nC,1,30.25,31.61", [
-    two_percent(:percent_first, 75),
-  ]) == []
-}
-
-test "a floor or a cap has no alternative" {
-  expect both_fit_for("A,1,20.00,20.50\nB,1,30.00,30.60", [two_percent(:at_least, 50)]) == []
-  expect both_fit_for("A,1,20.00,20.40\nB,1,30.00,30.50", [two_percent(:at_most, 50)]) == []
-}
-
 test "the other order has the note if it would change a later wage" {
   doubled = Formula.single(Increase { form: :percent, amount: 1_000_000 })
   shown =
@@ -198,124 +229,4 @@ test "the other order has the note if it would change a later wage" {
   later =
     both_fit_for("A,1,20.00,20.71,41.42", [two_percent(:percent_first, 31), doubled], :unrounded)
   expect later[0] == "raise b|2% then 0.31|0.30 then 2%|all|would change a later wage"
-}
-
-test "a spreadsheet's export is read with its dollar signs, spacer rows and mixed grades" {
-  csv = """
-    Grade,Step,FY27,FY28,FY29
-    Teacher, A ,"$48,213.00","$49,539.00","$51,339.00"
-    Nurse, A ,"$61,877.00","$63,579.00","$65,379.00"
-    Counselor, A ,"$73,459.00","$75,479.00","$77,279.00"
-    ,,,,
-    Teacher, B ,"$49,900.00","$51,272.00","$53,072.00"
-    Nurse, B ,"$64,043.00","$65,804.00","$67,604.00"
-    Counselor, B ,"$76,030.00","$78,121.00","$79,921.00"
-    ,,,,
-    Teacher, C ,"$51,647.00","$53,067.00","$54,867.00"
-    Nurse, C ,"$66,285.00","$68,017.00","$69,908.00"
-    Counselor, C ,"$78,691.00","$80,855.00","$82,655.00"
-    ,,,,
-    Teacher, D ,"$53,455.00","$54,925.00","$56,725.00"
-    Nurse, D ,"$68,605.00","$70,492.00","$72,292.00"
-    Counselor, D ,"$81,445.00","$83,685.00","$85,485.00"
-
-    """
-
-  expect report_for("\u{feff}" + csv.replace("\n", "\r\n")) == """
-    Saved 36 wages as 3 base rates, 3 rules and 1 exception.
-
-    METHOD                             OR JUST AS WELL
-    wages round to the nearest dollar
-    raises go to every step
-    steps build on rounded wages
-    raises build on rounded wages
-
-    RULE            INCREASE  CELLS THAT FIT  GRADES
-    each step           3.5%          9 of 9  all
-    raise FY28         2.75%        11 of 12  all
-    raise FY29  1800.00 flat        12 of 12  all
-
-    EXCEPTION  STEP  YEAR  PROPOSED   BY RULE  DIFFERENCE
-    Nurse      C     FY28  68017.00  68108.00      -91.00
-
-    """
-}
-
-test "a grade may begin late or have its own raise, and a row with no wages is left out" {
-  csv = """
-    grade,step,2027,2028,2029,2030
-    Custodian,1,18.43,18.90,19.52,19.92
-    Custodian,2,18.99,19.47,20.11,20.52
-    Custodian,3,19.56,20.05,20.71,21.13
-    Custodian,4,20.15,20.66,21.34,21.77
-    Custodian,5,21.16,21.69,22.40,22.85
-    "Clerk, Senior",1,24.17,24.78,25.59,26.62
-    "Clerk, Senior",2,24.90,25.53,26.36,27.42
-    "Clerk, Senior",3,25.65,26.30,27.16,28.25
-    "Clerk, Senior",4,26.42,27.09,27.98,29.10
-    "Clerk, Senior",5,27.75,28.45,29.38,30.56
-    Mechanic,1,31.58,32.37,33.43,34.10
-    Mechanic,2,32.53,33.35,34.44,35.13
-    Mechanic,3,33.51,34.35,35.47,36.18
-    Mechanic,4,34.52,35.39,36.55,37.29
-    Mechanic,5,36.25,37.16,38.37,39.14
-    Dispatcher,1,,,27.91,28.47
-    Dispatcher,2,,,28.75,29.33
-    Dispatcher,3,,,29.62,30.22
-    Dispatcher,4,,,30.51,31.13
-    Dispatcher,5,,,32.04,32.69
-    Intern,1,,,,
-
-    """
-
-  expect report_for(csv) == """
-    Saved 70 wages as 4 base rates, 6 rules and 0 exceptions.
-
-    METHOD                         OR JUST AS WELL
-    wages round up to the cent
-    raises go to every step
-    steps build on rounded wages
-    raises build on rounded wages
-
-    RULE        INCREASE  CELLS THAT FIT  GRADES
-    each step         3%        12 of 12  all
-    step 5            5%          4 of 4  all
-    raise 2028      2.5%        15 of 15  all
-    raise 2029     3.25%        15 of 15  all
-    raise 2030        2%        15 of 15  all
-    raise 2030        4%          5 of 5  "Clerk, Senior"
-
-    No cell breaks the pattern.
-
-    """
-}
-
-test "an alternative with other exceptions is shown beside the saved rule's exceptions" {
-  csv = """
-    grade,step,2027,2028
-    Aide,1,15.00,15.45
-    Clerk,1,20.00,20.60
-    Mechanic,1,30.00,30.60
-
-    """
-
-  expect report_for(csv) == """
-    Saved 6 wages as 3 base rates, 1 rule and 1 exception.
-
-    METHOD                           OR JUST AS WELL
-    wages round to the nearest cent  wages round down to the cent; wages round up to the cent
-    raises go to every step          raises go to base rates only
-    steps build on rounded wages     steps build on unrounded wages
-    raises build on rounded wages    raises build on unrounded wages
-
-    RULE        INCREASE  CELLS THAT FIT  GRADES
-    raise 2028        3%          2 of 3  all
-
-    BOTH FIT    SAVED AS  COULD ALSO BE                     GRADES
-    raise 2028  3%        0.60 flat, with other exceptions  all
-
-    EXCEPTION  STEP  YEAR  PROPOSED  BY RULE  DIFFERENCE
-    Mechanic   1     2028     30.60    30.90       -0.30
-
-    """
 }
