@@ -3,14 +3,23 @@
 set -eu
 project=$(dirname "$0")/..
 
+# Takes a pattern, and then the program's arguments. The run has to exit with 2, give a message that
+# matches the pattern, and print no report.
+expect_refusal() {
+  pattern=$1
+  shift
+  code=0
+  "$PROGRAM" "$@" > report 2> err || code=$?
+  test "$code" = 2
+  grep -q "$pattern" err
+  test ! -s report
+}
+
 printf 'grade,step,2027,2028\n"Café ""A"", nights",1,20.00,20.60\nfor,at,,31.07\n' > wages.csv
 "$PROGRAM" wages.csv wages.scale
 python3 "$project/legacy/wage_scale.py" expand wages.scale | diff wages.csv -
 
-code=0
-"$PROGRAM" missing.csv missing.scale 2> err || code=$?
-test "$code" = 2
-grep -q 'no such file or folder' err
+expect_refusal 'no such file or folder' missing.csv missing.scale
 test ! -e missing.scale
 
 # The table isn't overwritten under another name, whichever argument has that name.
@@ -18,32 +27,21 @@ cp wages.csv before.csv
 ln -s wages.csv symbolic.csv
 ln wages.csv hard.csv
 for arguments in 'wages.csv symbolic.csv' 'symbolic.csv wages.csv' 'wages.csv hard.csv'; do
-  code=0
-  "$PROGRAM" $arguments 2> err || code=$?
-  test "$code" = 2
-  grep -q 'OUT is the table itself' err
+  expect_refusal 'OUT is the table itself' $arguments
   cmp before.csv wages.csv
 done
 
 # Nor does the list replace the table, or a scale file that isn't there yet.
 ln -s new.scale dangling.csv
 for list in symbolic.csv hard.csv dangling.csv; do
-  code=0
-  "$PROGRAM" --exceptions "$list" wages.csv new.scale > report 2> err || code=$?
-  test "$code" = 2
-  grep -q "exceptions $list is the .* itself" err
-  test ! -s report
+  expect_refusal "exceptions $list is the .* itself" --exceptions "$list" wages.csv new.scale
   cmp before.csv wages.csv
 done
 cmp wages.scale new.scale
 
 mkdir folder
 for list in missing/list.csv folder; do
-  code=0
-  "$PROGRAM" --exceptions "$list" wages.csv wages.scale > report 2> err || code=$?
-  test "$code" = 2
-  grep -q "\"$list\"" err
-  test ! -s report
+  expect_refusal "\"$list\"" --exceptions "$list" wages.csv wages.scale
 done
 
 # Another table is kept, even behind a link, and so is a file that isn't text.
@@ -53,11 +51,7 @@ printf '\377\376\0wage-scale' > binary
 for kept in second.csv linked.csv binary; do
   cp "$kept" copy
   for arguments in "wages.csv $kept" "--exceptions $kept wages.csv unsaved.scale"; do
-    code=0
-    "$PROGRAM" $arguments > report 2> err || code=$?
-    test "$code" = 2
-    grep -q "$kept isn't empty or a" err
-    test ! -s report
+    expect_refusal "$kept isn't empty or a" $arguments
     test ! -e unsaved.scale
     cmp copy "$kept"
   done
@@ -69,10 +63,7 @@ echo earlier > log
 "$PROGRAM" --exceptions /dev/null wages.csv /dev/stdout >> log
 test "$(head -n 2 log)" = "$(printf 'earlier\nwage-scale 1')"
 mkfifo pipe
-code=0
-"$PROGRAM" wages.csv pipe 2> err || code=$?
-test "$code" = 2
-grep -q "it's a pipe" err
+expect_refusal "it's a pipe" wages.csv pipe
 
 # The examples in README.md.
 for options in '' '--exceptions list.csv'; do
