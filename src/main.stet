@@ -172,6 +172,9 @@ fn run(options: Options) {
     outputs.save_list(file.path(), exception_list.text(proposed, exceptions), options.out.path())
   }
 
+  // Without this step, the first claim above takes a long search.
+  prove any io.save(_, bytes, _) returned _ { bytes == text.bytes }
+
   io.write_stdout(report.of(proposed, finding, grades).text()) catch cause {
     fail IncompleteReport { cause }
   }
