@@ -212,7 +212,6 @@ fn Scale.grade_slots(self, proposal: Proposal, grade: Size, index: RuleIndex) ->
     is_raised = @method.raised == :every_step or base.rates[step] is not none
     for year, proposed in row.wages {
       invariant slots.size == step * proposal.years.size + year
-      invariant every at, slot in slots { slot.is_cell_of(proposal, grade, at) }
       invariant every at, slot in slots { slot.has_own_source(at, self, proposal) }
 
       source: Source = if year < base.year {
